@@ -1,0 +1,23 @@
+// Who is calling, and what they may do.
+import server/auth
+import server/config
+import server/http
+
+// The server library ranks callers by a number, and a higher one includes the lower ones.
+pub const operator_role = 2
+
+// Someone who works for the garage.
+pub type Operator = http.Staff<Text>
+
+pub type Tokens { operators: config.Tokens }
+
+pub fn Tokens.from_env() -> Tokens {
+  Tokens { operators: config.tokens_from_env("OPERATOR_TOKENS") }
+}
+
+pub fn sign_in(tokens: Tokens, request: http.SignInRequest) -> auth.SignIn<Text> {
+  auth.by_proof_lookup(
+    auth.verify_token(request.bearer(), tokens.operators),
+    operator => :found("operator:{operator.id}", operator_role),
+  )
+}
