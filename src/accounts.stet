@@ -2,10 +2,15 @@
 import json { Json }
 import server/http { Created, Reply, Request, Response }
 import server/verbs { Verbs }
-import ./access { Operator }
+import ./access { Operator, Viewer }
+import ./paging { Page }
 import ./state { Account, AccountName, database }
 
-pub fn add_routes(edit router: http.Router<Text>) { router.write("POST /accounts", create) }
+pub fn add_routes(edit router: http.Router<Text>) {
+  router.write("POST /accounts", create)
+  router.read("GET /accounts", list)
+  router.read("GET /accounts/:account", show)
+}
 
 data NewAccount is Json { name: AccountName }
 data AccountView is Json { id: Text, name: Text }
@@ -16,4 +21,16 @@ fn create(operator: Operator, request: Request, new: NewAccount) -> Response {
     state.accounts.insert(id, Account { name: new.name })
     Created(AccountView { id, name: new.name }).respond()
   })
+}
+
+fn list(_: Operator, request: Request, wanted: paging.Wanted) -> Page<AccountView> {
+  database.read(request, state => {
+    paging.reply(state.accounts.all().page(wanted.cursor, wanted.limit, (id, account) => {
+      AccountView { id, name: account.name }
+    }))
+  })
+}
+
+fn show(viewer: Viewer) -> AccountView {
+  AccountView { id: viewer.account, name: database.state().account(viewer.account).name }
 }

@@ -1,0 +1,26 @@
+// Helpers for the tests that run the real server on a simulated network, disk and clock.
+import json
+import server/scenarios { TestClient, as_user }
+import ./main
+
+// The clock starts on Monday 2027-03-01, just after 09:00 UTC.
+pub fn with_server(scene: fn()) {
+  scenarios.run(main.main, settings: ["OPERATOR_TOKENS=olga:olga-0123456789abcdef"], scene)
+}
+
+pub fn with_token(name: Str, token: Str) -> TestClient {
+  as_user(name).with_header("authorization", "Bearer {token}")
+}
+
+pub fn operator() -> TestClient { with_token("olga", "olga-0123456789abcdef") }
+
+// Returns the new account's path.
+pub fn open_account(name: Str) -> Text {
+  id = operator().post("/accounts", json.object().put("name", name).finish()).text_at("id")
+  "/accounts/{id}"
+}
+
+pub fn sell_permit(account: Str, month: Str, spaces: Int) {
+  sale = json.object().put("spaces", spaces).finish()
+  expect operator().put("{account}/permits/{month}", sale).status() == 200
+}
