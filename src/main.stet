@@ -9,12 +9,14 @@ import server/http
 import server/saved_state
 import ./access
 import ./accounts
+import ./listings
 import ./permits
 import ./state { database }
 
 fn add_routes(edit router: http.Router<Text>) {
   accounts.add_routes(edit router)
   permits.add_routes(edit router)
+  listings.add_routes(edit router)
   router.health("/healthz", () => true)
 }
 

@@ -24,3 +24,13 @@ pub fn sell_permit(account: Str, month: Str, spaces: Int) {
   sale = json.object().put("spaces", spaces).finish()
   expect operator().put("{account}/permits/{month}", sale).status() == 200
 }
+
+// Turns "02 08:30" into that time on March 2, 2027.
+pub fn march(day_and_time: Str) -> Text { "2027-03-{day_and_time.replace(" ", "T")}:00.000Z" }
+
+// Returns the new listing's path.
+pub fn list_plate(account: Str, plate: Str, from: Str = "01 00:00", until: Str? = none) -> Text {
+  var body = json.object().put("plate", plate).put("from", march(from))
+  if until is some(end) { body = body.put("until", march(end)) }
+  "{account}/plates/{operator().post("{account}/plates", body.finish()).text_at("id")}"
+}

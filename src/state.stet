@@ -3,6 +3,8 @@ import error
 import time { YearMonth }
 import server/saved_state { Tx }
 import server/store
+import ./listing { Listing }
+import ./plate
 
 pub type AccountName = Text where 1 <= it.char_count() <= 200
 
@@ -14,9 +16,19 @@ pub type Spaces = Int where it >= 1
 // One month of an account's permit, which all of its cars share.
 pub data Permit { spaces: Spaces }
 
+pub data ListingIndexes { account: store.Index<Text>, shape: store.Index<Text> }
+
+pub ListingIndexes is store.Indexes<Text, Listing> {
+  fn add_keys(edit self, _id: Text, listed: Listing) {
+    @account.add(listed.account)
+    @shape.add(plate.shape(listed.plate))
+  }
+}
+
 pub type State {
   pub accounts: store.Table<Text, Account> = store.Table(),
   pub permits: store.Table<(Text, YearMonth), Permit> = store.Table(),  // by account and month
+  pub listings: store.Table<Text, Listing, store.InMemory, ListingIndexes> = store.Table(),
 }
 
 pub State is store.Tables
@@ -26,15 +38,30 @@ pub const database = saved_state.Database<State>.new()
 // Fails with 404 if there's no such account.
 pub fn State.account(self, id: Str) -> Account { error.found(@accounts.get(id)) }
 
+// Whether a listing other than `id` has the same plate for part of the same time.
+pub fn State.has_clash(self, id: Str, listed: Listing) -> Bool {
+  lookalikes = @listings.all_with_key(it => it.shape, plate.shape(listed.plate)).to_list()
+  lookalikes.any(((other_id, other)) => other_id != id and other.clashes_with(listed))
+}
+
 pub State is saved_state.Stored {
   fn rules(before: State, after: State, edit tx: Tx) {
     // A new table won't compile until it's listed here.
-    State { accounts, permits } = after
+    State { accounts, permits, listings } = after
 
     accounts_stay = accounts.all_changes(before.accounts, (_, _, account) => account is not none)
     tx.guard_rule("an account is never removed", accounts_stay)
 
     has_account = permits.all_changes(before.permits, ((account, _), _, _) => accounts.has(account))
     tx.guard_rule("a permit belongs to an account", has_account)
+
+    has_owner = listings.all_new_values(before.listings, row => row.account, id => accounts.has(id))
+    tx.guard_rule("a plate belongs to an account", has_owner)
+
+    has_one_owner = listings.all_changes(before.listings, (id, _, row) => {
+      not (row is some(listed) and after.has_clash(id, listed))
+    })
+
+    tx.guard_rule("a plate is on one account at a time", has_one_owner)
   }
 }

@@ -1,0 +1,30 @@
+// These tests break each rule in `State.rules` on purpose. The routes never do, so nothing else
+// would notice if a rule were weakened.
+
+// Returns whether the rules allow this edit, starting from two accounts, of which Acme lists AB123.
+fn is_allowed(make_edit: fn(edit State)) -> Bool {
+  var before = State {}
+  for id in ["acme", "bolt"] { before.accounts.put(id, Account { name: id }) }
+  before.listings.put("1", listed("acme", "AB123"))
+  var after = copy before, tx = saved_state.fake_tx("operator:olga", Moment.epoch())
+  make_edit(edit after)
+  saved_state.run_rules(before, after, edit tx)
+  tx.broken_rule is none
+}
+
+fn listed(account: Str, text: Str) -> Listing {
+  Listing { account, plate: text, from: Moment.epoch() }
+}
+
+test "permits and plates belong to accounts, which are never removed" {
+  march = YearMonth { year: 2027, month: 3 }
+  expect is_allowed(state => state.permits.put(("acme", march), Permit { spaces: 1 }))
+  expect not is_allowed(state => state.permits.put(("nobody", march), Permit { spaces: 1 }))
+  expect not is_allowed(state => state.listings.put("2", listed("nobody", "X1")))
+  expect not is_allowed(state => state.accounts.remove("acme"))
+}
+
+test "a plate is on one account at a time, though its lookalike may be on another" {
+  expect not is_allowed(state => state.listings.put("2", listed("bolt", "AB123")))
+  expect is_allowed(state => state.listings.put("2", listed("bolt", "A8123")))
+}
