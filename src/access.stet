@@ -1,22 +1,42 @@
 // Who is calling, and what they may do.
+import error
 import server/auth
 import server/config
 import server/http
 import server/verbs
+import ./reading { Kind }
 
 // The server library ranks callers by a number, and a higher one includes the lower ones.
+pub const gate_role = 1
 pub const operator_role = 2
 
 // Someone who works for the garage.
 pub type Operator = http.Staff<Text>
 
-pub type Tokens { operators: config.Tokens }
+// A gate or an operator.
+pub type Reporter = verbs.HasRole<Text, gate_role>
+
+pub fn permit_report(reporter: Reporter, kind: Kind) {
+  if not kind.is_from_gate and reporter.caller.role < operator_role {
+    fail error.forbidden("a gate can only report entries and exits")
+  }
+}
+
+pub type Tokens { operators: config.Tokens, gates: config.Tokens }
 
 pub fn Tokens.from_env() -> Tokens {
-  Tokens { operators: config.tokens_from_env("OPERATOR_TOKENS") }
+  Tokens {
+    operators: config.tokens_from_env("OPERATOR_TOKENS"),
+    gates: config.tokens_from_env("GATE_TOKENS"),
+  }
 }
 
 pub fn sign_in(tokens: Tokens, request: http.SignInRequest) -> auth.SignIn<Text> {
+  // Gates come first, so that a token that's in both lists by mistake gets the lesser role.
+  if auth.verify_token(request.bearer(), tokens.gates) is some(proof) {
+    return auth.by_proof_lookup(proof, gate => :found("gate:{gate.id}", gate_role))
+  }
+
   auth.by_proof_lookup(
     auth.verify_token(request.bearer(), tokens.operators),
     operator => :found("operator:{operator.id}", operator_role),

@@ -22,6 +22,15 @@ pub fn Match.account(self) -> Text? {
   }
 }
 
+// The current listings that a reading fits best.
+pub fn Match.listings(self) -> List<Listing> {
+  match self {
+    :exact(listed) => [listed]
+    :approximate(fits) | :ambiguous(fits) => fits
+    :expired(_) | :unmatched => []
+  }
+}
+
 // The cars that a reading counts as evidence about.
 pub fn Match.plates(self) -> List<Text> {
   match self {

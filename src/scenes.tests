@@ -1,11 +1,16 @@
 // Helpers for the tests that run the real server on a simulated network, disk and clock.
 import json
-import server/scenarios { TestClient, as_user }
+import server/scenarios { Reply, TestClient, as_user }
 import ./main
 
 // The clock starts on Monday 2027-03-01, just after 09:00 UTC.
 pub fn with_server(scene: fn()) {
-  scenarios.run(main.main, settings: ["OPERATOR_TOKENS=olga:olga-0123456789abcdef"], scene)
+  settings: [Str] = [
+    "OPERATOR_TOKENS=olga:olga-0123456789abcdef",
+    "GATE_TOKENS=north:north-0123456789abcdef",
+  ]
+
+  scenarios.run(main.main, settings: settings, scene)
 }
 
 pub fn with_token(name: Str, token: Str) -> TestClient {
@@ -13,6 +18,8 @@ pub fn with_token(name: Str, token: Str) -> TestClient {
 }
 
 pub fn operator() -> TestClient { with_token("olga", "olga-0123456789abcdef") }
+
+pub fn gate() -> TestClient { with_token("north", "north-0123456789abcdef") }
 
 // Returns the new account's path.
 pub fn open_account(name: Str) -> Text {
@@ -33,4 +40,11 @@ pub fn list_plate(account: Str, plate: Str, from: Str = "01 00:00", until: Str? 
   var body = json.object().put("plate", plate).put("from", march(from))
   if until is some(end) { body = body.put("until", march(end)) }
   "{account}/plates/{operator().post("{account}/plates", body.finish()).text_at("id")}"
+}
+
+// Sends a reading, from the gate if it's of a kind that gates send.
+pub fn report(kind: Str, plate: Str, at: Str) -> Reply {
+  sender = if kind is "entry" | "exit" { gate() } else { operator() }
+  body = json.object().put("plate", plate).put("kind", kind).put("at", march(at))
+  sender.post("/readings", body.finish())
 }

@@ -5,6 +5,7 @@ import server/saved_state { Tx }
 import server/store
 import ./listing { Listing }
 import ./plate
+import ./reading { Identity, Reading }
 
 pub type AccountName = Text where 1 <= it.char_count() <= 200
 
@@ -25,10 +26,17 @@ pub ListingIndexes is store.Indexes<Text, Listing> {
   }
 }
 
+pub data ReadingIndexes { identity: store.Index<Identity> }
+
+pub ReadingIndexes is store.Indexes<Text, Reading> {
+  fn add_keys(edit self, _id: Text, reading: Reading) { @identity.add_unique(reading.identity()) }
+}
+
 pub type State {
   pub accounts: store.Table<Text, Account> = store.Table(),
   pub permits: store.Table<(Text, YearMonth), Permit> = store.Table(),  // by account and month
   pub listings: store.Table<Text, Listing, store.InMemory, ListingIndexes> = store.Table(),
+  pub readings: store.Table<Text, Reading, store.OnDisk, ReadingIndexes> = store.Table(),
 }
 
 pub State is store.Tables
@@ -37,6 +45,11 @@ pub const database = saved_state.Database<State>.new()
 
 // Fails with 404 if there's no such account.
 pub fn State.account(self, id: Str) -> Account { error.found(@accounts.get(id)) }
+
+// Every listing, past or present, whose plate has this shape.
+pub fn State.lookalikes(self, shape: Str) -> List<Listing> {
+  @listings.all_with_key(it => it.shape, shape).values()
+}
 
 // Whether a listing other than `id` has the same plate for part of the same time.
 pub fn State.has_clash(self, id: Str, listed: Listing) -> Bool {
@@ -47,7 +60,7 @@ pub fn State.has_clash(self, id: Str, listed: Listing) -> Bool {
 pub State is saved_state.Stored {
   fn rules(before: State, after: State, edit tx: Tx) {
     // A new table won't compile until it's listed here.
-    State { accounts, permits, listings } = after
+    State { accounts, permits, listings, readings } = after
 
     accounts_stay = accounts.all_changes(before.accounts, (_, _, account) => account is not none)
     tx.guard_rule("an account is never removed", accounts_stay)
@@ -63,5 +76,8 @@ pub State is saved_state.Stored {
     })
 
     tx.guard_rule("a plate is on one account at a time", has_one_owner)
+
+    readings_stay = readings.all_old_rows(before.readings, _ => false)
+    tx.guard_rule("a reading is kept as it was sent", readings_stay)
   }
 }

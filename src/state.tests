@@ -1,11 +1,14 @@
 // These tests break each rule in `State.rules` on purpose. The routes never do, so nothing else
 // would notice if a rule were weakened.
+import ./reading { CameraText }
 
-// Returns whether the rules allow this edit, starting from two accounts, of which Acme lists AB123.
+// Returns whether the rules allow this edit, starting from two accounts, of which Acme lists AB123,
+// and one reading.
 fn is_allowed(make_edit: fn(edit State)) -> Bool {
   var before = State {}
   for id in ["acme", "bolt"] { before.accounts.put(id, Account { name: id }) }
   before.listings.put("1", listed("acme", "AB123"))
+  before.readings.put("1", entry_of("AB123"))
   var after = copy before, tx = saved_state.fake_tx("operator:olga", Moment.epoch())
   make_edit(edit after)
   saved_state.run_rules(before, after, edit tx)
@@ -14,6 +17,10 @@ fn is_allowed(make_edit: fn(edit State)) -> Bool {
 
 fn listed(account: Str, text: Str) -> Listing {
   Listing { account, plate: text, from: Moment.epoch() }
+}
+
+fn entry_of(text: CameraText) -> Reading {
+  Reading { text, kind: :entry, at: Moment.epoch(), source: "gate:north" }
 }
 
 test "permits and plates belong to accounts, which are never removed" {
@@ -27,4 +34,10 @@ test "permits and plates belong to accounts, which are never removed" {
 test "a plate is on one account at a time, though its lookalike may be on another" {
   expect not is_allowed(state => state.listings.put("2", listed("bolt", "AB123")))
   expect is_allowed(state => state.listings.put("2", listed("bolt", "A8123")))
+}
+
+test "a reading is kept as it was sent" {
+  expect is_allowed(state => state.readings.put("2", entry_of("X1")))
+  expect not is_allowed(state => state.readings.put("1", entry_of("X1")))
+  expect not is_allowed(state => state.readings.remove("1"))
 }

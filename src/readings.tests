@@ -1,0 +1,61 @@
+import tasks
+import server/scenarios { anonymous }
+import server/scenarios_disk { disk_store_rows }
+import ./scenes { gate, list_plate, open_account, operator, report, with_server }
+
+with scenarios
+
+test "a gate is told how its reading matched" {
+  with_server(() => {
+    (acme, bolt) = (open_account("Acme"), open_account("Bolt"))
+    _ = list_plate(acme, "ABO123")
+    near = report("entry", "a8o-123", "01 08:00")
+    expect near.status() == 201 and near.text_at("outcome") == "approximate"
+    expect "/accounts/{near.text_at("account")}" == acme
+    expect near.text_at("plate") == "a8o-123" and near.text_at("source") == "gate:north"
+    expect report("entry", "", "01 08:01").text_at("outcome") == "unmatched"
+
+    // A backdated listing changes how the earlier reading matches.
+    _ = list_plate(bolt, "AB0123")
+    later = operator().get("/readings/{near.text_at("id")}")
+    expect later.text_at("outcome") == "ambiguous" and later.json_at("account") == "null"
+    expect later.int_at("fits.size") == 2
+    expect "/accounts/{report("exit", "AB0123", "01 08:02").text_at("account")}" == bolt
+  })
+}
+
+test "a gate reports only entries and exits, and none from the future" {
+  with_server(() => {
+    body = `{"plate":"X1","kind":"absent","at":"2027-03-01T08:00:00Z"}`
+    expect anonymous().post("/readings", body).status() == 401
+    expect gate().post("/readings", body).status() == 403
+    expect operator().post("/readings", body).status() == 201
+    expect gate().get("/accounts").status() == 403
+
+    expect report("entry", "X1", "01 09:04").status() == 201
+    expect report("entry", "X1", "01 09:07").text_at("field") == "at"
+  })
+}
+
+test "a reading that's sent three times at once is saved once" {
+  with_server(() => {
+    replies = simulate(only: [], () => tasks.map_index(3, _ => report("entry", "X1", "01 08:00")))
+    expect replies.map(reply => reply.status()).sorted() == [200, 200, 201]
+    expect replies.all(reply => reply.text_at("id") == replies[0].text_at("id"))
+  })
+}
+
+// This runs many times, with a crash, a power loss or a disk fault at each write in turn.
+test "whatever fails, an acknowledged reading is kept and a retry doesn't save it twice" {
+  with_server(() => {
+    replies = simulate(() => tasks.map_index(3, i => report("entry", "X{i}", "01 08:00")))
+    for i, reply in replies {
+      retry = report("entry", "X{i}", "01 08:00")
+      if reply.end is :status(201) {
+        expect retry.status() == 200 and retry.text_at("id") == reply.text_at("id")
+      }
+    }
+
+    expect disk_store_rows("readings").size == 3
+  })
+}
