@@ -35,7 +35,7 @@ fn list(viewer: Viewer, request: Request, wanted: paging.Wanted) -> Page<Listing
 }
 
 fn add(operator: Operator, request: Request, account: Str, new: NewListing) -> Response {
-  typed = error.check_field("plate", plate.parse(new.plate), "must be 1 to 16 letters and digits")
+  typed = plate.from_request(new.plate)
   database.write(request, operator, (state, tx) => {
     _ = state.account(account)
     id = tx.new_id()

@@ -10,6 +10,7 @@ import server/saved_state
 import server/saved_state_disk
 import ./access
 import ./accounts
+import ./calendar { Calendar }
 import ./listings
 import ./permits
 import ./readings
@@ -28,11 +29,12 @@ pub fn main() {
   host = settings.host("HOST") else "127.0.0.1"
   port = settings.port("PORT") else 8080
   tokens = access.Tokens.from_env()
+  garage = Calendar.from_env()
   http_config = http.Config { max_body: 65_536, staff_role: access.operator_role }
 
   // Check the settings first, since opening the data may upgrade it, and that can't be undone.
   http_config.validate(host)
-  with saved_state.Store = saved_state_disk.open(database) {
+  with settings.Given = settings.give(garage), saved_state.Store = saved_state_disk.open(database) {
     cores.each(config.core_count(port), _ => {
       http.serve(
         host,

@@ -1,4 +1,5 @@
 // How plates are spelled, and which of them a camera may take for each other.
+import error
 import unicode
 
 const max_characters = 16
@@ -22,7 +23,7 @@ test normalize {
 
 // Reads a plate that a person typed. A camera's text only gets `normalize`, since it's kept
 // however bad it is.
-pub fn parse(text: Str) -> Text? {
+fn parse(text: Str) -> Text? {
   plate = normalize(text)
   is_valid = 1 <= plate.char_count() <= max_characters
     and plate.char_list().all(c => c.is_digit() or unicode.is_letter(c))
@@ -35,6 +36,11 @@ test parse {
   "--"                => none
   "ABCDEFGH12345678"  => some("ABCDEFGH12345678")
   "ABCDEFGH123456789" => none
+}
+
+// Reads a request's "plate" field, or fails with 400.
+pub fn from_request(text: Str) -> Text {
+  error.check_field("plate", parse(text), "must be 1 to 16 letters and digits")
 }
 
 table lookalike_digit(c: Char) -> Char? {

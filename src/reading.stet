@@ -18,17 +18,35 @@ pub table Kind | rank: Int | is_from_gate: Bool {
 // What the camera made of the plate, which may be nothing at all.
 pub type CameraText = Text where it.size <= 100
 
-// `source` is the id of the gate or the operator who sent it.
-pub data Reading { text: CameraText, kind: Kind, at: Moment, source: Text }
+// An operator's word on what the plate really was. With no plate, it dismisses the reading.
+pub data Correction { plate: Text?, by: Text, at: Moment }
 
-// The plate that the reading names, in its normal spelling.
-pub fn Reading.plate(self) -> Text { plate.normalize(@text) }
+// `source` is the id of the gate or the operator who sent it.
+pub data Reading {
+  text: CameraText,
+  kind: Kind,
+  at: Moment,
+  source: Text,
+  correction: Correction? = none,
+}
+
+// The plate that the reading now names, in its normal spelling. It's none if it was dismissed.
+pub fn Reading.plate(self) -> Text? {
+  if @correction is some(corrected) { corrected.plate } else { plate.normalize(@text) }
+}
+
+pub fn Reading.shape(self) -> Text? { plate.shape(try @plate()) }
 
 pub fn Reading.match_in(self, listings: [Listing]) -> Match {
-  matching.match_reading(@plate(), @at, listings)
+  text = @plate() else return :unmatched
+
+  // Matching a correction loosely would leave no way to say that it was a stranger's lookalike.
+  if @correction is not none { return matching.match_exactly(text, @at, listings) }
+  matching.match_reading(text, @at, listings)
 }
 
 // Two reports with the same identity are one reading, sent twice.
+// The time comes first, so this also lists readings in order.
 pub type Identity = (Moment, Text, Text, Text)
 
 pub fn Reading.identity(self) -> Identity { (@at, @source, @kind.name, @text) }

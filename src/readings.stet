@@ -1,12 +1,15 @@
 // The routes for plate readings.
 import error
 import json { Json }
+import time { YearMonth }
 import server/http { Request, Response }
 import server/verbs { Verbs }
 import ./access { Operator, Reporter }
+import ./calendar
 import ./matching { Match }
+import ./paging { Page, PageSize }
 import ./plate
-import ./reading { CameraText, Kind, Reading }
+import ./reading { CameraText, Correction, Kind, Reading }
 import ./state { State, database }
 
 // How far ahead of the server's clock a gate's may be.
@@ -15,12 +18,15 @@ const max_clock_lead = 5m
 pub fn add_routes(edit router: http.Router<Text>) {
   // A gate may hang up without waiting for the reply, and its reading still has to be saved.
   router.with(http.Options { slow: :finish }, group => group.write("POST /readings", record))
+  router.read("GET /readings", list)
   router.read("GET /readings/:id", show)
+  router.write("PUT /readings/:id/plate", correct)
+  router.write("DELETE /readings/:id/plate", dismiss)
 }
 
 data NewReading is Json { plate: CameraText, kind: Kind, at: Moment }
 
-type Outcome = exact | approximate | ambiguous | expired | unmatched
+type Outcome = exact | approximate | ambiguous | expired | unmatched | dismissed
 data Candidate { account: Text, plate: Text }
 
 data ReadingView {
@@ -29,6 +35,7 @@ data ReadingView {
   kind: Kind,
   at: Moment,
   source: Text,
+  correction: Correction?,
   outcome: Outcome,
   account: Text?,
   fits: List<Candidate>,
@@ -47,14 +54,19 @@ fn outcome_of(found: Match) -> Outcome {
 }
 
 fn view(state: State, id: Str, reading: Reading) -> ReadingView {
-  found = reading.match_in(state.lookalikes(plate.shape(reading.plate())))
+  found = match reading.shape() {
+    some(shape) => reading.match_in(state.lookalikes(shape))
+    none => Match.unmatched
+  }
+
   ReadingView {
     id,
     plate: reading.text,
     kind: reading.kind,
     at: reading.at,
     source: reading.source,
-    outcome: outcome_of(found),
+    correction: reading.correction,
+    outcome: if reading.plate() is none { :dismissed } else { outcome_of(found) },
     account: found.account(),
     fits: found.listings()
       .map(listed => Candidate { account: listed.account, plate: listed.plate }),
@@ -81,4 +93,42 @@ fn record(reporter: Reporter, request: Request, new: NewReading) -> Response {
 
 fn show(_: Operator, request: Request, id: Str) -> ReadingView {
   database.read(request, state => view(state, id, error.found(state.readings.get(id))))
+}
+
+data Search is http.Query {
+  month: YearMonth,
+  outcome: Outcome?,
+  cursor: Text = "",
+  limit: PageSize = paging.default_size,
+}
+
+// A search needs a month, since outcomes aren't stored and it has to match each reading.
+fn list(_: Operator, request: Request, search: Search) -> Page<ReadingView> {
+  month = calendar.garage().month(search.month)
+  database.read(request, state => {
+    rows = state.readings.all_by(it => it.identity).from(month.from).before(month.until)
+    paging.reply(rows.page(search.cursor, search.limit, (id, reading) => {
+      shown = view(state, id, reading)
+      if search.outcome is none or search.outcome == shown.outcome { some(shown) } else { none }
+    }))
+  })
+}
+
+data TruePlate is Json { plate: Text }
+
+fn correct(operator: Operator, request: Request, id: Str, body: TruePlate) -> Response {
+  save_correction(operator, request, id, plate.from_request(body.plate))
+}
+
+fn dismiss(operator: Operator, request: Request, id: Str) -> Response {
+  save_correction(operator, request, id, none)
+}
+
+fn save_correction(operator: Operator, request: Request, id: Str, typed: Text?) -> Response {
+  database.write(request, operator, (state, tx) => {
+    correction = Correction { plate: typed, by: tx.user_id, at: tx.now }
+    reading = Reading { ..error.found(state.readings.get(id)), correction }
+    state.readings.put(id, reading)
+    http.json_of(200, view(state, id, reading))
+  })
 }

@@ -59,3 +59,38 @@ test "whatever fails, an acknowledged reading is kept and a retry doesn't save i
     expect disk_store_rows("readings").size == 3
   })
 }
+
+test "an operator finds an ambiguous reading, and says whose it was" {
+  with_server(() => {
+    (acme, bolt) = (open_account("Acme"), open_account("Bolt"))
+    _ = (list_plate(acme, "ABO123"), list_plate(bolt, "AB0123"))
+    id = report("entry", "ABD123", "01 08:30").text_at("id")
+    _ = report("entry", "ABO123", "01 08:00")
+    expect operator().get("/readings?month=2027-03").text_at("items.1.id") == id
+    expect operator().get("/readings?month=2027-02").int_at("items.size") == 0
+
+    queue = "/readings?month=2027-03&outcome=ambiguous"
+    expect operator().get(queue).text_at("items.0.id") == id
+    expect gate().put("/readings/{id}/plate", `{"plate":"AB0123"}`).status() == 403
+    corrected = operator().put("/readings/{id}/plate", `{"plate":"ab 0123"}`)
+    expect "/accounts/{corrected.text_at("account")}" == bolt
+    expect corrected.text_at("plate") == "ABD123"
+    expect corrected.text_at("correction.by") == "operator:olga"
+    expect operator().get(queue).int_at("items.size") == 0
+
+    // The gate's repeat doesn't undo that.
+    expect report("entry", "ABD123", "01 08:30").body == corrected.body
+  })
+}
+
+test "a stranger's lookalike or a false reading can be taken off an account" {
+  with_server(() => {
+    _ = list_plate(open_account("Acme"), "ABO123")
+    path = "/readings/{report("entry", "AB0123", "01 08:00").text_at("id")}/plate"
+    expect operator().put(path, `{"plate":"AB0123"}`).text_at("outcome") == "unmatched"
+    expect operator().delete(path).text_at("outcome") == "dismissed"
+    expect operator().put(path, `{"plate":"ABO123"}`).text_at("outcome") == "exact"
+    expect operator().put(path, `{"plate":""}`).status() == 400
+    expect operator().delete("/readings/nothing/plate").status() == 404
+  })
+}

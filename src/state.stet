@@ -77,7 +77,10 @@ pub State is saved_state.Stored {
 
     tx.guard_rule("a plate is on one account at a time", has_one_owner)
 
-    readings_stay = readings.all_old_rows(before.readings, _ => false)
+    readings_stay = readings.all_changes(before.readings, (_, was, now) => {
+      was is none or was?.identity() == now?.identity()
+    })
+
     tx.guard_rule("a reading is kept as it was sent", readings_stay)
   }
 }
