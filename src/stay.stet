@@ -1,0 +1,98 @@
+// Works out when cars were inside, from their readings.
+import ./listing { Listing }
+import ./matching { Match }
+import ./reading { Reading }
+
+// With no word of a car for longer than this, we stop presuming that it's still inside. It allows
+// for a weekend.
+const presumed_inside_for = 72h
+
+// `missed` is an exit that no gate reported. It holds the time by which the car had gone.
+pub type End = open | exited(Moment) | missed(Moment)
+
+pub fn End.time(self) -> Moment? {
+  match self {
+    :open => none
+    :exited(at) | :missed(at) => at
+  }
+}
+
+// A stay belongs to the account that listed the plate when it began. `may_have_left` is the time of
+// the first exit that fit both this car and another account's. `readings` are its evidence, by id.
+pub data Stay {
+  account: Text,
+  plate: Text,
+  since: Moment,
+  last_seen: Moment,
+  may_have_left: Moment? = none,
+  end: End = :open,
+  readings: List<Text>,
+} where since <= last_seen <= (end.time() else last_seen)
+
+pub type DoubtCause = missed_exit | ambiguous_exit | no_recent_sighting
+pub data Doubt { from: Moment, cause: DoubtCause }
+
+// The time after which we can't tell whether the car was inside, if there's one.
+pub fn Stay.doubt(self, now: Moment) -> Doubt? {
+  cause: DoubtCause? = match @end {
+    :missed(_) => :missed_exit
+    :open if now - @last_seen > presumed_inside_for => :no_recent_sighting
+    :open | :exited(_) => none
+  }
+
+  if @may_have_left is some(at) and (cause is none or at < @last_seen) {
+    return Doubt { from: at, cause: :ambiguous_exit }
+  }
+
+  Doubt { from: @last_seen, cause: try cause }
+}
+
+// Follows the cars whose plates have one shape. Give it their readings in order.
+pub type Tracker { pub readonly inside: List<Stay> = [], ended: List<Stay> = [] }
+
+pub fn Tracker.stays(take self) -> List<Stay> { @ended + @inside }
+
+pub fn Tracker.follow(edit self, id: Str, reading: Reading, listings: [Listing]) {
+  found = reading.match_in(listings)
+  if found is :ambiguous(fits) and reading.kind is :exit {
+    for edit stay in @inside {
+      if stay.may_have_left is none and fits.any(listed => listed.plate == stay.plate) {
+        stay.may_have_left = reading.at
+        stay.readings.push(id)
+      }
+    }
+  }
+
+  plate = @likeliest_plate(found, reading) else return
+  if @inside.find_where(stay => stay.plate == plate) is some(position) {
+    @inside[position].readings.push(id)
+    match reading.kind {
+      :seen => {
+        @inside[position].last_seen = reading.at
+        return
+      }
+      :exit => @close(position, :exited(reading.at))
+      :entry | :absent => @close(position, :missed(reading.at))
+    }
+  }
+
+  // A car that's seen without having entered has been inside at least since then.
+  if reading.kind is :entry | :seen and found.account() is some(account) {
+    @inside.push(Stay { account, plate, since: reading.at, last_seen: reading.at, readings: [id] })
+  }
+}
+
+// A reading may fit several cars of one account. An entry is then taken for one that's outside, and
+// anything else for one that's inside.
+fn Tracker.likeliest_plate(self, found: Match, reading: Reading) -> Text? {
+  plates = found.plates()
+  should_be_inside = reading.kind is not :entry
+  plates.first_where(plate => @inside.any(stay => stay.plate == plate) == should_be_inside)
+    else plates.first()
+}
+
+fn Tracker.close(edit self, position: Int, end: End) {
+  var stay = @inside.remove(position)
+  stay.end = end
+  @ended.push(stay)
+}

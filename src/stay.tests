@@ -1,0 +1,87 @@
+import ./reading { Kind }
+
+fn hour(n: Int) -> Moment { Moment.from_seconds(n * 3600) }
+
+fn own(account: Str, text: Str) -> Listing { Listing { account, plate: text, from: hour(0) } }
+
+// Each reading's id is its position.
+fn track(listings: [Listing], readings: [(Int, Kind, Str)]) -> List<Stay> {
+  var tracker = Tracker {}
+  for id, (at, kind, text) in readings {
+    tracker.follow("{id}", Reading { text, kind, at: hour(at), source: "gate:north" }, listings)
+  }
+
+  tracker.stays()
+}
+
+test "an entry and an exit make a stay, even if one is misread" {
+  [stay] = track([own("acme", "AB1")], [(8, :entry, "AB1"), (17, :exit, "A8I")]) else panic("one")
+  expect stay.account == "acme" and stay.since == hour(8) and stay.end == :exited(hour(17))
+  expect stay.doubt(hour(1000)) is none and stay.readings == ["0", "1"]
+}
+
+test "a second entry or an absence shows a missed exit, some time after the last sighting" {
+  evidence = each(Kind.entry, :absent)
+  stays = track([own("acme", "X")], [(8, :entry, "X"), (10, :seen, "X"), (30, evidence, "X")])
+  expect stays[0].end == :missed(hour(30))
+  expect stays[0].doubt(hour(31)) == Doubt { from: hour(10), cause: :missed_exit }
+  expect stays.size == if evidence is :entry { 2 } else { 1 }
+}
+
+test "after a missed entry, a sighting starts a stay, and an exit doesn't" {
+  stays = track([own("acme", "X")], [(7, :exit, "X"), (8, :absent, "X"), (9, :seen, "X")])
+  expect stays.size == 1 and stays[0].since == hour(9) and stays[0].end is :open
+}
+
+test "a car is presumed to be inside for 72 hours after it was last seen" {
+  stay = track([own("acme", "X")], [(8, :entry, "X"), (10, :seen, "X")])[0]
+  expect stay.doubt(hour(82)) is none
+  expect stay.doubt(hour(83)) == Doubt { from: hour(10), cause: :no_recent_sighting }
+}
+
+test "an ambiguous reading starts and ends no stay, but an ambiguous exit raises a doubt" {
+  cars = [own("acme", "XO"), own("bolt", "X0")]
+  stays = track(cars, [(8, :entry, "XO"), (9, :exit, "XD"), (20, :entry, "XD"), (21, :exit, "XO")])
+  expect stays.size == 1 and stays[0].end == :exited(hour(21))
+  expect stays[0].doubt(hour(22)) == Doubt { from: hour(9), cause: :ambiguous_exit }
+}
+
+test "a reading that fits two of an account's cars goes to the one that it makes sense for" {
+  cars = [own("acme", "XO"), own("acme", "X0")]
+  (first, second) = each(("XO", "X0"), ("X0", "XO"))
+  stays =
+    track(cars, [(8, :entry, first), (9, :entry, "XD"), (10, :exit, first), (11, :exit, "XD")])
+  expect stays.map(stay => "{stay.plate} {stay.readings.join(",")}")
+    == ["{first} 0,2", "{second} 1,3"]
+}
+
+test "a rental that overstays can leave, and its next driver isn't the account's" {
+  rental = [Listing { ..own("acme", "R1"), until: hour(10) }]
+  expect track(rental, [(8, :entry, "R1"), (12, :exit, "RI")])[0].end == :exited(hour(12))
+
+  stays = track(rental, [(8, :entry, "R1"), (50, :entry, "R1"), (52, :exit, "R1")])
+  expect stays.size == 1 and stays[0].end == :missed(hour(50))
+}
+
+type Spelling = xo | x0 | xd
+
+test "whatever is read, a car is never in two stays at once" (steps: List<(Kind, Spelling, Bool)>) {
+  var readings = List<(Int, Kind, Str)>(), at = 0
+  for (kind, spelling, is_later) in steps {
+    at += Int(is_later)
+    readings.push((at, kind, spelling.name))
+  }
+
+  cars = [
+    own("acme", "XO"),
+    Listing { ..own("acme", "X0"), until: hour(3) },
+    Listing { ..own("bolt", "X0"), from: hour(5) },
+  ]
+
+  stays = track(cars, readings)
+  for i, stay in stays {
+    for later in stays[i + 1..].filter(other => other.plate == stay.plate) {
+      expect stay.end.time() is some(end) and end <= later.since
+    }
+  }
+}
