@@ -26,10 +26,20 @@ pub ListingIndexes is store.Indexes<Text, Listing> {
   }
 }
 
-pub data ReadingIndexes { identity: store.Index<Identity> }
+// `shape` has a shape's readings in the order that they're replayed, which mustn't depend on the
+// order that they arrived in.
+pub data ReadingIndexes {
+  identity: store.Index<Identity>,
+  shape: store.Index<(Text, Moment, Int, Text, Text)>,
+}
 
 pub ReadingIndexes is store.Indexes<Text, Reading> {
-  fn add_keys(edit self, _id: Text, reading: Reading) { @identity.add_unique(reading.identity()) }
+  fn add_keys(edit self, _id: Text, reading: Reading) {
+    @identity.add_unique(reading.identity())
+    if reading.shape() is some(shape) {
+      @shape.add((shape, reading.at, reading.kind.rank, reading.text, reading.source))
+    }
+  }
 }
 
 pub type State {
@@ -45,6 +55,10 @@ pub const database = saved_state.Database<State>.new()
 
 // Fails with 404 if there's no such account.
 pub fn State.account(self, id: Str) -> Account { error.found(@accounts.get(id)) }
+
+pub fn State.listings_of(self, account: Str) -> List<Listing> {
+  @listings.all_with_key(it => it.account, account).values()
+}
 
 // Every listing, past or present, whose plate has this shape.
 pub fn State.lookalikes(self, shape: Str) -> List<Listing> {

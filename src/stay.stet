@@ -50,6 +50,8 @@ pub fn Stay.doubt(self, now: Moment) -> Doubt? {
 // Follows the cars whose plates have one shape. Give it their readings in order.
 pub type Tracker { pub readonly inside: List<Stay> = [], ended: List<Stay> = [] }
 
+pub fn Tracker.new() -> Tracker { Tracker {} }
+
 pub fn Tracker.stays(take self) -> List<Stay> { @ended + @inside }
 
 pub fn Tracker.follow(edit self, id: Str, reading: Reading, listings: [Listing]) {

@@ -6,7 +6,7 @@ fn own(account: Str, text: Str) -> Listing { Listing { account, plate: text, fro
 
 // Each reading's id is its position.
 fn track(listings: [Listing], readings: [(Int, Kind, Str)]) -> List<Stay> {
-  var tracker = Tracker {}
+  var tracker = Tracker()
   for id, (at, kind, text) in readings {
     tracker.follow("{id}", Reading { text, kind, at: hour(at), source: "gate:north" }, listings)
   }

@@ -1,0 +1,54 @@
+// Finds an account's stays in the stored readings. Stays aren't stored, so a late reading, a
+// correction or a backdated plate needs nothing to be redone.
+import ./listing { Listing }
+import ./plate
+import ./state { State }
+import ./stay { Stay, Tracker }
+
+// Returns the account's stays that reach into the period, in the order that the cars came in.
+pub fn stays(state: State, account: Str, from: Moment, until: Moment) -> List<Stay> {
+  shapes = Set.of(state.listings_of(account).map(listed => plate.shape(listed.plate)))
+  var found = List<Stay>()
+  for shape in shapes { found.append(replay(state, shape, from, until)) }
+  found.retain(stay => {
+    stay.account == account and stay.since < until and (stay.end.time() else until) > from
+  })
+
+  found.sort_by(stay => (stay.since, stay.plate[..]))
+  found
+}
+
+fn replay(state: State, shape: Str, from: Moment, until: Moment) -> List<Stay> {
+  listings = state.lookalikes(shape)
+  start = replay_start(state, shape, listings, from)
+  var tracker = Tracker()
+  for row in state.readings.all_by(it => it.shape).under(shape).from((shape, start)) {
+    reading = row.value()
+
+    // How a stay ends decides its earlier minutes, so this may have to go past the period.
+    if reading.at >= until and tracker.inside.all(stay => stay.since >= until) { break }
+    tracker.follow(row.key(), reading, listings)
+  }
+
+  tracker.stays()
+}
+
+// Returns a time from which a replay finds the same stays, for `from` onward, as one of all the
+// readings would.
+fn replay_start(state: State, shape: Str, listings: [Listing], from: Moment) -> Moment {
+  first = listings.min_by(listed => listed.from) else panic("the shape came from a listing")
+
+  // Which of several lookalikes a reading is taken for can depend on any earlier reading.
+  if listings.any(listed => listed.plate != first.plate) { return first.from }
+
+  // One car's entry, exit or absence settles where it is, whatever came before.
+  earlier = state.readings.all_by(it => it.shape).under(shape).from((shape, first.from))
+  for row in earlier.before((shape, from)).reversed() {
+    reading = row.value()
+    if reading.kind is not :seen and reading.match_in(listings) is not :unmatched {
+      return reading.at
+    }
+  }
+
+  first.from
+}

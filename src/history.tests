@@ -1,0 +1,57 @@
+import ./reading { Correction, Kind, Reading }
+
+type Hour = Int where 0 <= it <= 12
+type Spelling = xo | x0 | xd | y
+data Report { at: Hour, kind: Kind, spelling: Spelling, is_corrected: Bool }
+
+fn hour(n: Int) -> Moment { Moment.from_seconds(n * 3600) }
+
+fn Report.reading(self) -> Reading {
+  text = plate.normalize(@spelling.name)
+  correction = Correction { plate: text, by: "operator:olga", at: hour(99) }
+  sent = Reading { text, kind: @kind, at: hour(@at), source: "gate:north" }
+  if @is_corrected { Reading { ..sent, correction } } else { sent }
+}
+
+// XO is a rental that passes from Acme to Bolt.
+fn garage(lookalike_owner: Str?) -> List<Listing> {
+  var listings: List<Listing> = [
+    Listing { account: "acme", plate: "XO", from: hour(1), until: hour(6) },
+    Listing { account: "bolt", plate: "XO", from: hour(8) },
+    Listing { account: "acme", plate: "Y", from: hour(0) },
+  ]
+
+  if lookalike_owner is some(account) {
+    listings.push(Listing { account, plate: "X0", from: hour(2) })
+  }
+
+  listings
+}
+
+test "readings that arrive in any order give the stays of one whole replay" (
+  reports: List<Report>,
+  from: Hour,
+  length: Hour,
+) {
+  listings = garage(each(none, some("acme"), some("bolt")))
+  var state = State {}, sent = List<(Text, Reading)>()
+  for id, listed in listings { state.listings.put("{id}", listed) }
+  for id, report in reports {
+    if state.readings.has_conflict("{id}", report.reading()) { continue }
+    state.readings.put("{id}", report.reading())
+    sent.push(("{id}", report.reading()))
+  }
+
+  var tracker = Tracker()
+  sent.sort_by(((_, reading)) => (reading.at, reading.kind.rank, reading.text[..]))
+  for (id, reading) in sent { tracker.follow(id, reading, listings) }
+
+  (start, stop) = (hour(from), hour(from + length + 1))
+  expected = tracker.stays().filter(stay => {
+    is_over = stay.end.time() is some(end) and end <= start
+    stay.account == "acme" and stay.since < stop and not is_over
+  })
+
+  expect stays(state, "acme", start, stop)
+    == expected.sorted_by(stay => (stay.since, stay.plate[..]))
+}
