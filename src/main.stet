@@ -15,12 +15,14 @@ import ./listings
 import ./permits
 import ./readings
 import ./state { database }
+import ./statements
 
 fn add_routes(edit router: http.Router<Text>) {
   accounts.add_routes(edit router)
   permits.add_routes(edit router)
   listings.add_routes(edit router)
   readings.add_routes(edit router)
+  statements.add_routes(edit router)
   router.health("/healthz", () => true)
 }
 

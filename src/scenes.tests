@@ -48,3 +48,16 @@ pub fn report(kind: Str, plate: Str, at: Str) -> Reply {
   body = json.object().put("plate", plate).put("kind", kind).put("at", march(at))
   sender.post("/readings", body.finish())
 }
+
+pub fn park(plate: Str, from: Str, until: Str) {
+  expect report("entry", plate, from).status() == 201
+  expect report("exit", plate, until).status() == 201
+}
+
+// Opens an account with two cars, MUM1 and DAD2, and one space in March.
+pub fn family() -> Text {
+  account = open_account("The Parks")
+  sell_permit(account, "2027-03", 1)
+  _ = (list_plate(account, "MUM1"), list_plate(account, "DAD2"))
+  account
+}

@@ -56,6 +56,11 @@ pub const database = saved_state.Database<State>.new()
 // Fails with 404 if there's no such account.
 pub fn State.account(self, id: Str) -> Account { error.found(@accounts.get(id)) }
 
+// An account with no permit for the month has no spaces.
+pub fn State.spaces(self, account: Str, month: YearMonth) -> Int {
+  @permits.get((account, month))?.spaces else 0
+}
+
 pub fn State.listings_of(self, account: Str) -> List<Listing> {
   @listings.all_with_key(it => it.account, account).values()
 }

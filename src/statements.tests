@@ -1,0 +1,115 @@
+import server/scenarios { Reply, day, move_clock, power_loss, start }
+import ./scenes {
+  family, list_plate, open_account, operator, park, report, sell_permit, with_server,
+}
+
+with scenarios
+
+fn statement(account: Str, month: Str = "2027-03") -> Reply {
+  operator().get("{account}/statements/{month}")
+}
+
+// A statement's covered, uncovered and unknown minutes.
+fn totals(account: Str, month: Str = "2027-03") -> List<Int> {
+  reply = statement(account, month)
+  ["covered", "uncovered", "unknown"].map(verdict => reply.int_at("summary.minutes.{verdict}"))
+}
+
+test "the second car is uncovered until the first leaves" {
+  with_server(() => {
+    home = family()
+    park("MUM1", "01 06:00", "01 07:00")
+    park("DAD2", "01 06:30", "01 08:00")
+    power_loss()
+    start([])
+    expect totals(home) == [120, 30, 0]
+
+    shown = statement(home)
+    expect shown.json_at("summary.uncovered_reasons") == `{"permit_full":30}`
+    expect shown.text_at("stays.1.spans.0.reason") == "permit_full"
+    expect shown.text_at("stays.1.spans.1.from") == "2027-03-01T07:00:00.000Z"
+    expect operator().get("/statements/2027-03").json_at("items.0") == shown.json_at("summary")
+    expect statement("/accounts/nobody").status() == 404
+  })
+}
+
+test "a missed exit is repaired by the next entry, and again by the late reading" {
+  with_server(() => {
+    home = family()
+    _ = report("entry", "MUM1", "01 01:00")
+    park("DAD2", "01 03:00", "01 04:00")
+    expect statement(home).json_at("summary.uncovered_reasons") == `{"permit_full":60}`
+
+    park("MUM1", "01 06:00", "01 07:00")
+    expect totals(home) == [60, 0, 360]
+    expect statement(home).json_at("summary.unknown_reasons")
+      == `{"missed_exit":300,"colleague_in_doubt":60}`
+
+    _ = report("exit", "MUM1", "01 03:20")
+    expect totals(home) == [140 + 40 + 60, 20, 0]
+  })
+}
+
+test "an ambiguous entry is charged to neither account until it's corrected" {
+  with_server(() => {
+    (acme, bolt) = (open_account("Acme"), open_account("Bolt"))
+    _ = (list_plate(acme, "ABO123"), list_plate(bolt, "AB0123"))
+    id = report("entry", "ABD123", "01 06:00").text_at("id")
+    _ = report("exit", "AB0123", "01 07:00")
+    expect totals(acme) == [0, 0, 0] and totals(bolt) == [0, 0, 0]
+
+    _ = operator().put("/readings/{id}/plate", `{"plate":"AB0123"}`)
+    expect totals(acme) == [0, 0, 0] and totals(bolt) == [0, 60, 0]
+    _ = operator().delete("/readings/{id}/plate")
+    expect totals(bolt) == [0, 0, 0]
+  })
+}
+
+test "a rental is covered while it's listed, and its next renter pays for their own stay" {
+  with_server(() => {
+    (home, bolt) = (family(), open_account("Bolt"))
+    _ = list_plate(home, "RENT1", until: "01 03:00")
+    _ = list_plate(bolt, "RENT1", from: "01 05:00", until: "02 00:00")
+    park("RENT1", "01 02:00", "01 03:45")
+    park("RENT1", "01 04:00", "01 04:30")
+    park("RENT1", "01 06:00", "01 06:10")
+    expect totals(home) == [60, 45, 0]
+    expect statement(home).json_at("summary.uncovered_reasons") == `{"plate_expired":45}`
+    expect statement(bolt).json_at("summary.uncovered_reasons") == `{"no_permit":10}`
+
+    _ = list_plate(home, "RENT1", from: "01 03:00", until: "01 05:00")
+    expect totals(home) == [135, 0, 0]
+  })
+}
+
+test "a stay over a month's end is split, and each part is under its own month's permit" {
+  with_server(() => {
+    home = family()
+    move_clock(day * 32)
+    _ = report("entry", "MUM1", "31 23:00")
+    expect statement(home).json_at("summary.is_provisional") == "true"
+
+    exit = `{"plate":"MUM1","kind":"exit","at":"2027-04-01T02:30:59+02:00"}`
+    _ = operator().post("/readings", exit)
+    expect totals(home) == [60, 0, 0] and totals(home, "2027-04") == [0, 30, 0]
+    expect statement(home).json_at("summary.is_provisional") == "false"
+
+    sell_permit(home, "2027-04", 1)
+    expect totals(home, "2027-04") == [30, 0, 0]
+    expect totals(home, each("0000-01", "2027-02", "2027-05", "9999-11")) == [0, 0, 0]
+  })
+}
+
+test "a car that never comes back stops counting against its colleagues" {
+  with_server(() => {
+    home = family()
+    _ = report("entry", "MUM1", "01 01:00")
+    park("DAD2", "01 03:00", "01 04:00")
+    move_clock(day * 40)
+    expect totals(home) == [0, 0, 31 * 24 * 60]
+    expect statement(home).text_at("stays.0.spans.0.reason") == "no_recent_sighting"
+
+    _ = report("absent", "MUM1", "01 02:00")
+    expect totals(home) == [60, 0, 60]
+  })
+}
