@@ -19,6 +19,8 @@ pub fn Calendar.month(self, month: YearMonth) -> Month {
   Month { from: @zone.start_of_day(month.first_day()), until: @zone.start_of_day(next.first_day()) }
 }
 
+pub fn Calendar.month_at(self, at: Moment) -> YearMonth { @zone.to_local(at).date.year_month() }
+
 // The calendar that the server was started with.
 pub fn garage() -> Frozen<Calendar> { settings.Given<Calendar>.get() }
 
@@ -27,5 +29,6 @@ test "a month follows the local clock" {
   march = berlin.month(YearMonth { year: 2027, month: 3 })
   expect "{march.from}" == "2027-02-28T23:00:00.000Z"
   expect march.until - march.from == 24h * 31 - 1h
+  expect "{berlin.month_at(march.from)} {berlin.month_at(march.until)}" == "2027-03 2027-04"
   expect berlin.month(YearMonth { year: 9999, month: 12 }) fails error.Error { status: 400, .. }
 }

@@ -12,6 +12,7 @@ import ./access
 import ./accounts
 import ./calendar { Calendar }
 import ./listings
+import ./occupancy
 import ./permits
 import ./readings
 import ./state { database }
@@ -22,6 +23,7 @@ fn add_routes(edit router: http.Router<Text>) {
   permits.add_routes(edit router)
   listings.add_routes(edit router)
   readings.add_routes(edit router)
+  occupancy.add_routes(edit router)
   statements.add_routes(edit router)
   router.health("/healthz", () => true)
 }

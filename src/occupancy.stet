@@ -1,0 +1,57 @@
+// The routes for who is inside now.
+import json { Json }
+import time { YearMonth }
+import server/http { Request }
+import server/verbs { Verbs }
+import ./access { Operator, Viewer }
+import ./calendar
+import ./coverage { Verdict }
+import ./ledger { Period }
+import ./paging { Page }
+import ./state { State, database }
+
+pub fn add_routes(edit router: http.Router<Text>) {
+  router.read("GET /inside", list)
+  router.read("GET /accounts/:account/inside", show)
+}
+
+data Car { plate: Text, since: Moment, last_seen: Moment, status: Verdict, reason: Text? }
+
+// The cars are in the order that they came in, which is their order in the queue for a space.
+data Occupancy is Json { account: Text, name: Text, spaces: Int, cars: List<Car> }
+
+// This leaves out accounts with nobody inside.
+fn list(_: Operator, request: Request, wanted: paging.Wanted) -> Page<Occupancy> {
+  now = Clock.now()
+  month = calendar.garage().month_at(now)
+  database.read(request, state => {
+    paging.reply(state.accounts.all().page(wanted.cursor, wanted.limit, (account, _) => {
+      found = occupancy(state, account, month, now)
+      if found.cars.is_empty() { none } else { some(found) }
+    }))
+  })
+}
+
+fn show(viewer: Viewer, request: Request) -> Occupancy {
+  now = Clock.now()
+  month = calendar.garage().month_at(now)
+  database.read(request, state => occupancy(state, viewer.account, month, now))
+}
+
+// This decides the current minute just as a statement will.
+fn occupancy(state: State, account: Str, month: YearMonth, now: Moment) -> Occupancy {
+  spaces = state.spaces(account, month)
+  this_minute = Period { from: now.round_down(1m), minutes: 1 }
+  cars = ledger.lines(state, account, spaces, this_minute, now).map(line => {
+    status = line.spans[0].status
+    Car {
+      plate: line.stay.plate,
+      since: line.stay.since,
+      last_seen: line.stay.last_seen,
+      status: status.verdict,
+      reason: line.reason(status),
+    }
+  })
+
+  Occupancy { account, name: state.account(account).name, spaces, cars }
+}
