@@ -1,12 +1,15 @@
 // Who is calling, and what they may do.
+import codec
 import error
 import server/auth
 import server/config
 import server/http
 import server/verbs
 import ./reading { Kind }
+import ./state { database }
 
 // The server library ranks callers by a number, and a higher one includes the lower ones.
+const customer_role = 0
 pub const gate_role = 1
 pub const operator_role = 2
 
@@ -37,11 +40,18 @@ pub fn sign_in(tokens: Tokens, request: http.SignInRequest) -> auth.SignIn<Text>
     return auth.by_proof_lookup(proof, gate => :found("gate:{gate.id}", gate_role))
   }
 
-  auth.by_proof_lookup(
-    auth.verify_token(request.bearer(), tokens.operators),
-    operator => :found("operator:{operator.id}", operator_role),
-  )
+  if auth.verify_token(request.bearer(), tokens.operators) is some(proof) {
+    return auth.by_proof_lookup(proof, operator => :found("operator:{operator.id}", operator_role))
+  }
+
+  auth.by_hash(request.bearer(), hash => {
+    state = database.state()
+    (account, _) = state.accounts.find(it => it.key_hash, codec.hex(hash)) else return :unknown
+    :found(customer_id(account), customer_role)
+  })
 }
+
+fn customer_id(account: Str) -> Text { "customer:{account}" }
 
 // Someone who may read the account in the request's path.
 pub check Viewer { pub account: Text }
@@ -49,10 +59,11 @@ pub check Viewer { pub account: Text }
 pub data InAccount { account: Text }
 
 pub Viewer is verbs.Caller<Text> {
-  checks = ["operator"]
-  role = operator_role
+  checks = ["operator or the account's customer"]
   may_write = false
-  fn admit(take _by: http.SignedIn<Text>, given: InAccount, edit _tx: verbs.NoDatabase) -> Viewer {
+  fn admit(take by: http.SignedIn<Text>, given: InAccount, edit _tx: verbs.NoDatabase) -> Viewer {
+    // Someone else's account gets 404, as if it didn't exist.
+    if by.role < operator_role and by.id != customer_id(given.account) { fail error.not_found() }
     Viewer { account: given.account }
   }
 }

@@ -61,3 +61,8 @@ pub fn family() -> Text {
   _ = (list_plate(account, "MUM1"), list_plate(account, "DAD2"))
   account
 }
+
+// Issues the account a key, and returns a client who sends it.
+pub fn customer(account: Str, name: Str) -> TestClient {
+  with_token(name, operator().post("{account}/key", "").text_at("key"))
+}

@@ -9,8 +9,16 @@ import ./reading { Identity, Reading }
 
 pub type AccountName = Text where 1 <= it.char_count() <= 200
 
-// A family or a firm.
-pub data Account { name: AccountName }
+// A family or a firm. `key_hash` is the hash, in hex, of the key with which they read the account.
+pub data Account { name: AccountName, key_hash: Text? = none }
+
+pub data AccountIndexes { key_hash: store.Index<Text> }
+
+pub AccountIndexes is store.Indexes<Text, Account> {
+  fn add_keys(edit self, _id: Text, account: Account) {
+    if account.key_hash is some(hash) { @key_hash.add_unique(hash) }
+  }
+}
 
 pub type Spaces = Int where it >= 1
 
@@ -43,7 +51,7 @@ pub ReadingIndexes is store.Indexes<Text, Reading> {
 }
 
 pub type State {
-  pub accounts: store.Table<Text, Account> = store.Table(),
+  pub accounts: store.Table<Text, Account, store.InMemory, AccountIndexes> = store.Table(),
   pub permits: store.Table<(Text, YearMonth), Permit> = store.Table(),  // by account and month
   pub listings: store.Table<Text, Listing, store.InMemory, ListingIndexes> = store.Table(),
   pub readings: store.Table<Text, Reading, store.OnDisk, ReadingIndexes> = store.Table(),
@@ -77,6 +85,11 @@ pub fn State.has_clash(self, id: Str, listed: Listing) -> Bool {
 }
 
 pub State is saved_state.Stored {
+  // Only customers have keys, and a customer's key only reads.
+  fn check_caller(self, user: saved_state.AppUser, _now: Moment) {
+    if user.key_hash is not none { fail error.forbidden() }
+  }
+
   fn rules(before: State, after: State, edit tx: Tx) {
     // A new table won't compile until it's listed here.
     State { accounts, permits, listings, readings } = after

@@ -1,0 +1,62 @@
+import server/access_test { Customer }
+import server/request_search
+import server/scenarios
+import ./scenes {
+  customer, family, gate, list_plate, open_account, operator, park, report, sell_permit,
+  with_server,
+}
+
+with scenarios
+
+test "a key reads its own account, until it's replaced or revoked" {
+  with_server(() => {
+    (home, acme) = (family(), open_account("Acme"))
+    first = customer(home, "first")
+    for page in ["", "/permits", "/plates", "/inside", "/statements/2027-03"] {
+      expect first.get("{home}{page}").status() == 200
+      expect first.get("{acme}{page}").status() == 404
+      expect gate().get("{home}{page}").status() == 404
+    }
+
+    expect first.put("{home}/permits/2027-03", `{"spaces":9}`).status() == 403
+    second = customer(home, "second")
+    expect first.get(home).status() == 401 and second.get(home).status() == 200
+    expect operator().delete("{home}/key").status() == 204
+    expect second.get(home).status() == 401
+  })
+}
+
+// The next two tests find each route by themselves, and start from these requests.
+fn set_up_customer(name: Str) -> Customer {
+  account = open_account(name)
+  sell_permit(account, "2027-03", 1)
+  _ = list_plate(account, "{name}1")
+  rental = list_plate(account, "{name}2", until: "01 07:30")
+  _ = operator().patch(rental, `{"until":"2027-03-01T08:30:00Z"}`)
+  park("{name}1", "01 06:00", "01 08:00")
+  id = report("entry", "{name}Z", "01 07:00").text_at("id")
+  _ = operator().put("/readings/{id}/plate", "\{\"plate\":\"{name}2\"}")
+  _ = operator().get("{account}/statements/2027-03")
+  Customer {
+    people: [customer(account, name)],
+    staff: [operator(), gate()],
+    staff_only: [
+      "POST PUT PATCH DELETE /*",
+      "/accounts",
+      "/readings/*",
+      "/inside",
+      "/statements/*",
+    ],
+    refused: [(gate(), "/* except /readings /healthz")],
+  }
+}
+
+test "each route keeps customers apart" {
+  set_time_limit(5m)
+  access_test.run(with_server, set_up_customer)
+}
+
+test "no sequence of requests breaks a rule or panics" (seed: request_search.Seed) {
+  set_time_limit(5m)
+  request_search.run(with_server, seed, set_up_customer)
+}
