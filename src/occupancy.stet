@@ -11,7 +11,7 @@ import ./paging { Page }
 import ./state { State, database }
 
 pub fn add_routes(edit router: http.Router<Text>) {
-  router.read("GET /inside", list)
+  router.with(http.Options { slow: :finish }, group => group.read("GET /inside", list))
   router.read("GET /accounts/:account/inside", show)
 }
 

@@ -16,9 +16,12 @@ import ./state { State, database }
 const max_clock_lead = 5m
 
 pub fn add_routes(edit router: http.Router<Text>) {
-  // A gate may hang up without waiting for the reply, and its reading still has to be saved.
-  router.with(http.Options { slow: :finish }, group => group.write("POST /readings", record))
-  router.read("GET /readings", list)
+  // A reading has to be saved even if its gate hangs up, and a search may scan a whole month.
+  router.with(http.Options { slow: :finish }, group => {
+    group.write("POST /readings", record)
+    group.read("GET /readings", list)
+  })
+
   router.read("GET /readings/:id", show)
   router.write("PUT /readings/:id/plate", correct)
   router.write("DELETE /readings/:id/plate", dismiss)

@@ -11,8 +11,11 @@ import ./paging { Page }
 import ./state { State, database }
 
 pub fn add_routes(edit router: http.Router<Text>) {
-  router.read("GET /statements/:month", list)
-  router.read("GET /accounts/:account/statements/:month", show)
+  // A month of a thousand cars takes about a second.
+  router.with(http.Options { slow: :finish }, group => {
+    group.read("GET /statements/:month", list)
+    group.read("GET /accounts/:account/statements/:month", show)
+  })
 }
 
 // `is_provisional` is true while the month or one of its stays hasn't ended.
