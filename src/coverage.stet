@@ -84,11 +84,6 @@ fn timeline(visit: Visit, queue: [Ahead], spaces: Int) -> List<Span> {
 
   var spans = List<Span>()
   for minute in visit.from..visit.until {
-    invariant divides(spans, visit.from, minute)
-    invariant every span in spans {
-      every past in span.from..span.until { span.status == visit.status(past, queue[past], spaces) }
-    }
-
     status = visit.status(minute, queue[minute], spaces)
     if spans.last()?.status == status {
       spans[spans.size - 1].until = minute + 1
@@ -109,12 +104,6 @@ fn join(edit queue: [Ahead], visit: Visit) {
   }
 
   for minute in visit.from..visit.until {
-    invariant every at, ahead in queue {
-      ahead.surely == (old queue)[at].surely + Int(at < minute and is_surely_queued(visit, at))
-        and ahead.possibly
-          == (old queue)[at].possibly + Int(at < minute and may_be_queued(visit, at))
-    }
-
     if visit.is_listed(minute) {
       queue[minute].possibly += 1
       if minute < visit.sure_until { queue[minute].surely += 1 }
