@@ -34,7 +34,11 @@ pub fn main() {
   port = settings.port("PORT") else 8080
   tokens = access.Tokens.from_env()
   garage = Calendar.from_env()
-  http_config = http.Config { max_body: 65_536, staff_role: access.operator_role }
+  http_config = http.Config {
+    max_body: 65_536,
+    staff_role: access.operator_role,
+    logged_params: ["account", "month", "id"],
+  }
 
   // Check the settings first, since opening the data may upgrade it, and that can't be undone.
   http_config.validate(host)
