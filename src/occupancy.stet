@@ -16,6 +16,7 @@ pub fn add_routes(edit router: http.Router<Text>) {
 }
 
 data Car { plate: Text, since: Moment, last_seen: Moment, status: Verdict, reason: Text? }
+Car is Json { writes_null = true }
 
 // The cars are in the order that they came in, which is their order in the queue for a space.
 data Occupancy is Json { account: Text, name: Text, spaces: Int, cars: List<Car> }

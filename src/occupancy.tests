@@ -22,6 +22,7 @@ test "a waiting car is covered as soon as its colleague leaves" {
     everyone = operator().get("/inside")
     expect everyone.int_at("items.size") == 1
     expect everyone.text_at("items.0.cars.1.reason") == "permit_full"
+    expect everyone.json_at("items.0.cars.0.reason") == "null"
 
     _ = report("exit", "MUM1", "01 09:00")
     expect inside(home) == "DAD2 covered"

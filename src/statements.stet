@@ -31,6 +31,8 @@ data Summary is Json {
 }
 
 data SpanView { from: Moment, until: Moment, minutes: Int, status: Verdict, reason: Text? }
+SpanView is Json { writes_null = true }
+
 type Exit = read | missed | not_yet
 
 data StayView {
@@ -42,8 +44,9 @@ data StayView {
   readings: List<Text>,
 }
 
-data Statement { summary: Summary, stays: List<StayView> }
-Statement is Json { writes_null = true }
+StayView is Json { writes_null = true }
+
+data Statement is Json { summary: Summary, stays: List<StayView> }
 
 // The part of the month that has gone by.
 fn elapsed(dates: Month, now: Moment) -> Period {

@@ -27,6 +27,7 @@ test "the second car is uncovered until the first leaves" {
     shown = statement(home)
     expect shown.json_at("summary.uncovered_reasons") == `{"permit_full":30}`
     expect shown.text_at("stays.1.spans.0.reason") == "permit_full"
+    expect shown.json_at("stays.1.spans.1.reason") == "null"
     expect shown.text_at("stays.1.spans.1.from") == "2027-03-01T07:00:00.000Z"
     expect operator().get("/statements/2027-03").json_at("items.0") == shown.json_at("summary")
     expect statement("/accounts/nobody").status() == 404
@@ -108,6 +109,7 @@ test "a car that never comes back stops counting against its colleagues" {
     move_clock(day * 40)
     expect totals(home) == [0, 0, 31 * 24 * 60]
     expect statement(home).text_at("stays.0.spans.0.reason") == "no_recent_sighting"
+    expect statement(home).json_at("stays.0.until") == "null"
 
     _ = report("absent", "MUM1", "01 02:00")
     expect totals(home) == [60, 0, 60]
