@@ -3,6 +3,9 @@
 ## Open questions
 - **What makes a match approximate?** The spec says that gates confuse characters. So a reading fits a plate that differs only by lookalikes, such as 0 and O. One with a character missing, added or otherwise wrong fits nothing, since a looser fit would charge accounts for strangers' cars.
 - **Who pays after a missed exit?** Nobody. The minutes from the last sighting to the evidence that the car had gone are unknown. So are a colleague's minutes that hang on whether the car was still there.
+- **How long is a car with no exit presumed to be inside?** For 72 hours after it was last seen. Until then a colleague may show as uncovered, on a statement that's marked provisional. After that, its minutes since that sighting are unknown until there's an exit, an entry or a check.
+- **What if an exit and the same car's next entry are both missed?** Nothing tells that from one long stay, so it's counted as one, against rule 5. An operator mends it by adding the readings.
+- **Is a month ever closed?** No. A late reading, a correction, or a change to a past listing or permit changes old statements too, even those that aren't provisional. So does changing `TIME_ZONE`.
 - **What does a minute cost?** The spec gives no prices, so a statement has minutes and reasons, and no money.
 
 ## Rules that must always hold
@@ -13,3 +16,19 @@
 5. I'm never charged for a minute when a space of mine was free, or may have been.
 6. A reading that was acknowledged is never lost or counted twice, and one that comes late counts as if it had come on time.
 7. No other customer sees my cars, and only the operator changes my permit.
+
+## Other rules
+- An account has one permit, which all its plates share. Changing a month's spaces changes the whole month.
+- Cars get spaces in the order that they came in, and a tie goes by plate. A car whose plate is listed again during its stay has its old place back.
+- The lookalikes are 0 O D Q, 1 I L, 2 Z, 5 S, 6 G and 8 B. Any number may be confused in one reading. Case, spaces, hyphens and dots are ignored.
+- A plate has 1 to 16 letters and digits. A gate's text may be anything of up to 100 bytes, and is kept even if it matches nothing.
+- A listing includes its `from` and not its `until`. Listing a plate that's already listed for any of that time gets 409.
+- A reading that fits several cars of one account is that account's. An entry goes to the first-listed of them that's outside, and anything else to the first that's inside.
+- A plate whose listing has ended starts no stay, so its driver is an ordinary visitor. Its readings still end a stay that began earlier, and one that spells it exactly isn't charged to a lookalike.
+- A stay belongs to the account that listed the plate when it began. A car that entered before it was listed has no stay until it's seen, or the listing is backdated.
+- An exit with no entry makes no stay. A car that's `seen` with no entry has a stay from then.
+- After an ambiguous exit, the rest of the stay of each car that it fits is unknown, until an operator corrects or dismisses that reading.
+- A corrected reading only matches exactly.
+- A stay has the clock minute that it begins in, and not the one that it ends in. A statement lists only stays with a minute in its month, and stops at the last whole minute.
+- Readings with the same time are taken in the order entry, seen, exit, absent.
+- A reading with the same sender, text, kind and time as an earlier one gets 200 and that reading. One that's over five minutes in the future gets 400.
