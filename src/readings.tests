@@ -1,6 +1,5 @@
 import tasks
 import server/scenarios { anonymous }
-import server/scenarios_disk { disk_store_rows }
 import ./scenes { gate, list_plate, open_account, operator, report, with_server }
 
 with scenarios
@@ -56,7 +55,7 @@ test "whatever fails, an acknowledged reading is kept and a retry doesn't save i
       }
     }
 
-    expect disk_store_rows("readings").size == 3
+    expect operator().get("/readings?month=2027-03").int_at("items.size") == 3
   })
 }
 
