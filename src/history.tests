@@ -55,3 +55,19 @@ test "readings that arrive in any order give the stays of one whole replay" (
   expect stays(state, "acme", start, stop)
     == expected.sorted_by(stay => (stay.since, stay.plate[..]))
 }
+
+test "a stay's end is found, however long after the period it comes" {
+  later = hour(each(3, 300, 30_000, 3_000_000))
+  (kind, end) = each((Kind.exit, stay.End.exited(later)), (:absent, :missed(later)))
+  var state = State {}
+  state.listings.put("1", Listing { account: "acme", plate: "Y", from: hour(0) })
+
+  // It's also seen many times, in case a replay gives up after some number of readings.
+  sighting = Reading { text: "Y", kind: :seen, at: hour(1), source: "operator:olga" }
+  for i in 0..300 {
+    state.readings.put("{i}", Reading { ..sighting, at: hour(1) + 20s * i })
+  }
+
+  state.readings.put("last", Reading { ..sighting, kind, at: later })
+  expect stays(state, "acme", hour(0), hour(2)).map(found => found.end) == [end]
+}

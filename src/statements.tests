@@ -101,6 +101,20 @@ test "a stay over a month's end is split, and each part is under its own month's
   })
 }
 
+test "an exit that comes months later settles the first month's minutes" {
+  with_server(() => {
+    home = family()
+    move_clock(day * 200)
+    _ = report("entry", "MUM1", "31 23:00")
+    expect totals(home) == [0, 0, 60]
+
+    exit = `{"plate":"MUM1","kind":"exit","at":"2027-09-01T00:00:00Z"}`
+    _ = operator().post("/readings", exit)
+    expect totals(home) == [60, 0, 0]
+    expect statement(home).json_at("summary.is_provisional") == "false"
+  })
+}
+
 test "a car that never comes back stops counting against its colleagues" {
   with_server(() => {
     home = family()

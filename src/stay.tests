@@ -46,6 +46,26 @@ test "an ambiguous reading starts and ends no stay, but an ambiguous exit raises
   expect stays[0].doubt(hour(22)) == Doubt { from: hour(9), cause: :ambiguous_exit }
 }
 
+test "a second ambiguous exit doesn't move the doubt later" {
+  cars = [own("acme", "XO"), own("bolt", "X0")]
+  stays = track(cars, [(8, :entry, "XO"), (9, :exit, "XD"), (11, :exit, "XD"), (12, :exit, "XO")])
+  expect stays[0].doubt(hour(13)) == Doubt { from: hour(9), cause: :ambiguous_exit }
+  expect stays[0].readings == ["0", "1", "3"]
+}
+
+test "with an ambiguous exit and no real one, the doubt begins at the earlier cause" {
+  cars = [own("acme", "XO"), own("bolt", "X0")]
+  (last, cause) = each((Kind.absent, DoubtCause.missed_exit), (:exit, :no_recent_sighting))
+
+  // The last reading either shows that the car had gone, or is the other car's.
+  ending = (12, last, if last is :absent { "XO" } else { "X0" })
+  seen_later = track(cars, [(8, :entry, "XO"), (9, :exit, "XD"), (10, :seen, "XO"), ending])
+  expect seen_later[0].doubt(hour(99)) == Doubt { from: hour(9), cause: :ambiguous_exit }
+
+  seen_earlier = track(cars, [(8, :entry, "XO"), (9, :seen, "XO"), (10, :exit, "XD"), ending])
+  expect seen_earlier[0].doubt(hour(99)) == Doubt { from: hour(9), cause }
+}
+
 test "a reading that fits two of an account's cars goes to the one that it makes sense for" {
   cars = [own("acme", "XO"), own("acme", "X0")]
   (first, second) = each(("XO", "X0"), ("X0", "XO"))
