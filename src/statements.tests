@@ -1,3 +1,4 @@
+import json
 import server/scenarios { Reply, day, move_clock, power_loss, start }
 import ./scenes {
   family, list_plate, open_account, operator, park, report, sell_permit, with_server,
@@ -63,6 +64,25 @@ test "an ambiguous entry is charged to neither account until it's corrected" {
     expect totals(acme) == [0, 0, 0] and totals(bolt) == [0, 60, 0]
     _ = operator().delete("/readings/{id}/plate")
     expect totals(bolt) == [0, 0, 0]
+  })
+}
+
+test "nobody pays for a gap that an ambiguous entry may have ended, until it's corrected" {
+  with_server(() => {
+    (home, bolt) = (family(), open_account("Bolt"))
+    _ = (list_plate(home, "ABO123"), list_plate(bolt, "AB0123"))
+    _ = report("entry", "ABO123", "01 01:00")
+    park("DAD2", "01 03:00", "01 04:00")
+    id = report("entry", "ABD123", "01 06:00").text_at("id")
+    _ = report("exit", "ABO123", "01 07:00")
+    expect totals(home) == [0, 0, 420]
+    expect statement(home).json_at("summary.unknown_reasons")
+      == `{"unclear_reading":360,"colleague_in_doubt":60}`
+    expect statement(home).text_at("stays.0.readings.1") == id
+
+    (plate, expected) = each(("ABO123", [60, 0, 360]), ("AB0123", [360, 60, 0]))
+    _ = operator().put("/readings/{id}/plate", json.object().put("plate", plate).finish())
+    expect totals(home) == expected
   })
 }
 

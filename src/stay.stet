@@ -17,19 +17,20 @@ pub fn End.time(self) -> Moment? {
   }
 }
 
-// A stay belongs to the account that listed the plate when it began. `may_have_left` is the time of
-// the first exit that fit both this car and another account's. `readings` are its evidence, by id.
+// A stay belongs to the account that listed the plate when it began. `may_have_left` is the
+// earliest doubt from a reading that fit both this car and another. `readings` are its evidence, by
+// id.
 pub data Stay {
   account: Text,
   plate: Text,
   since: Moment,
   last_seen: Moment,
-  may_have_left: Moment? = none,
+  may_have_left: Doubt? = none,
   end: End = :open,
   readings: List<Text>,
 } where since <= last_seen <= (end.time() else last_seen)
 
-pub type DoubtCause = missed_exit | ambiguous_exit | no_recent_sighting
+pub type DoubtCause = missed_exit | ambiguous_exit | unclear_reading | no_recent_sighting
 pub data Doubt { from: Moment, cause: DoubtCause }
 
 // The time after which we can't tell whether the car was inside, if there's one.
@@ -40,11 +41,18 @@ pub fn Stay.doubt(self, now: Moment) -> Doubt? {
     :open | :exited(_) => none
   }
 
-  if @may_have_left is some(at) and (cause is none or at < @last_seen) {
-    return Doubt { from: at, cause: :ambiguous_exit }
+  if @may_have_left is some(raised) and (cause is none or raised.from < @last_seen) {
+    return raised
   }
 
   Doubt { from: @last_seen, cause: try cause }
+}
+
+// Only the earliest doubt matters, since it lasts for the rest of the stay.
+fn Stay.raise(edit self, doubt: Doubt, id: Str) {
+  if @may_have_left is some(earlier) and earlier.from <= doubt.from { return }
+  @may_have_left = doubt
+  @readings.push(id)
 }
 
 // Follows the cars whose plates have one shape. Give it their readings in order.
@@ -56,18 +64,14 @@ pub fn Tracker.stays(take self) -> List<Stay> { @ended + @inside }
 
 pub fn Tracker.follow(edit self, id: Str, reading: Reading, listings: [Listing]) {
   found = reading.match_in(listings)
-  if found is :ambiguous(fits) and reading.kind is :exit {
-    for edit stay in @inside {
-      if stay.may_have_left is none and fits.any(listed => listed.plate == stay.plate) {
-        stay.may_have_left = reading.at
-        stay.readings.push(id)
-      }
-    }
+  if found is :ambiguous(fits) | :approximate(fits) and fits.size > 1 {
+    @raise_doubts(id, reading, fits, found is :ambiguous(_))
   }
 
   plate = @likeliest_plate(found, reading) else return
   if @inside.find_where(stay => stay.plate == plate) is some(position) {
-    @inside[position].readings.push(id)
+    edit evidence = @inside[position].readings
+    if evidence.last() != id { evidence.push(id) }  // It may have just raised a doubt.
     match reading.kind {
       :seen => {
         @inside[position].last_seen = reading.at
@@ -83,6 +87,23 @@ pub fn Tracker.follow(edit self, id: Str, reading: Reading, listings: [Listing])
     @inside.push(Stay { account, plate, since: reading.at, last_seen: reading.at, readings: [id] })
   }
 }
+
+// A reading that fits several cars may be of any of them, whichever one it's taken for. An entry
+// may be the return of a car that left unread, and a guess between two that are inside may be
+// wrong.
+fn Tracker.raise_doubts(edit self, id: Str, reading: Reading, fits: [Listing], is_ambiguous: Bool) {
+  is_guess = not is_ambiguous and @inside.count(stay => stay.is_among(fits)) > 1
+  for edit stay in @inside {
+    if not stay.is_among(fits) { continue }
+    if reading.kind is :entry or is_guess {
+      stay.raise(Doubt { from: stay.last_seen, cause: :unclear_reading }, id)
+    } else if reading.kind is :exit and is_ambiguous {
+      stay.raise(Doubt { from: reading.at, cause: :ambiguous_exit }, id)
+    }
+  }
+}
+
+fn Stay.is_among(self, fits: [Listing]) -> Bool { fits.any(listed => listed.plate == @plate) }
 
 // A reading may fit several cars of one account. An entry is then taken for one that's outside, and
 // anything else for one that's inside.

@@ -41,9 +41,14 @@ test "a car is presumed to be inside for 72 hours after it was last seen" {
 
 test "an ambiguous reading starts and ends no stay, but an ambiguous exit raises a doubt" {
   cars = [own("acme", "XO"), own("bolt", "X0")]
-  stays = track(cars, [(8, :entry, "XO"), (9, :exit, "XD"), (20, :entry, "XD"), (21, :exit, "XO")])
+  (kind, doubt) = each(
+    (Kind.seen, Doubt { from: hour(9), cause: :ambiguous_exit }),
+    (Kind.entry, Doubt { from: hour(8), cause: :unclear_reading }),
+  )
+
+  stays = track(cars, [(8, :entry, "XO"), (9, :exit, "XD"), (20, kind, "XD"), (21, :exit, "XO")])
   expect stays.size == 1 and stays[0].end == :exited(hour(21))
-  expect stays[0].doubt(hour(22)) == Doubt { from: hour(9), cause: :ambiguous_exit }
+  expect stays[0].doubt(hour(22)) == doubt
 }
 
 test "a second ambiguous exit doesn't move the doubt later" {
@@ -72,7 +77,28 @@ test "a reading that fits two of an account's cars goes to the one that it makes
   stays =
     track(cars, [(8, :entry, first), (9, :entry, "XD"), (10, :exit, first), (11, :exit, "XD")])
   expect stays.map(stay => "{stay.plate} {stay.readings.join(",")}")
-    == ["{first} 0,2", "{second} 1,3"]
+    == ["{first} 0,1,2", "{second} 1,3"]
+}
+
+test "an entry that fits several cars may be the return of one whose exit was missed" {
+  cars = [own("acme", "XO"), own(each("acme", "bolt"), "X0")]
+  stays = track(cars, [(8, :entry, "XO"), (9, :seen, "XO"), (20, :entry, "XD"), (21, :exit, "XO")])
+  expect stays[0].doubt(hour(22)) == Doubt { from: hour(9), cause: :unclear_reading }
+  expect stays[0].readings == ["0", "1", "2", "3"]
+}
+
+// Only X0 ever parks, twice. Its first entry and its last exit are both taken for XO's.
+test "two wrong guesses don't join two visits into one sure stay" {
+  cars = [own("acme", "XO"), own("acme", "X0")]
+  stays = track(cars, [(8, :entry, "XD"), (9, :exit, "X0"), (20, :entry, "X0"), (21, :exit, "XD")])
+  expect stays[0].plate == "XO" and stays[0].readings == ["0", "3"]
+  expect stays[0].doubt(hour(22)) == Doubt { from: hour(8), cause: :unclear_reading }
+}
+
+test "a misread raises no doubt if only one of the account's lookalikes is inside" {
+  cars = [own("acme", "XO"), own("acme", "X0")]
+  stays = track(cars, [(8, :entry, each("XO", "X0", "XD")), (9, :seen, "XD"), (10, :exit, "XD")])
+  expect stays.size == 1 and stays[0].doubt(hour(99)) is none
 }
 
 test "a rental that overstays can leave, and its next driver isn't the account's" {
