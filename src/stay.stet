@@ -89,13 +89,14 @@ pub fn Tracker.follow(edit self, id: Str, reading: Reading, listings: [Listing])
 }
 
 // A reading that fits several cars may be of any of them, whichever one it's taken for. An entry
-// may be the return of a car that left unread, and a guess between two that are inside may be
-// wrong.
+// may be the return of a car that left unread. Anything else is a guess if another of them may be
+// inside, as one that was listed only lately may be, with no stay.
 fn Tracker.raise_doubts(edit self, id: Str, reading: Reading, fits: [Listing], is_ambiguous: Bool) {
-  is_guess = not is_ambiguous and @inside.count(stay => stay.is_among(fits)) > 1
+  has_rivals = @inside.count(stay => stay.is_among(fits)) > 1
   for edit stay in @inside {
     if not stay.is_among(fits) { continue }
-    if reading.kind is :entry or is_guess {
+    is_guess = has_rivals or fits.any(listed => listed.from > stay.last_seen)
+    if reading.kind is :entry or (is_guess and not is_ambiguous) {
       stay.raise(Doubt { from: stay.last_seen, cause: :unclear_reading }, id)
     } else if reading.kind is :exit and is_ambiguous {
       stay.raise(Doubt { from: reading.at, cause: :ambiguous_exit }, id)

@@ -101,6 +101,12 @@ test "a misread raises no doubt if only one of the account's lookalikes is insid
   expect stays.size == 1 and stays[0].doubt(hour(99)) is none
 }
 
+test "a lookalike that came in before it was listed may be the car that's leaving" {
+  cars = [own("acme", "XO"), Listing { ..own("acme", "X0"), from: hour(10) }]
+  stays = track(cars, [(8, :entry, "XO"), (11, :exit, "XD")])
+  expect stays[0].doubt(hour(12)) == Doubt { from: hour(8), cause: :unclear_reading }
+}
+
 test "a rental that overstays can leave, and its next driver isn't the account's" {
   rental = [Listing { ..own("acme", "R1"), until: hour(10) }]
   expect track(rental, [(8, :entry, "R1"), (12, :exit, "RI")])[0].end == :exited(hour(12))
