@@ -10,7 +10,12 @@ pub fn is_period(from: Moment, until: Moment?) -> Bool {
 
 pub fn Listing.has_ended(self, at: Moment) -> Bool { @until is some(end) and end <= at }
 
-pub fn Listing.is_current(self, at: Moment) -> Bool { @from <= at and not @has_ended(at) }
+pub fn Listing.is_current(self, at: Moment) -> Bool {
+  // A listing includes its `from` and not its `until`. The claims on matching rest on this.
+  claim result == if @until is some(end) { @from <= at < end } else { @from <= at }
+
+  @from <= at and not @has_ended(at)
+}
 
 pub fn Listing.clashes_with(self, other: Listing) -> Bool {
   // Listings that don't clash never give a plate two owners at once.

@@ -38,11 +38,41 @@ pub fn Reading.plate(self) -> Text? {
 pub fn Reading.shape(self) -> Text? { plate.shape(try @plate()) }
 
 pub fn Reading.match_in(self, listings: [Listing]) -> Match {
+  // A camera's reading follows the rules of `match_reading`, and a dismissed one matches nothing.
+  claim if @correction is none {
+    result == matching.match_reading(plate.normalize(@text), @at, listings)
+  }
+
+  claim if @correction is some(corrected) and corrected.plate is none { result is :unmatched }
+
+  // A corrected reading matches only exactly, and always does if that plate is listed at the time.
+  claim if @correction is some(corrected) and corrected.plate is some(typed) {
+    match result {
+      :exact(listed) => listings.has(listed) and listed.plate == typed and listed.is_current(@at)
+      :expired(ended) => ended == typed and not is_listed(typed, @at, listings)
+      :unmatched => not is_listed(typed, @at, listings)
+      :approximate(_) | :ambiguous(_) => false
+    }
+  }
+
+  // Whichever car a charged reading is taken for, that account lists it at the time.
+  claim if result.account() is some(charged) {
+    every car in result.plates() {
+      any listed in listings {
+        listed.account == charged and listed.plate == car and listed.is_current(@at)
+      }
+    }
+  }
+
   text = @plate() else return :unmatched
 
   // Matching a correction loosely would leave no way to say that it was a stranger's lookalike.
   if @correction is not none { return matching.match_exactly(text, @at, listings) }
   matching.match_reading(text, @at, listings)
+}
+
+spec fn is_listed(text: Str, at: Moment, listings: [Listing]) -> Bool {
+  any listed in listings { listed.plate == text and listed.is_current(at) }
 }
 
 // Two reports with the same identity are one reading, sent twice.
