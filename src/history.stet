@@ -7,6 +7,15 @@ import ./stay { Stay, Tracker }
 
 // Returns the account's stays that reach into the period, in the order that the cars came in.
 pub fn stays(state: State, account: Str, from: Moment, until: Moment) -> List<Stay> {
+  // An account gets only its own stays, and they're in the order of its queue.
+  claim every one in result { one.account == account }
+  claim every i in 1..result.size { result[i - 1].since <= result[i].since }
+
+  // Each began with a saved reading that's charged to that account.
+  claim every one in result {
+    is_charged(state, one, state.lookalikes(plate.shape(one.plate)))
+  }
+
   shapes = Set.of(state.listings_of(account).map(listed => plate.shape(listed.plate)))
   var found = List<Stay>()
   for shape in shapes { found.append(replay(state, shape, from, until)) }
@@ -19,10 +28,16 @@ pub fn stays(state: State, account: Str, from: Moment, until: Moment) -> List<St
 }
 
 fn replay(state: State, shape: Str, from: Moment, until: Moment) -> List<Stay> {
+  claim every one in result { is_charged(state, one, state.lookalikes(shape)) }
+  claim every one in result { plate.shape(one.plate) == shape }
+
   listings = state.lookalikes(shape)
   start = replay_start(state, shape, listings, from)
   var tracker = Tracker()
   for row in state.readings.all_by(it => it.shape).under(shape).from((shape, start)) {
+    invariant every found in tracker.inside { is_charged(state, found, listings) }
+    invariant every found in tracker.ended { is_charged(state, found, listings) }
+
     reading = row.value()
 
     // How a stay ends decides its earlier minutes, so this may have to go past the period.
@@ -51,4 +66,15 @@ fn replay_start(state: State, shape: Str, listings: [Listing], from: Moment) -> 
   }
 
   first.from
+}
+
+spec fn is_charged(state: State, found: Stay, listings: [Listing]) -> Bool {
+  found.readings.first() is some(id)
+    and state.readings.row(id) is some(first)
+    and stay.begins(found, id, first, first.match_in(listings))
+    and any listed in listings {
+      listed.account == found.account
+        and listed.plate == found.plate
+        and listed.is_current(found.since)
+    }
 }

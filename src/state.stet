@@ -75,6 +75,18 @@ pub fn State.listings_of(self, account: Str) -> List<Listing> {
 
 // Every listing, past or present, whose plate has this shape.
 pub fn State.lookalikes(self, shape: Str) -> List<Listing> {
+  // Matching is given all of the listings that a reading could fit, and only those.
+  claim every listed in result { plate.shape(listed.plate) == shape }
+  claim every listed in result {
+    any id: Text { @listings.row(id) == listed }
+  }
+
+  claim every id: Text {
+    if @listings.row(id) is some(listed) and plate.shape(listed.plate) == shape {
+      result.has(listed)
+    }
+  }
+
   @listings.all_with_key(it => it.shape, shape).values()
 }
 

@@ -35,6 +35,16 @@ pub data Doubt { from: Moment, cause: DoubtCause }
 
 // The time after which we can't tell whether the car was inside, if there's one.
 pub fn Stay.doubt(self, now: Moment) -> Doubt? {
+  // No time is sure after a doubt was raised, or after the last sighting if no exit explains it.
+  spec is_lost = @end is :missed(_) or (@end is :open and now - @last_seen > 72h)
+  claim if @may_have_left is some(raised) { result is some(doubt) and doubt.from <= raised.from }
+  claim if is_lost { result is some(doubt) and doubt.from <= @last_seen }
+
+  // There's no other reason for a doubt.
+  claim if result is some(doubt) {
+    @may_have_left == doubt or (is_lost and doubt.from == @last_seen)
+  }
+
   cause: DoubtCause? = match @end {
     :missed(_) => :missed_exit
     :open if now - @last_seen > presumed_inside_for => :no_recent_sighting
@@ -56,13 +66,40 @@ fn Stay.raise(edit self, doubt: Doubt, id: Str) {
 }
 
 // Follows the cars whose plates have one shape. Give it their readings in order.
-pub type Tracker { pub readonly inside: List<Stay> = [], ended: List<Stay> = [] }
+pub type Tracker { pub readonly inside: List<Stay> = [], pub readonly ended: List<Stay> = [] }
+  // A car is inside only once.
+  claim every j in 0..@inside.size {
+    every i in 0..j { @inside[i].plate != @inside[j].plate }
+  }
 
 pub fn Tracker.new() -> Tracker { Tracker {} }
 
 pub fn Tracker.stays(take self) -> List<Stay> { @ended + @inside }
 
 pub fn Tracker.follow(edit self, id: Str, reading: Reading, listings: [Listing]) {
+  spec charged = reading.match_in(listings)
+
+  // A stay goes only to the account that its first reading was charged to, and stays there.
+  claim every stay in @inside {
+    (any was in old @inside { continues(stay, was) }) or begins(stay, id, reading, charged)
+  }
+
+  // A stay that has ended never changes, and one that was inside is never lost.
+  claim @ended == old @ended
+    or (@ended.size == old @ended.size + 1
+      and (old @ended).is_prefix_of(@ended)
+      and any was in old @inside { continues(@ended[@ended.size - 1], was) })
+
+  claim every was in old @inside {
+    (any stay in @inside { continues(stay, was) })
+      or (@ended.size > old @ended.size and continues(@ended[@ended.size - 1], was))
+  }
+
+  // An entry that's charged always starts one.
+  claim if reading.kind is :entry and charged.account() is some(account) {
+    @inside.last() is some(stay) and stay.account == account and stay.since == reading.at
+  }
+
   found = reading.match_in(listings)
   if found is :ambiguous(fits) | :approximate(fits) and fits.size > 1 {
     @raise_doubts(id, reading, fits, found is :ambiguous(_))
@@ -92,6 +129,9 @@ pub fn Tracker.follow(edit self, id: Str, reading: Reading, listings: [Listing])
 // may be the return of a car that left unread. Anything else is a guess if another of them may be
 // inside, as one that was listed only lately may be, with no stay.
 fn Tracker.raise_doubts(edit self, id: Str, reading: Reading, fits: [Listing], is_ambiguous: Bool) {
+  claim @ended == old @ended and @inside.size == old @inside.size
+  claim every i, stay in @inside { continues(stay, (old @inside)[i]) }
+
   has_rivals = @inside.count(stay => stay.is_among(fits)) > 1
   for edit stay in @inside {
     if not stay.is_among(fits) { continue }
@@ -119,4 +159,24 @@ fn Tracker.close(edit self, position: Int, end: End) {
   var stay = @inside.remove(position)
   stay.end = end
   @ended.push(stay)
+}
+
+// `stay` is `was`, perhaps after more readings. Those can only move its doubt earlier.
+spec fn continues(stay: Stay, was: Stay) -> Bool {
+  stay.account == was.account
+    and stay.plate == was.plate
+    and stay.since == was.since
+    and (if was.readings.size > 0 { stay.readings.first() == was.readings.first() })
+    and (if was.may_have_left is some(raised) {
+      stay.may_have_left is some(doubt) and doubt.from <= raised.from
+    })
+}
+
+// `stay` starts at this reading, and is of a car and an account that the reading is charged to.
+pub spec fn begins(stay: Stay, id: Str, reading: Reading, charged: Match) -> Bool {
+  stay.since == reading.at
+    and stay.readings.size > 0
+    and stay.readings[0] == id
+    and charged.account() == stay.account
+    and charged.plates().has(stay.plate)
 }
