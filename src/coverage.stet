@@ -130,11 +130,11 @@ pub fn Minutes.add(edit self, spans: [Span]) {
 
 // The terms that the claims use.
 
-spec fn is_on_account(visit: Visit, minute: Int) -> Bool {
+pub spec fn is_on_account(visit: Visit, minute: Int) -> Bool {
   any stretch in visit.listed { stretch.from <= minute < stretch.until }
 }
 
-spec fn is_surely_queued(visit: Visit, minute: Int) -> Bool {
+pub spec fn is_surely_queued(visit: Visit, minute: Int) -> Bool {
   visit.from <= minute < visit.sure_until and is_on_account(visit, minute)
 }
 
@@ -142,7 +142,7 @@ spec fn may_be_queued(visit: Visit, minute: Int) -> Bool {
   visit.from <= minute < visit.until and is_on_account(visit, minute)
 }
 
-spec fn surely_queued(visits: [Visit], minute: Int) -> Int {
+pub spec fn surely_queued(visits: [Visit], minute: Int) -> Int {
   visits.count(visit => is_surely_queued(visit, minute))
 }
 
@@ -157,14 +157,14 @@ spec fn counts(queue: [Ahead], visits: [Visit]) -> Bool {
   }
 }
 
-spec fn is_covered(spans: [Span], minute: Int) -> Bool {
+pub spec fn is_covered(spans: [Span], minute: Int) -> Bool {
   any span in spans {
     span.from <= minute < span.until and span.status.verdict is :covered
   }
 }
 
 // Each minute from `from` to `until` is in exactly one span, and no other minute is in any.
-spec fn divides(spans: [Span], from: Int, until: Int) -> Bool {
+pub spec fn divides(spans: [Span], from: Int, until: Int) -> Bool {
   (every span in spans { from <= span.from < span.until <= until })
     and (if spans.size > 0 { spans[spans.size - 1].until == until })
     and spans.sum(span => span.until - span.from) == until - from
@@ -191,6 +191,6 @@ spec fn is_justified(spans: [Span], visit: Visit, earlier: [Visit], spaces: Int)
   }
 }
 
-spec fn minutes_with(spans: [Span], verdict: Verdict) -> Int {
+pub spec fn minutes_with(spans: [Span], verdict: Verdict) -> Int {
   spans.sum(span => if span.status.verdict == verdict { span.until - span.from } else { 0 })
 }

@@ -70,6 +70,11 @@ pub fn State.spaces(self, account: Str, month: YearMonth) -> Int {
 }
 
 pub fn State.listings_of(self, account: Str) -> List<Listing> {
+  claim every listed in result { listed.account == account }
+  claim every id: Text {
+    if @listings.row(id) is some(listed) and listed.account == account { result.has(listed) }
+  }
+
   @listings.all_with_key(it => it.account, account).values()
 }
 
