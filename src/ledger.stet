@@ -11,6 +11,13 @@ pub data Period { from: Moment, minutes: Size }
 
 // The whole minutes between two times, of which there are none if `until` is the earlier.
 pub fn Period.between(from: Moment, until: Moment) -> Period {
+  claim result.from == from
+  claim if until >= from {
+    0 <= until.micros() - from.micros() - result.minutes * 60_000_000 < 60_000_000
+  } else {
+    result.minutes == 0
+  }
+
   Period { from, minutes: max((until - from).seconds() / 60, 0) }
 }
 
@@ -134,6 +141,13 @@ fn visit(stay: Stay, listings: [Listing], period: Period, now: Moment) -> Visit 
       Stretch { from: period.minute_of(listed.from), until: period.minute_of(listed.until) }
     }),
   }
+}
+
+// Where one month begins as another ends, each of a stay's minutes is in just one of them.
+pub proof fn months_share_no_minute(first: Period, second: Period, both: Period, stay: Stay) {
+  require second.from.micros() == first.from.micros() + first.minutes * 60_000_000
+  require both.from == first.from and both.minutes == first.minutes + second.minutes
+  claim length_in(first, stay) + length_in(second, stay) == length_in(both, stay)
 }
 
 // The terms that the claims use.

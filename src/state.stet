@@ -66,6 +66,12 @@ pub fn State.account(self, id: Str) -> Account { error.found(@accounts.get(id)) 
 
 // An account with no permit for the month has no spaces.
 pub fn State.spaces(self, account: Str, month: YearMonth) -> Int {
+  claim if @permits.row((account, month)) is some(permit) {
+    result == permit.spaces
+  } else {
+    result == 0
+  }
+
   @permits.get((account, month))?.spaces else 0
 }
 

@@ -5,7 +5,7 @@ import server/http { Request }
 import server/verbs { Verbs }
 import ./access { Operator, Viewer }
 import ./calendar { Month }
-import ./coverage { Minutes, Verdict }
+import ./coverage { Minutes, Span, Verdict }
 import ./ledger { Line, Period }
 import ./paging { Page }
 import ./state { State, database }
@@ -65,14 +65,44 @@ fn list(_: Operator, request: Request, month: YearMonth, wanted: paging.Wanted) 
 
 fn show(viewer: Viewer, request: Request, month: YearMonth) -> Statement {
   (dates, now) = (calendar.garage().month(month), Clock.now())
-  (account, period) = (viewer.account, elapsed(dates, now))
-  database.read(request, state => {
-    lines = ledger.lines(state, account, state.spaces(account, month), period, now)
-    Statement {
-      summary: summarize(state, account, month, lines, now >= dates.until),
-      stays: lines.map(line => view(line, period)),
+  database.read(request, state => draw_up(state, viewer.account, month, dates, now))
+}
+
+fn draw_up(state: State, account: Str, month: YearMonth, dates: Month, now: Moment) -> Statement {
+  // It shows each of the account's lines, decided by that month's permit.
+  claim if succeeds {
+    any ledger.lines(_, asked, spaces, period, _) returned lines {
+      asked == account
+        and spaces == state.spaces(account, month)
+        and period == elapsed(dates, now)
+        and result.stays.size == lines.size
+        and (every i, shown in result.stays { shows(shown, lines[i], period) })
+        and all_of(result.summary.minutes) == lines.sum(line => ledger.length_in(period, line.stay))
     }
-  })
+  }
+
+  // Its totals are those of the spans that it shows.
+  claim if succeeds {
+    result.summary.minutes.covered == minutes_shown(result.stays, :covered)
+      and result.summary.minutes.uncovered == minutes_shown(result.stays, :uncovered)
+      and result.summary.minutes.unknown == minutes_shown(result.stays, :unknown)
+  }
+
+  period = elapsed(dates, now)
+  lines = ledger.lines(state, account, state.spaces(account, month), period, now)
+  prove every line in lines {
+    coverage.minutes_with(line.spans, :covered)
+        + coverage.minutes_with(line.spans, :uncovered)
+        + coverage.minutes_with(line.spans, :unknown)
+      == ledger.length_in(period, line.stay)
+  }
+
+  prove minutes_in(lines, :covered) + minutes_in(lines, :uncovered) + minutes_in(lines, :unknown)
+    == lines.sum(line => ledger.length_in(period, line.stay))
+  Statement {
+    summary: summarize(state, account, month, lines, now >= dates.until),
+    stays: lines.map(line => view(line, period)),
+  }
 }
 
 fn summarize(
@@ -82,16 +112,20 @@ fn summarize(
   lines: [Line],
   is_over: Bool,
 ) -> Summary {
-  var minutes = Minutes {}, uncovered = Map<Text, Int>(), unknown = Map<Text, Int>()
-  for line in lines {
-    minutes.add(line.spans)
-    for span in line.spans {
-      reason = line.reason(span.status) else continue
-      edit reasons = if span.status.verdict is :uncovered { uncovered } else { unknown }
-      reasons.get_or_insert(reason, 0) += span.until - span.from
-    }
+  claim if succeeds {
+    result.minutes.covered == minutes_in(lines, :covered)
+      and result.minutes.uncovered == minutes_in(lines, :uncovered)
+      and result.minutes.unknown == minutes_in(lines, :unknown)
   }
 
+  // The reasons add up to the totals.
+  claim if succeeds {
+    result.uncovered_reasons.values().sum() == result.minutes.uncovered
+      and result.unknown_reasons.values().sum() == result.minutes.unknown
+  }
+
+  var minutes = Minutes {}
+  for line in lines { minutes.add(line.spans) }
   Summary {
     account,
     name: state.account(account).name,
@@ -99,12 +133,52 @@ fn summarize(
     spaces: state.spaces(account, month),
     is_provisional: not is_over or lines.any(line => line.stay.end is :open),
     minutes,
-    uncovered_reasons: uncovered,
-    unknown_reasons: unknown,
+    uncovered_reasons: by_reason(lines, :uncovered),
+    unknown_reasons: by_reason(lines, :unknown),
   }
 }
 
+// Adds up the minutes that have this verdict, by their reason.
+fn by_reason(lines: [Line], verdict: Verdict) -> Map<Text, Int> {
+  claim if verdict is not :covered { result.values().sum() == minutes_in(lines, verdict) }
+  claim every name: Text {
+    (result.get(name) else 0) == minutes_for(lines, verdict, name)
+  }
+
+  var reasons = Map<Text, Int>()
+  for done, line in lines {
+    invariant if verdict is not :covered {
+      reasons.values().sum() == minutes_in(lines[..done], verdict)
+    }
+
+    invariant every name: Text {
+      (reasons.get(name) else 0) == minutes_for(lines[..done], verdict, name)
+    }
+
+    for at, span in line.spans {
+      invariant if verdict is not :covered {
+        reasons.values().sum()
+          == minutes_in(lines[..done], verdict) + coverage.minutes_with(line.spans[..at], verdict)
+      }
+
+      invariant every name: Text {
+        (reasons.get(name) else 0)
+          == minutes_for(lines[..done], verdict, name)
+            + line.spans[..at].sum(it => share(line, it, verdict, name))
+      }
+
+      if span.status.verdict == verdict and line.reason(span.status) is some(reason) {
+        reasons.get_or_insert(reason, 0) += span.until - span.from
+      }
+    }
+  }
+
+  reasons
+}
+
 fn view(line: Line, period: Period) -> StayView {
+  claim shows(result, line, period)
+
   StayView {
     plate: line.stay.plate,
     since: line.stay.since,
@@ -124,3 +198,41 @@ fn view(line: Line, period: Period) -> StayView {
     readings: line.stay.readings,
   }
 }
+
+// The terms that the claims use.
+
+spec fn minutes_in(lines: [Line], verdict: Verdict) -> Int {
+  lines.sum(line => coverage.minutes_with(line.spans, verdict))
+}
+
+spec fn minutes_for(lines: [Line], verdict: Verdict, name: Str) -> Int {
+  lines.sum(line => line.spans.sum(span => share(line, span, verdict, name)))
+}
+
+spec fn share(line: Line, span: Span, verdict: Verdict, name: Str) -> Int {
+  is_named = if span.status is :car_in_doubt {
+    line.doubt is some(doubt) and doubt.cause.name == name
+  } else {
+    span.status is not :has_space and span.status.name == name
+  }
+
+  if span.status.verdict == verdict and is_named { span.until - span.from } else { 0 }
+}
+
+spec fn minutes_shown(stays: [StayView], verdict: Verdict) -> Int {
+  stays.sum(shown => shown.spans.sum(span => if span.status == verdict { span.minutes } else { 0 }))
+}
+
+spec fn shows(shown: StayView, line: Line, period: Period) -> Bool {
+  shown.plate == line.stay.plate
+    and shown.since == line.stay.since
+    and shown.spans.size == line.spans.size
+    and every i, span in line.spans {
+      shown.spans[i].minutes == span.until - span.from
+        and shown.spans[i].status == span.status.verdict
+        and shown.spans[i].from == period.time_of(span.from)
+        and shown.spans[i].until == period.time_of(span.until)
+    }
+}
+
+spec fn all_of(minutes: Minutes) -> Int { minutes.covered + minutes.uncovered + minutes.unknown }
