@@ -43,6 +43,7 @@ fn sell(
 
 fn cancel(operator: Operator, request: Request, account: Str, month: YearMonth) -> Response {
   database.write(request, operator, (state, _) => {
+    _ = state.account(account)
     _ = error.found(state.permits.get((account, month)))
     state.permits.remove((account, month))
     http.empty(204)

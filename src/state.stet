@@ -103,6 +103,10 @@ pub fn State.lookalikes(self, shape: Str) -> List<Listing> {
 
 // Whether a listing other than `id` has the same plate for part of the same time.
 pub fn State.has_clash(self, id: Str, listed: Listing) -> Bool {
+  claim result == any other_id: Text {
+    other_id != id and @listings.row(other_id) is some(other) and other.clashes_with(listed)
+  }
+
   lookalikes = @listings.all_with_key(it => it.shape, plate.shape(listed.plate)).to_list()
   lookalikes.any(((other_id, other)) => other_id != id and other.clashes_with(listed))
 }
@@ -118,24 +122,30 @@ pub State is saved_state.Stored {
     State { accounts, permits, listings, readings } = after
 
     accounts_stay = accounts.all_changes(before.accounts, (_, _, account) => account is not none)
-    tx.guard_rule("an account is never removed", accounts_stay)
+    kept_accounts_stay = tx.keeps_rule("an account is never removed", accounts_stay)
+    proved require kept_accounts_stay
 
     has_account = permits.all_changes(before.permits, ((account, _), _, _) => accounts.has(account))
-    tx.guard_rule("a permit belongs to an account", has_account)
+    kept_has_account = tx.keeps_rule("a permit belongs to an account", has_account)
+    proved require kept_has_account
 
     has_owner = listings.all_new_values(before.listings, row => row.account, id => accounts.has(id))
-    tx.guard_rule("a plate belongs to an account", has_owner)
+    kept_has_owner = tx.keeps_rule("a plate belongs to an account", has_owner)
+    proved require kept_has_owner
 
     has_one_owner = listings.all_changes(before.listings, (id, _, row) => {
       not (row is some(listed) and after.has_clash(id, listed))
     })
 
-    tx.guard_rule("a plate is on one account at a time", has_one_owner)
+    kept_has_one_owner = tx.keeps_rule("a plate is on one account at a time", has_one_owner)
+    proved require kept_has_one_owner
 
     readings_stay = readings.all_changes(before.readings, (_, was, now) => {
-      was is none or was?.identity() == now?.identity()
+      sent = was else return true
+      now is some(kept) and kept == Reading { ..sent, correction: kept.correction }
     })
 
-    tx.guard_rule("a reading is kept as it was sent", readings_stay)
+    kept_readings_stay = tx.keeps_rule("a reading is kept as it was sent", readings_stay)
+    proved require kept_readings_stay
   }
 }

@@ -40,6 +40,14 @@ test "a reading is kept as it was sent" {
   expect is_allowed(state => state.readings.put("2", entry_of("X1")))
   expect not is_allowed(state => state.readings.put("1", entry_of("X1")))
   expect not is_allowed(state => state.readings.remove("1"))
+  sent = entry_of("AB123")
+  altered = each(
+    Reading { ..sent, kind: :exit },
+    Reading { ..sent, at: sent.at + 1us },
+    Reading { ..sent, source: "gate:south" },
+  )
+
+  expect not is_allowed(state => state.readings.put("1", altered))
 
   correction = reading.Correction { plate: "X1", by: "operator:olga", at: Moment.epoch() }
   expect is_allowed(state => state.readings.put("1", Reading { ..entry_of("AB123"), correction }))
