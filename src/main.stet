@@ -19,6 +19,15 @@ import ./state { database }
 import ./statements
 
 fn add_routes(edit router: http.Router<Text>) {
+  // A route is for operators alone, unless it takes a gate's reading or reads the account in its
+  // path. package.stet keeps those reads from taking just anyone who's signed in.
+  claim before http.Router.adds(_, route, _) {
+    route.entry is :staff
+      or route.text == "POST /readings"
+      or (not route.writes and route.text.starts_with("GET /accounts/:account"))
+      or (not route.writes and route.text == "GET /healthz")
+  }
+
   accounts.add_routes(edit router)
   permits.add_routes(edit router)
   listings.add_routes(edit router)

@@ -3,6 +3,7 @@ import error
 import time { YearMonth }
 import server/saved_state { Tx }
 import server/store
+import ./access
 import ./listing { Listing }
 import ./plate
 import ./reading { Identity, Reading }
@@ -147,5 +148,16 @@ pub State is saved_state.Stored {
 
     kept_readings_stay = tx.keeps_rule("a reading is kept as it was sent", readings_stay)
     proved require kept_readings_stay
+
+    only_reports = accounts.all_changes(before.accounts, (_, _, _) => false)
+      and permits.all_changes(before.permits, (_, _, _) => false)
+      and listings.all_changes(before.listings, (_, _, _) => false)
+      and readings.all_changes(before.readings, (_, was, now) => {
+        was is none and now is some(new) and new.kind.is_from_gate and new.correction is none
+      })
+
+    // A proof doesn't know a caller's role, so main.stet proves who each route is for instead.
+    has_role = tx.role >= access.operator_role or (tx.role >= access.gate_role and only_reports)
+    tx.guard_rule("a gate only reports entries and exits, and the rest takes an operator", has_role)
   }
 }

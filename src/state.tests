@@ -4,12 +4,14 @@ import ./reading { CameraText }
 
 // Returns whether the rules allow this edit, starting from two accounts, of which Acme lists AB123,
 // and one reading.
-fn is_allowed(make_edit: fn(edit State)) -> Bool {
+fn is_allowed(make_edit: fn(edit State)) -> Bool { is_allowed_for(access.operator_role, make_edit) }
+
+fn is_allowed_for(role: Int, make_edit: fn(edit State)) -> Bool {
   var before = State {}
   for id in ["acme", "bolt"] { before.accounts.put(id, Account { name: id }) }
   before.listings.put("1", listed("acme", "AB123"))
   before.readings.put("1", entry_of("AB123"))
-  var after = copy before, tx = saved_state.fake_tx("operator:olga", Moment.epoch())
+  var after = copy before, tx = saved_state.fake_tx("someone", Moment.epoch(), role)
   make_edit(edit after)
   saved_state.run_rules(before, after, edit tx)
   tx.broken_rule is none
@@ -51,4 +53,24 @@ test "a reading is kept as it was sent" {
 
   correction = reading.Correction { plate: "X1", by: "operator:olga", at: Moment.epoch() }
   expect is_allowed(state => state.readings.put("1", Reading { ..entry_of("AB123"), correction }))
+}
+
+test "a gate only adds entries and exits, and a customer changes nothing" {
+  role = each(0, access.gate_role)
+  sent = Reading { ..entry_of("X1"), kind: each(reading.Kind.all) }
+  expect is_allowed_for(role, state => state.readings.put("2", sent))
+    == (role == access.gate_role and sent.kind is :entry | :exit)
+
+  march = YearMonth { year: 2027, month: 3 }
+  expect not is_allowed_for(role, state => state.permits.put(("acme", march), Permit { spaces: 9 }))
+  expect not is_allowed_for(role, state => state.accounts.put("acme", Account { name: "Mine" }))
+  expect not is_allowed_for(role, state => state.listings.remove("1"))
+
+  dismissal = reading.Correction { plate: none, by: "someone", at: Moment.epoch() }
+  dismissed = Reading { ..entry_of("AB123"), correction: dismissal }
+  expect not is_allowed_for(role, state => state.readings.put("1", dismissed))
+  expect not is_allowed_for(role, state => state.readings.put("2", Reading {
+    ..dismissed,
+    text: "X1",
+  }))
 }
