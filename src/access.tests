@@ -1,6 +1,7 @@
 import server/access_test { Customer }
 import server/request_search
-import server/scenarios
+import server/scenarios { anonymous }
+import server/two_worlds
 import ./scenes {
   customer, family, gate, list_plate, open_account, operator, park, report, sell_permit,
   with_server,
@@ -23,6 +24,32 @@ test "a key reads its own account, until it's replaced or revoked" {
     expect first.get(home).status() == 401 and second.get(home).status() == 200
     expect operator().delete("{home}/key").status() == 204
     expect second.get(home).status() == 401
+  })
+}
+
+// Ann has a lookalike of Bo's car, and the rental that he had before her.
+test "no reply to another customer depends on my permit, my plates or where my cars were" {
+  set_time_limit(5m)
+  two_worlds.run(with_server, worlds => {
+    (anns, bos) = (open_account("Ann"), family())
+    (ann, bo) = (customer(anns, "ann"), customer(bos, "bo"))
+    _ = list_plate(bos, "RENT1", until: "01 04:00")
+    park("RENT1", "01 02:00", "01 03:00")
+    _ = report("entry", "MUM1", "01 05:00")
+    _ = worlds.secretly(owner: ann, outsiders: [bo, anonymous()], () => {
+      sell_permit(anns, "2027-03", 3)
+      _ = (list_plate(anns, "MUMI"), list_plate(anns, "RENT1", from: "01 04:00"))
+      park("MUMI", "01 06:00", "01 07:00")
+      report("entry", "RENT1", "01 06:30")
+    })
+
+    park("DAD2", "01 07:30", "01 08:30")
+    worlds.also_get([
+      "{anns}/statements/2027-03",
+      "{bos}/statements/2027-03",
+      "/statements/2027-03",
+      "/readings?month=2027-03",
+    ])
   })
 }
 

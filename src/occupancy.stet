@@ -41,6 +41,17 @@ fn show(viewer: Viewer, request: Request) -> Occupancy {
 
 // This decides the current minute just as a statement will.
 fn occupancy(state: State, account: Str, month: YearMonth, now: Moment) -> Occupancy {
+  // It shows the account's own lines, and never more covered cars than that month's spaces.
+  claim if succeeds {
+    any ledger.lines(_, asked, _, _, _) returned lines {
+      asked == account and result.cars.map(car => car.plate) == lines.map(line => line.stay.plate)
+    }
+  }
+
+  claim if succeeds {
+    result.cars.count(car => car.status is :covered) <= state.spaces(account, month)
+  }
+
   spaces = state.spaces(account, month)
   this_minute = Period { from: now.round_down(1m), minutes: 1 }
   cars = ledger.lines(state, account, spaces, this_minute, now).map(line => {
