@@ -2,6 +2,7 @@ import server/access_test { Customer }
 import server/request_search
 import server/scenarios { anonymous }
 import server/two_worlds
+import ./main
 import ./scenes {
   customer, family, gate, list_plate, open_account, operator, park, report, sell_permit,
   with_server,
@@ -24,6 +25,18 @@ test "a key reads its own account, until it's replaced or revoked" {
     expect first.get(home).status() == 401 and second.get(home).status() == 200
     expect operator().delete("{home}/key").status() == 204
     expect second.get(home).status() == 401
+  })
+}
+
+test "a token that's listed for both a gate and an operator is only a gate's" {
+  settings: [Str] = [
+    "OPERATOR_TOKENS=olga:north-0123456789abcdef",
+    "GATE_TOKENS=north:north-0123456789abcdef",
+  ]
+
+  scenarios.run(main.main, settings: settings, () => {
+    expect report("entry", "X1", "01 08:00").text_at("source") == "gate:north"
+    expect gate().post("/accounts", `{"name":"Acme"}`).status() == 403
   })
 }
 

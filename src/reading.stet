@@ -80,3 +80,8 @@ spec fn is_listed(text: Str, at: Moment, listings: [Listing]) -> Bool {
 pub type Identity = (Moment, Text, Text, Text)
 
 pub fn Reading.identity(self) -> Identity { (@at, @source, @kind.name, @text) }
+
+// A reading is only dropped as a repeat if all that was sent is the same, and then it always is.
+pub proof fn only_repeats_share_an_identity(a: Reading, b: Reading) {
+  claim (a.identity() == b.identity()) == (a == Reading { ..b, correction: a.correction })
+}

@@ -1,6 +1,8 @@
 import tasks
 import server/scenarios { anonymous }
-import ./scenes { gate, list_plate, open_account, operator, report, with_server }
+import ./scenes {
+  family, gate, list_plate, march, open_account, operator, park, report, with_server,
+}
 
 with scenarios
 
@@ -41,6 +43,20 @@ test "a reading that's sent three times at once is saved once" {
     replies = simulate(only: [], () => tasks.map_index(3, _ => report("entry", "X1", "01 08:00")))
     expect replies.map(reply => reply.status()).sorted() == [200, 200, 201]
     expect replies.all(reply => reply.text_at("id") == replies[0].text_at("id"))
+  })
+}
+
+test "a second sender's reading is kept, and the car's minutes still count once" {
+  with_server(() => {
+    home = family()
+    park("MUM1", "01 06:00", "01 07:00")
+    for (kind, at) in [("entry", "01 06:00"), ("exit", "01 07:00")] {
+      body = json.object().put("plate", "MUM1").put("kind", kind).put("at", march(at))
+      expect operator().post("/readings", body.finish()).status() == 201
+    }
+
+    expect operator().get("{home}/statements/2027-03").json_at("summary.minutes")
+      == `{"covered":60,"uncovered":0,"unknown":0}`
   })
 }
 

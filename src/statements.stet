@@ -50,6 +50,13 @@ data Statement is Json { summary: Summary, stays: List<StayView> }
 
 // The part of the month that has gone by.
 fn elapsed(dates: Month, now: Moment) -> Period {
+  // No minute is counted before it's over, and none that's over is held back.
+  claim result.from == dates.from
+  claim if now < dates.from { result.minutes == 0 }
+  claim if dates.from <= min(dates.until, now) {
+    result.minutes == (min(dates.until, now).micros() - dates.from.micros()) / 60_000_000
+  }
+
   Period.between(dates.from, min(dates.until, now))
 }
 

@@ -1,4 +1,5 @@
 import json
+import tasks
 import server/scenarios { Reply, day, move_clock, power_loss, start }
 import ./scenes {
   family, list_plate, open_account, operator, park, report, sell_permit, with_server,
@@ -47,8 +48,12 @@ test "a missed exit is repaired by the next entry, and again by the late reading
     expect statement(home).json_at("summary.unknown_reasons")
       == `{"missed_exit":300,"colleague_in_doubt":60}`
 
+    expect statement(home).text_at("stays.0.exit") == "missed"
+    expect statement(home).text_at("stays.0.until") == "2027-03-01T06:00:00.000Z"
+
     _ = report("exit", "MUM1", "01 03:20")
     expect totals(home) == [140 + 40 + 60, 20, 0]
+    expect statement(home).text_at("stays.0.exit") == "read"
   })
 }
 
@@ -121,6 +126,33 @@ test "a stay over a month's end is split, and each part is under its own month's
   })
 }
 
+test "a month that isn't over is provisional, and stops at the last whole minute" {
+  with_server(() => {
+    home = family()
+    for page in ["{home}/statements/2027-03", "/statements/2027-03"] {
+      expect operator().get(page).contains(`"is_provisional":true`)
+    }
+
+    _ = report("entry", "MUM1", "01 08:00")
+    expect totals(home) == [60, 0, 0]
+    move_clock(day * 31)
+    _ = report("exit", "MUM1", "01 10:00")
+    for page in ["{home}/statements/2027-03", "/statements/2027-03"] {
+      expect operator().get(page).contains(`"is_provisional":false`)
+    }
+  })
+}
+
+test "readings of the same instant never keep a car inside, in whatever order they come" {
+  with_server(() => {
+    home = family()
+    kinds = ["entry", "seen", each("exit", "absent")]
+    _ = simulate(only: [], () => tasks.map_index(3, i => report(kinds[i], "MUM1", "01 06:00")))
+    park("DAD2", "01 06:00", "01 07:00")
+    expect totals(home) == [60, 0, 0]
+  })
+}
+
 test "an exit that comes months later settles the first month's minutes" {
   with_server(() => {
     home = family()
@@ -144,6 +176,9 @@ test "a car that never comes back stops counting against its colleagues" {
     expect totals(home) == [0, 0, 31 * 24 * 60]
     expect statement(home).text_at("stays.0.spans.0.reason") == "no_recent_sighting"
     expect statement(home).json_at("stays.0.until") == "null"
+    expect statement(home).text_at("stays.0.exit") == "not_yet"
+    expect operator().get("/statements/2027-03").json_at("items.0")
+      == statement(home).json_at("summary")
 
     _ = report("absent", "MUM1", "01 02:00")
     expect totals(home) == [60, 0, 60]
