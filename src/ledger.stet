@@ -62,7 +62,6 @@ pub fn lines(state: State, account: Str, spaces: Int, period: Period, now: Momen
 
   stays = history.stays(state, account, period.from, period.until())
   judged = judge(stays, state.listings_of(account), spaces, period, now)
-  prove every i, line in judged { line.spans.is_empty() == (length_in(period, stays[i]) <= 0) }
   proof same_are_kept(judged, stays, period)
   judged.filter(line => not line.spans.is_empty())
 }

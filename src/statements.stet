@@ -78,8 +78,9 @@ fn show(viewer: Viewer, request: Request, month: YearMonth) -> Statement {
 fn draw_up(state: State, account: Str, month: YearMonth, dates: Month, now: Moment) -> Statement {
   // It shows each of the account's lines, decided by that month's permit.
   claim if succeeds {
-    any ledger.lines(_, asked, spaces, period, _) returned lines {
+    any ledger.lines(_, asked, spaces, period, at) returned lines {
       asked == account
+        and at == now
         and spaces == state.spaces(account, month)
         and period == elapsed(dates, now)
         and result.stays.size == lines.size
@@ -158,10 +159,6 @@ fn by_reason(lines: [Line], verdict: Verdict) -> Map<Text, Int> {
       reasons.values().sum() == minutes_in(lines[..done], verdict)
     }
 
-    invariant every name: Text {
-      (reasons.get(name) else 0) == minutes_for(lines[..done], verdict, name)
-    }
-
     for at, span in line.spans {
       invariant if verdict is not :covered {
         reasons.values().sum()
@@ -185,6 +182,9 @@ fn by_reason(lines: [Line], verdict: Verdict) -> Map<Text, Int> {
 
 fn view(line: Line, period: Period) -> StayView {
   claim shows(result, line, period)
+  claim every verdict: Verdict {
+    spans_shown(result, verdict) == coverage.minutes_with(line.spans, verdict)
+  }
 
   StayView {
     plate: line.stay.plate,
@@ -227,7 +227,11 @@ spec fn share(line: Line, span: Span, verdict: Verdict, name: Str) -> Int {
 }
 
 spec fn minutes_shown(stays: [StayView], verdict: Verdict) -> Int {
-  stays.sum(shown => shown.spans.sum(span => if span.status == verdict { span.minutes } else { 0 }))
+  stays.sum(shown => spans_shown(shown, verdict))
+}
+
+spec fn spans_shown(shown: StayView, verdict: Verdict) -> Int {
+  shown.spans.sum(span => if span.status == verdict { span.minutes } else { 0 })
 }
 
 spec fn shows(shown: StayView, line: Line, period: Period) -> Bool {
