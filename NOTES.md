@@ -4,7 +4,10 @@
 - **What makes a match approximate?** The spec says that gates confuse characters. So a reading fits a plate that differs only by lookalikes, such as 0 and O. One with a character missing, added or otherwise wrong fits nothing, since a looser fit would charge accounts for strangers' cars.
 - **Who pays after a missed exit?** Nobody. The minutes from the last sighting to the evidence that the car had gone are unknown. So are a colleague's minutes that hang on whether the car was still there.
 - **How long is a car with no exit presumed to be inside?** For 72 hours after it was last seen. Until then a colleague may show as uncovered, on a statement that's marked provisional. After that, its minutes since that sighting are unknown until there's an exit, an entry or a check.
-- **What if an exit and the same car's next entry are both missed?** Nothing tells that from one long stay, so it's counted as one, against rule 5. An operator mends it by adding the readings.
+- **What if an exit and the same car's next entry are both missed?** Nothing tells that from one long stay, so it's counted as one, against rule 5. The same goes for an entry that's read too badly to match the car. An operator mends it by adding the readings.
+- **What if a stranger's plate is read as mine, or as a lookalike of it?** It's believed, against rule 5, until an operator corrects or dismisses the reading.
+- **Who pays when a reading fits several cars?** Nobody, for the minutes that hang on which car it was. That's so even if later readings make one answer likely, so an account with lookalikes has more unknown minutes until an operator corrects those readings.
+- **May my statement show a trace of someone else's car?** In two cases it does, without naming the account. A reading that fits both our cars shows as a doubt, with its id, and with its time if it's an exit. And if my rental leaves unread, its next driver's readings count toward that stay and end it, so I see their ids and the time of that end.
 - **Is a month ever closed?** No. A late reading, a correction, or a change to a past listing or permit changes old statements too, even those that aren't provisional. So does changing `TIME_ZONE`.
 - **What does a minute cost?** The spec gives no prices, so a statement has minutes and reasons, and no money.
 
