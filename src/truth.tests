@@ -2,7 +2,6 @@
 // exits, and compares each account's minutes with that. It shares no rule with the code.
 //
 // Every entry is read, if only as a lookalike. NOTES.md says what happens if one isn't.
-import arrays
 import random
 import ./coverage { Status }
 import ./ledger { Period }
@@ -256,7 +255,7 @@ test "the minutes agree with what really happened on long days" (seed: u64) {
   actions: [Action] = [:drive, :drive, :drive, :drive_unread, :check, :false_report]
   spellings: [Spelling] = [:exact, :exact, :misread, :misread, :as_other_car]
   for _ in 0..40 {
-    leases = arrays.map([0; 4], _ => Lease {
+    leases = Car.all.map(_ => Lease {
       first: pick(edit rng, owners),
       length: 1 + rng.below(150),
       gap: rng.below(3),
@@ -270,6 +269,11 @@ test "the minutes agree with what really happened on long days" (seed: u64) {
       spelling: pick(edit rng, spellings),
     })
 
-    compare_with_truth(World { leases, moves, spaces: rng.below(3), split: 1 + rng.below(150) })
+    compare_with_truth(World {
+      leases: [leases[0], leases[1], leases[2], leases[3]],
+      moves,
+      spaces: rng.below(3),
+      split: 1 + rng.below(150),
+    })
   }
 }
