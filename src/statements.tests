@@ -108,6 +108,22 @@ test "a rental is covered while it's listed, and its next renter pays for their 
   })
 }
 
+test "a misread exit that may be an overstaying rental's is neither account's, until corrected" {
+  with_server(() => {
+    (home, bolt) = (family(), open_account("Bolt"))
+    _ = (list_plate(home, "ABO123", until: "01 02:00"), list_plate(bolt, "AB0123"))
+    _ = report("entry", "ABO123", "01 01:00")
+    park("AB0123", "01 03:00", "01 07:00")
+    id = report("exit", "ABD123", "01 04:00").text_at("id")
+    expect totals(home) == [60, 120, 300] and totals(bolt) == [0, 60, 180]
+    expect statement(bolt).json_at("summary.unknown_reasons") == `{"ambiguous_exit":180}`
+    expect statement(home).text_at("stays.0.readings.1") == id
+
+    _ = operator().put("/readings/{id}/plate", `{"plate":"ABO123"}`)
+    expect totals(home) == [60, 120, 0] and totals(bolt) == [0, 240, 0]
+  })
+}
+
 test "a stay over a month's end is split, and each part is under its own month's permit" {
   with_server(() => {
     home = family()

@@ -115,6 +115,18 @@ test "a rental that overstays can leave, and its next driver isn't the account's
   expect stays.size == 1 and stays[0].end == :missed(hour(50))
 }
 
+// X0 is another account's, or the same one's, or is a rental that ended long ago.
+test "a lookalike doesn't hide an overstaying rental's misread exit, or its next driver's entry" {
+  lookalike =
+    each(own("bolt", "X0"), own("acme", "X0"), Listing { ..own("bolt", "X0"), until: hour(1) })
+  cars = [Listing { ..own("acme", "XO"), until: hour(10) }, lookalike]
+  expect track(cars, [(8, :entry, "XO"), (12, :exit, "XD")])[0].doubt(hour(13))
+    == Doubt { from: hour(12), cause: :ambiguous_exit }
+
+  stays = track(cars, [(8, :entry, "XO"), (50, :entry, "XD"), (52, :exit, "XO")])
+  expect stays[0].doubt(hour(53)) == Doubt { from: hour(8), cause: :unclear_reading }
+}
+
 type Spelling = xo | x0 | xd
 
 test "whatever is read, a car is never in two stays at once" (steps: List<(Kind, Spelling, Bool)>) {
