@@ -149,3 +149,23 @@ test "whatever is read, a car is never in two stays at once" (steps: List<(Kind,
     }
   }
 }
+
+type Owner = acme | bolt
+type Hours = Int where 1 <= it <= 8
+
+test "after a misread exit, no car that it fits is surely inside, however they're listed" (
+  leases: [(Owner, Hours?); 2],
+  steps: List<(Kind, Spelling)>,
+) {
+  cars = List.filled_by(2, i => {
+    (owner, length) = leases[i]
+    Listing { ..own(owner.name, if i == 0 { "XO" } else { "X0" }), until: length.map(n => hour(n)) }
+  })
+
+  var readings = List<(Int, Kind, Str)>()
+  for at, (kind, spelling) in steps { readings.push((at, kind, spelling.name)) }
+  readings.push((steps.size, :exit, "XD"))
+  for stay in track(cars, readings) {
+    expect stay.end is not :open or stay.doubt(hour(steps.size)) is not none
+  }
+}

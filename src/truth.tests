@@ -8,6 +8,7 @@ import ./ledger { Period }
 import ./listing { Listing }
 import ./reading { Correction, Kind, Reading }
 import ./state { State }
+import ./history
 
 // All but YO look alike. A camera may read either letter after the first as a D.
 table Car | plate: Str | misread: Str {
@@ -33,8 +34,18 @@ data Move { car: Car, pause: Pause, action: Action, spelling: Spelling }
 
 data World { leases: [Lease; 4], moves: List<Move>, spaces: Few, split: Pause }
 
-// Times are in seconds. `billed` is the account whose stay it is, from `since`.
-data Trip { plate: Text, from: Int, until: Int, billed: Text?, since: Int }
+// Times are in seconds. `billed` is the account whose stay it is, from `since`, and `spelling` is
+// how the car was read then.
+data Trip {
+  plate: Text,
+  from: Int,
+  until: Int = for_good,
+  billed: Text?,
+  since: Int,
+  spelling: Spelling,
+  is_exit_read: Bool = false,
+}
+
 data Rental { account: Text, plate: Text, from: Int, until: Int }
 
 // `later` has the corrections that an operator gets round to, and `unread` the exits that come
@@ -83,14 +94,34 @@ fn Garage.report(edit self, car: Car, kind: Kind, spelling: Spelling, second: In
   id = "{second} {car.plate}"
 
   // The service has to believe another car's plate, or a stranger's lookalike. So an operator
-  // corrects those at once.
-  was_listed = @rentals.any(it => it.plate == car.plate and it.from <= second)
-  is_known = @owner(car.plate, second) is not none or (spelling is :exact and was_listed)
+  // corrects those at once. A rental that overstays is no stranger, if it was known to be inside.
+  is_known = @owner(car.plate, second) is not none
+    or (spelling is :exact and @was_listed(car, second))
+    or (kind is not :absent and @billed_trip(car) is some(trip) and trip.spelling is not :misread)
   is_misleading = spelling is :as_other_car or not is_known
   @state.readings.insert(id, if is_misleading { corrected(sent, car.plate) } else { sent })
 
-  fits = Car.all.count(it => it.misread == text and @owner(it.plate, second) is not none)
-  if fits > 1 { @later.push((id, corrected(sent, car.plate))) }
+  has_lookalike = Car.all.any(other => {
+    other != car
+      and other.misread == text
+      and if @owner(car.plate, second) is none {
+        @was_listed(other, second)
+      } else {
+        @owner(other.plate, second) is not none or @billed_trip(other)?.is_exit_read == false
+      }
+  })
+
+  if has_lookalike { @later.push((id, corrected(sent, car.plate))) }
+}
+
+fn Garage.was_listed(self, car: Car, second: Int) -> Bool {
+  @rentals.any(it => it.plate == car.plate and it.from <= second)
+}
+
+// The car's latest trip, unless that's an ordinary visitor's.
+fn Garage.billed_trip(self, car: Car) -> Trip? {
+  trip = try @trips.last_where(it => it.plate == car.plate)
+  if trip.billed is none { none } else { some(trip) }
 }
 
 fn Garage.inside(self, car: Car) -> Int? {
@@ -98,30 +129,29 @@ fn Garage.inside(self, car: Car) -> Int? {
 }
 
 fn Garage.play(edit self, move: Move, second: Int) {
-  (car, owner) = (move.car, @owner(move.car.plate, second))
+  (car, spelling, owner) = (move.car, move.spelling, @owner(move.car.plate, second))
   at = Moment.from_seconds(second)
   match (move.action, @inside(car)) {
     (:drive | :drive_unread, none) => {
-      trip = Trip { plate: car.plate, from: second, until: for_good, billed: owner, since: second }
-      @trips.push(trip)
-      @report(car, :entry, move.spelling, second)
+      @trips.push(Trip { plate: car.plate, from: second, billed: owner, since: second, spelling })
+      @report(car, :entry, spelling, second)
     }
     (:drive, some(i)) => {
-      @trips[i].until = second
-      @report(car, :exit, move.spelling, second)
+      @trips[i] = Trip { ..@trips[i], until: second, is_exit_read: true }
+      @report(car, :exit, spelling, second)
     }
     (:drive_unread, some(i)) => {
       @trips[i].until = second
       exit = Reading { text: car.plate, kind: :exit, at, source: "operator:olga" }
       @unread.push(corrected(exit, car.plate))
     }
-    (:check, none) => @report(car, :absent, move.spelling, second)
+    (:check, none) => @report(car, :absent, spelling, second)
     (:check, some(i)) => {
       if @trips[i].billed is none {
-        @trips[i] = Trip { ..@trips[i], billed: owner, since: second }
+        @trips[i] = Trip { ..@trips[i], billed: owner, since: second, spelling }
       }
 
-      @report(car, :seen, move.spelling, second)
+      @report(car, :seen, spelling, second)
     }
     (:false_report, place) => {
       kind: Kind = if place is none { :entry } else { :exit }
@@ -227,9 +257,24 @@ fn Garage.expect_no_overcharge(self, world: World, account: Str) {
   }
 }
 
+// Unless a stay is in doubt, the exit that ends it is that of a car that the account had listed.
+fn Garage.expect_own_exits(self, account: Str) {
+  for found in history.stays(@state, account, Moment.epoch(), Moment.from_seconds(for_good)) {
+    :exited(at) = found.end else continue
+    if found.doubt(at) is not none { continue }
+    left = @trips.first_where(trip => trip.until == at.seconds()) else panic("a car left then")
+    expect @rentals.any(it => {
+      it.account == account and it.plate == left.plate and it.from <= left.until
+    })
+  }
+}
+
 fn compare_with_truth(world: World) {
   var garage = Garage(world)
-  for account in ["acme", "bolt"] { garage.expect_no_overcharge(world, account) }
+  for account in ["acme", "bolt"] {
+    garage.expect_no_overcharge(world, account)
+    garage.expect_own_exits(account)
+  }
 
   // Once the unclear readings are corrected, each real minute is there, and is right or unknown.
   for (id, reading) in copy garage.later { garage.state.readings.put(id, reading) }
