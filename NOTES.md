@@ -28,6 +28,7 @@
 - A listing includes its `from` and not its `until`. Listing a plate that's already listed for any of that time gets 409.
 - A reading that fits several cars of one account is that account's. An entry goes to the first-listed of them that's outside, and anything else to the first that's inside.
 - A plate whose listing has ended starts no stay, so its driver is an ordinary visitor. Its readings still end a stay that began earlier, and one that spells it exactly isn't charged to a lookalike.
+- While such a car is inside, a misread that also fits a lookalike is ambiguous, even within one account. An entry still starts the listed car's stay. The reading's own `outcome` doesn't show this, so an operator finds it by its id in the statement.
 - A stay belongs to the account that listed the plate when it began. A car that entered before it was listed has no stay until it's seen, or the listing is backdated.
 - An exit with no entry makes no stay. A car that's `seen` with no entry has a stay from then.
 - After an ambiguous exit, the rest of the stay of each car that it fits is unknown, until an operator corrects or dismisses that reading.

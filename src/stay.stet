@@ -101,9 +101,14 @@ pub fn Tracker.follow(edit self, id: Str, reading: Reading, listings: [Listing])
   }
 
   found = reading.match_in(listings)
-  if found is :ambiguous(fits) | :approximate(fits) and fits.size > 1 {
-    @raise_doubts(id, reading, fits, found is :ambiguous(_))
+  overstaying = @overstaying(reading, found, listings)
+  is_ambiguous = found is :ambiguous(_) or not overstaying.is_empty()
+  if is_ambiguous or found.listings().size > 1 {
+    @raise_doubts(id, reading, found.listings() + overstaying, is_ambiguous)
   }
+
+  // A plate whose listing has ended starts no stay, so it's no rival for an entry's.
+  if is_ambiguous and reading.kind is not :entry { return }
 
   plate = @likeliest_plate(found, reading) else return
   if @inside.find_where(stay => stay.plate == plate) is some(position) {
@@ -123,6 +128,16 @@ pub fn Tracker.follow(edit self, id: Str, reading: Reading, listings: [Listing])
   if reading.kind is :entry | :seen and found.account() is some(account) {
     @inside.push(Stay { account, plate, since: reading.at, last_seen: reading.at, readings: [id] })
   }
+}
+
+// The ended listings of the cars inside that a misread also fits. Matching passes over those, since
+// it doesn't know who is inside.
+fn Tracker.overstaying(self, reading: Reading, found: Match, listings: [Listing]) -> List<Listing> {
+  if reading.correction is not none or found is :exact(_) | :expired(_) { return [] }
+  listings.filter(listed => {
+    listed.has_ended(reading.at)
+      and @inside.any(stay => stay.plate == listed.plate and not stay.is_among(found.listings()))
+  })
 }
 
 // A reading that fits several cars may be of any of them, whichever one it's taken for. An entry

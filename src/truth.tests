@@ -34,15 +34,15 @@ data Move { car: Car, pause: Pause, action: Action, spelling: Spelling }
 
 data World { leases: [Lease; 4], moves: List<Move>, spaces: Few, split: Pause }
 
-// Times are in seconds. `billed` is the account whose stay it is, from `since`, and `spelling` is
-// how the car was read then.
+// Times are in seconds. `billed` is the account whose stay it is, from `since`, and `is_clear`
+// is false once a misread may have given that stay to another car, or ended it.
 data Trip {
   plate: Text,
   from: Int,
   until: Int = for_good,
   billed: Text?,
   since: Int,
-  spelling: Spelling,
+  is_clear: Bool,
   is_exit_read: Bool = false,
 }
 
@@ -97,7 +97,7 @@ fn Garage.report(edit self, car: Car, kind: Kind, spelling: Spelling, second: In
   // corrects those at once. A rental that overstays is no stranger, if it was known to be inside.
   is_known = @owner(car.plate, second) is not none
     or (spelling is :exact and @was_listed(car, second))
-    or (kind is not :absent and @billed_trip(car) is some(trip) and trip.spelling is not :misread)
+    or (kind is not :absent and @billed_trip(car) is some(trip) and trip.is_clear)
   is_misleading = spelling is :as_other_car or not is_known
   @state.readings.insert(id, if is_misleading { corrected(sent, car.plate) } else { sent })
 
@@ -112,6 +112,10 @@ fn Garage.report(edit self, car: Car, kind: Kind, spelling: Spelling, second: In
   })
 
   if has_lookalike { @later.push((id, corrected(sent, car.plate))) }
+  for other in Car.all {
+    if other == car or other.misread != text or @owner(other.plate, second) is none { continue }
+    if @inside(other) is some(i) { @trips[i].is_clear = false }
+  }
 }
 
 fn Garage.was_listed(self, car: Car, second: Int) -> Bool {
@@ -130,10 +134,10 @@ fn Garage.inside(self, car: Car) -> Int? {
 
 fn Garage.play(edit self, move: Move, second: Int) {
   (car, spelling, owner) = (move.car, move.spelling, @owner(move.car.plate, second))
-  at = Moment.from_seconds(second)
+  (at, is_clear) = (Moment.from_seconds(second), spelling is not :misread)
   match (move.action, @inside(car)) {
     (:drive | :drive_unread, none) => {
-      @trips.push(Trip { plate: car.plate, from: second, billed: owner, since: second, spelling })
+      @trips.push(Trip { plate: car.plate, from: second, billed: owner, since: second, is_clear })
       @report(car, :entry, spelling, second)
     }
     (:drive, some(i)) => {
@@ -148,7 +152,7 @@ fn Garage.play(edit self, move: Move, second: Int) {
     (:check, none) => @report(car, :absent, spelling, second)
     (:check, some(i)) => {
       if @trips[i].billed is none {
-        @trips[i] = Trip { ..@trips[i], billed: owner, since: second, spelling }
+        @trips[i] = Trip { ..@trips[i], billed: owner, since: second, is_clear }
       }
 
       @report(car, :seen, spelling, second)
