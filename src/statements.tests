@@ -91,6 +91,31 @@ test "nobody pays for a gap that an ambiguous entry may have ended, until it's c
   })
 }
 
+test "a car that has left isn't kept inside because its entry was taken for its lookalike's" {
+  with_server(() => {
+    home = family()
+    _ = (list_plate(home, "ABO123"), list_plate(home, "AB0123"))
+    id = report("entry", "ABD123", "01 01:00").text_at("id")
+    _ = report("exit", "AB0123", "01 02:00")
+    park("DAD2", "01 03:00", "01 04:00")
+    expect totals(home) == [60, 0, 420 + 60]
+    expect statement(home).json_at("summary.unknown_reasons")
+      == `{"unclear_reading":420,"colleague_in_doubt":60}`
+
+    _ = operator().put("/readings/{id}/plate", `{"plate":"AB0123"}`)
+    expect totals(home) == [120, 0, 0]
+  })
+}
+
+test "nobody pays for overstaying if the entry may have been a listed lookalike's" {
+  with_server(() => {
+    home = family()
+    _ = (list_plate(home, "ABO123", until: "01 02:00"), list_plate(home, "AB0123"))
+    _ = report("entry", "ABD123", "01 01:00")
+    expect totals(home) == [60, 0, 420]
+  })
+}
+
 test "a rental is covered while it's listed, and its next renter pays for their own stay" {
   with_server(() => {
     (home, bolt) = (family(), open_account("Bolt"))
