@@ -56,6 +56,7 @@ data Garage {
   trips: List<Trip> = [],
   later: List<(Text, Reading)> = [],
   unread: List<Reading> = [],
+  now: Moment = Moment.from_seconds(minutes * 60),
 }
 
 const max_moves = 24
@@ -177,24 +178,29 @@ fn Garage.new(world: World) -> Garage {
     garage.play(move, second)
   }
 
-  for car in Car.all {
-    if garage.inside(car) is none { continue }
-    second += 20
-    garage.play(Move { car, pause: 20, action: :drive, spelling: :exact }, second)
-  }
-
   garage
 }
 
-// What the service says, by account, plate and minute. Two periods stand for two months, and it's
-// asked once no car is presumed to be inside.
+// The cars that are still inside leave, and time passes until none is presumed to be.
+fn Garage.empty_out(edit self, world: World) {
+  var second = world.moves.first_items(max_moves).sum(move => move.pause)
+  for car in Car.all {
+    if @inside(car) is none { continue }
+    second += 20
+    @play(Move { car, pause: 20, action: :drive, spelling: :exact }, second)
+  }
+
+  @now += 100h
+}
+
+// What the service says, by account, plate and minute. Two periods stand for two months.
 fn Garage.verdicts(self, world: World) -> Map<(Text, Text, Int), Status> {
   var found = Map<(Text, Text, Int), Status>(), used = Set<(Text, Int)>()
   (account_names, split) = (["acme", "bolt"], world.split % minutes)
   for account in account_names {
     for (from, until) in [(0, split), (split, minutes)] {
       period = Period.between(Moment.from_seconds(from * 60), Moment.from_seconds(until * 60))
-      for line in ledger.lines(@state, account, world.spaces, period, period.from + 100h) {
+      for line in ledger.lines(@state, account, world.spaces, period, @now) {
         for span in line.spans {
           for minute in from + span.from..from + span.until {
             expect used.add((line.stay.plate, minute))  // not even on the other account
@@ -273,8 +279,21 @@ fn Garage.expect_own_exits(self, account: Str) {
   }
 }
 
+// If every exit is read, even a provisional statement never overcharges.
+fn compare_while_cars_are_inside(world: World) {
+  moves = world.moves.map(move => {
+    Move { ..move, action: if move.action is :drive_unread { :drive } else { move.action } }
+  })
+
+  garage = Garage(World { ..world, moves })
+  for account in ["acme", "bolt"] { garage.expect_no_overcharge(world, account) }
+}
+
 fn compare_with_truth(world: World) {
+  compare_while_cars_are_inside(world)
+
   var garage = Garage(world)
+  garage.empty_out(world)
   for account in ["acme", "bolt"] {
     garage.expect_no_overcharge(world, account)
     garage.expect_own_exits(account)
