@@ -132,10 +132,11 @@ fn judge(
 }
 
 fn visit(stay: Stay, listings: [Listing], period: Period, now: Moment) -> Visit {
+  until = period.minute_of(stay.end.time())
   Visit {
     from: period.minute_of(stay.since),
-    sure_until: period.minute_of(stay.doubt(now)?.from else stay.end.time()),
-    until: period.minute_of(stay.end.time()),
+    sure_until: min(period.minute_of(stay.doubt(now)?.from), until),
+    until,
     listed: listings.map(listed => {
       Stretch { from: period.minute_of(listed.from), until: period.minute_of(listed.until) }
     }),

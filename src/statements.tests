@@ -113,6 +113,9 @@ test "nobody pays for overstaying if the entry may have been a listed lookalike'
     _ = (list_plate(home, "ABO123", until: "01 02:00"), list_plate(home, "AB0123"))
     _ = report("entry", "ABD123", "01 01:00")
     expect totals(home) == [60, 0, 420]
+
+    _ = report("exit", "ABD123", "01 01:30")
+    expect totals(home) == [30, 0, 0]
   })
 }
 

@@ -18,14 +18,15 @@ pub fn End.time(self) -> Moment? {
 }
 
 // A stay belongs to the account that listed the plate when it began. `may_have_left` is the
-// earliest doubt from a reading that fit both this car and another. `readings` are its evidence, by
-// id.
+// earliest doubt from a reading that fit both this car and another. `may_be` has the other plates
+// that its first reading fit. `readings` are its evidence, by id.
 pub data Stay {
   account: Text,
   plate: Text,
   since: Moment,
   last_seen: Moment,
   may_have_left: Doubt? = none,
+  may_be: List<Text> = [],
   end: End = :open,
   readings: List<Text>,
 } where since <= last_seen <= (end.time() else last_seen)
@@ -111,6 +112,7 @@ pub fn Tracker.follow(edit self, id: Str, reading: Reading, listings: [Listing])
   if is_ambiguous and reading.kind is not :entry { return }
 
   plate = @likeliest_plate(found, reading) else return
+  if reading.kind is :exit | :seen { @doubt_guesses(id, reading, plate) }
   if @inside.find_where(stay => stay.plate == plate) is some(position) {
     edit evidence = @inside[position].readings
     if evidence.last() != id { evidence.push(id) }  // It may have just raised a doubt.
@@ -126,7 +128,32 @@ pub fn Tracker.follow(edit self, id: Str, reading: Reading, listings: [Listing])
 
   // A car that's seen without having entered has been inside at least since then.
   if reading.kind is :entry | :seen and found.account() is some(account) {
-    @inside.push(Stay { account, plate, since: reading.at, last_seen: reading.at, readings: [id] })
+    @inside.push(Stay {
+      account,
+      plate,
+      since: reading.at,
+      last_seen: reading.at,
+      may_have_left: doubt_at_first_end(found.listings()),
+      may_be: found.plates().filter(other => other != plate),
+      readings: [id],
+    })
+  }
+}
+
+// If a stay may be any of several cars', which it is matters once one of their listings ends.
+// That may be after the stay is over, and then the doubt has no minutes.
+fn doubt_at_first_end(fits: [Listing]) -> Doubt? {
+  if fits.size < 2 { return none }
+  Doubt { from: try fits.filter_map(listed => listed.until).min(), cause: :unclear_reading }
+}
+
+// A car that turns up with no sure stay may be the one whose entry was taken for a lookalike's.
+fn Tracker.doubt_guesses(edit self, id: Str, reading: Reading, plate: Str) {
+  if @inside.any(stay => stay.plate == plate and not stay.is_doubted_by(reading.at)) { return }
+  for edit stay in @inside {
+    if stay.may_be.has(plate) {
+      stay.raise(Doubt { from: reading.at, cause: :unclear_reading }, id)
+    }
   }
 }
 
@@ -158,6 +185,8 @@ fn Tracker.raise_doubts(edit self, id: Str, reading: Reading, fits: [Listing], i
     }
   }
 }
+
+fn Stay.is_doubted_by(self, at: Moment) -> Bool { @may_have_left is some(it) and it.from <= at }
 
 fn Stay.is_among(self, fits: [Listing]) -> Bool { fits.any(listed => listed.plate == @plate) }
 

@@ -271,7 +271,7 @@ fn Garage.expect_no_overcharge(self, world: World, account: Str) {
 fn Garage.expect_own_exits(self, account: Str) {
   for found in history.stays(@state, account, Moment.epoch(), Moment.from_seconds(for_good)) {
     :exited(at) = found.end else continue
-    if found.doubt(at) is not none { continue }
+    if found.doubt(at) is some(doubt) and doubt.from <= at { continue }
     left = @trips.first_where(trip => trip.until == at.seconds()) else panic("a car left then")
     expect @rentals.any(it => {
       it.account == account and it.plate == left.plate and it.from <= left.until
