@@ -113,6 +113,18 @@ test "a lookalike that came in before it was listed may be the car that's leavin
   expect stays[0].doubt(hour(12)) == Doubt { from: hour(8), cause: :unclear_reading }
 }
 
+// XO passes from Acme to Bolt while it's inside.
+test "a misread of two of Bolt's plates doesn't surely end a stay that's still Acme's" {
+  cars = [
+    Listing { ..own("acme", "XO"), until: hour(10) },
+    Listing { ..own("bolt", "XO"), from: hour(10) },
+    own("bolt", "X0"),
+  ]
+
+  stays = track(cars, [(8, :entry, "XO"), (11, :seen, "XO"), (12, :exit, "XD")])
+  expect stays[0].doubt(hour(13)) == Doubt { from: hour(11), cause: :unclear_reading }
+}
+
 test "a rental that overstays can leave, and its next driver isn't the account's" {
   rental = [Listing { ..own("acme", "R1"), until: hour(10) }]
   expect track(rental, [(8, :entry, "R1"), (12, :exit, "RI")])[0].end == :exited(hour(12))
