@@ -32,7 +32,7 @@
 - A stay belongs to the account that listed the plate when it began. A car that entered before it was listed has no stay until it's seen, or the listing is backdated.
 - An exit with no entry makes no stay. A car that's `seen` with no entry has a stay from then.
 - After an ambiguous exit, the rest of the stay of each car that it fits is unknown, until an operator corrects or dismisses that reading.
-- An entry that fits several cars, on one account or more, may be the return of one that left unread. So each of them that's inside is unknown from when it was last seen, until that reading is corrected or dismissed. The same goes for any other reading that fits several cars of one account, if two of them are inside, or one was listed after that sighting.
+- An entry that fits several cars, on one account or more, may be the return of one that left unread. So each of them that's inside is unknown from when it was last seen, until that reading is corrected or dismissed. The same goes for any other reading that fits several cars of one account, if two of them are inside, or one was listed after that sighting, or the stay is another account's.
 - A stay whose first reading fit several cars is unknown once one of the others leaves or is seen with no sure stay of its own, or once any of their listings ends.
 - A corrected reading only matches exactly.
 - A stay has the clock minute that it begins in, and not the one that it ends in. A statement lists only stays with a minute in its month, and stops at the last whole minute.
