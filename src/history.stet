@@ -72,9 +72,5 @@ spec fn is_charged(state: State, found: Stay, listings: [Listing]) -> Bool {
   found.readings.first() is some(id)
     and state.readings.row(id) is some(first)
     and stay.begins(found, id, first, first.match_in(listings))
-    and any listed in listings {
-      listed.account == found.account
-        and listed.plate == found.plate
-        and listed.is_current(found.since)
-    }
+    and stay.was_listed(found, listings)
 }

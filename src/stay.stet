@@ -82,7 +82,8 @@ pub fn Tracker.follow(edit self, id: Str, reading: Reading, listings: [Listing])
 
   // A stay goes only to the account that its first reading was charged to, and stays there.
   claim every stay in @inside {
-    (any was in old @inside { continues(stay, was) }) or begins(stay, id, reading, charged)
+    (any was in old @inside { continues(stay, was) })
+      or (begins(stay, id, reading, charged) and was_listed(stay, listings))
   }
 
   // A stay that has ended never changes, and one that was inside is never lost.
@@ -149,6 +150,9 @@ fn doubt_at_first_end(fits: [Listing]) -> Doubt? {
 
 // A car that turns up with no sure stay may be the one whose entry was taken for a lookalike's.
 fn Tracker.doubt_guesses(edit self, id: Str, reading: Reading, plate: Str) {
+  claim @ended == old @ended and @inside.size == old @inside.size
+  claim every i, stay in @inside { continues(stay, (old @inside)[i]) }
+
   if @inside.any(stay => stay.plate == plate and not stay.is_doubted_by(reading.at)) { return }
   for edit stay in @inside {
     if stay.may_be.has(plate) {
@@ -225,4 +229,11 @@ pub spec fn begins(stay: Stay, id: Str, reading: Reading, charged: Match) -> Boo
     and stay.readings[0] == id
     and charged.account() == stay.account
     and charged.plates().has(stay.plate)
+}
+
+// The stay's account listed its plate when it began.
+pub spec fn was_listed(stay: Stay, listings: [Listing]) -> Bool {
+  any listed in listings {
+    listed.account == stay.account and listed.plate == stay.plate and listed.is_current(stay.since)
+  }
 }
