@@ -2,44 +2,19 @@
 // it, and checks the statement. It's given the program's path in PROGRAM, and its address in URL.
 import exec
 import json { Json }
-import settings
 import tasks
 import time
 import web
+import ./support/built
 
 const cars = 50
 const spaces = 20
 const days = 31
-const token: Literal = "test-0123456789abcdef"
 
 data Created is Json { id: Text }
 data Minutes { covered: Int, uncovered: Int, unknown: Int }
 data Summary { minutes: Minutes }
 data Statement is Json { summary: Summary, stays: List<json.RawJson> }
-
-// Starts the server, and waits until it says that it's ready.
-fn start() -> exec.Child {
-  program = settings.program("PROGRAM") else panic("PROGRAM isn't set")
-  options = exec.Start {
-    output: :pipe,
-    error: :discard,
-    overrides: exec.any_environment(),
-    settings: [
-      exec.EnvVar { name: "OPERATOR_TOKENS", value: "olga:{token}" },
-      exec.EnvVar { name: "GATE_TOKENS", value: "north:north-0123456789abcdef" },
-      exec.EnvVar { name: "TIME_ZONE", value: "America/Chicago" },
-    ],
-  }
-
-  :started(server) = exec.start(program, options) else panic("the server didn't start")
-  if Exec.stream(server, :output)?.next() is none { panic("the server didn't start") }
-  server
-}
-
-fn report(api: web.Client, kind: Str, plate: Str, at: Moment) {
-  body = json.object().put("plate", plate).put("kind", kind).put("at", time.format(at))
-  _ = api.post_json<Created>("/readings", body.finish())
-}
 
 // Each car stays for eight hours a day, and comes a minute after the one before. Its readings are
 // sent backward, and each exit is misread.
@@ -47,15 +22,14 @@ fn drive(api: web.Client, car: Int) {
   first_morning = time.parse("2026-12-01T08:00:00-06:00") else panic("that's a time")
   for day in reverse 0..days {
     arrival = first_morning + 24h * day + 1m * car
-    report(api, "exit", "F1EET{car}", arrival + 8h)
-    report(api, "entry", "FLEET{car}", arrival)
+    built.report(api, "exit", "F1EET{car}", arrival + 8h)
+    built.report(api, "entry", "FLEET{car}", arrival)
   }
 }
 
 fn main() {
-  url = settings.url("URL") else panic("URL isn't set")
-  api = web.Client { site: web.site(url), auth: web.bearer_from_secret(token, url) }
-  var server = start()
+  api = built.operator()
+  var server = built.start()
   account = api.post_json<Created>("/accounts", `{"name":"Acme"}`).id
   sale = json.object().put("spaces", spaces).finish()
   _ = api.request("/accounts/{account}/permits/2026-12", web.Request {
@@ -70,7 +44,7 @@ fn main() {
 
   _ = tasks.map_index(cars, car => drive(api, car))
   _ = exec.stop(server, :kill, 0s)
-  server = start()
+  server = built.start()
 
   // Each of the last thirty cars gets a space twenty minutes before it leaves.
   uncovered = days * (cars - spaces) * (480 - spaces)
@@ -79,5 +53,5 @@ fn main() {
   if statement.summary.minutes != expected { panic("got {statement.summary.minutes}") }
   if statement.stays.size != days * cars { panic("got {statement.stays.size} stays") }
 
-  if exec.stop(server, :term, 10s) is not :exited(0) { panic("the server didn't stop cleanly") }
+  built.stop(server)
 }
