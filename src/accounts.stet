@@ -5,7 +5,7 @@ import server/auth
 import server/http { Created, Reply, Request, Response }
 import server/verbs { Verbs }
 import ./access { Operator, Viewer }
-import ./paging { Page }
+import ./paging
 import ./state { Account, AccountName, database }
 
 pub fn add_routes(edit router: http.Router<Text>) {
@@ -27,7 +27,7 @@ fn create(operator: Operator, request: Request, new: NewAccount) -> Response {
   })
 }
 
-fn list(_: Operator, request: Request, wanted: paging.Wanted) -> Page<AccountView> {
+fn list(_: Operator, request: Request, wanted: paging.Wanted) -> Response {
   database.read(request, state => {
     paging.reply(state.accounts.all().page(wanted.cursor, wanted.limit, (id, account) => {
       AccountView { id, name: account.name }

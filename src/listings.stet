@@ -5,7 +5,7 @@ import server/http { Created, Reply, Request, Response }
 import server/verbs { Verbs }
 import ./access { Operator, Viewer }
 import ./listing { Listing, is_period }
-import ./paging { Page }
+import ./paging
 import ./plate
 import ./state { State, database }
 
@@ -26,7 +26,7 @@ fn view(id: Str, listed: Listing) -> ListingView {
   ListingView { id, plate: listed.plate, from: listed.from, until: listed.until }
 }
 
-fn list(viewer: Viewer, request: Request, wanted: paging.Wanted) -> Page<ListingView> {
+fn list(viewer: Viewer, request: Request, wanted: paging.Wanted) -> Response {
   database.read(request, state => {
     _ = state.account(viewer.account)
     rows = state.listings.all_with_key(it => it.account, viewer.account)

@@ -1,13 +1,13 @@
 // The routes for who is inside now.
 import json { Json }
 import time { YearMonth }
-import server/http { Request }
+import server/http { Request, Response }
 import server/verbs { Verbs }
 import ./access { Operator, Viewer }
 import ./calendar
 import ./coverage { Verdict }
 import ./ledger { Period }
-import ./paging { Page }
+import ./paging
 import ./state { State, database }
 
 pub fn add_routes(edit router: http.Router<Text>) {
@@ -22,7 +22,7 @@ Car is Json { writes_null = true }
 data Occupancy is Json { account: Text, name: Text, spaces: Int, cars: List<Car> }
 
 // This leaves out accounts with nobody inside.
-fn list(_: Operator, request: Request, wanted: paging.Wanted) -> Page<Occupancy> {
+fn list(_: Operator, request: Request, wanted: paging.Wanted) -> Response {
   now = Clock.now()
   month = calendar.garage().month_at(now)
   database.read(request, state => {
@@ -33,10 +33,10 @@ fn list(_: Operator, request: Request, wanted: paging.Wanted) -> Page<Occupancy>
   })
 }
 
-fn show(viewer: Viewer, request: Request) -> Occupancy {
+fn show(viewer: Viewer, request: Request) -> Response {
   now = Clock.now()
   month = calendar.garage().month_at(now)
-  database.read(request, state => occupancy(state, viewer.account, month, now))
+  database.read(request, state => http.json_of(200, occupancy(state, viewer.account, month, now)))
 }
 
 // This decides the current minute just as a statement will.

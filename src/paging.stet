@@ -10,9 +10,10 @@ pub data Wanted { cursor: Text = "", limit: PageSize = default_size }
 pub Wanted is http.Query
 
 // `next` is the cursor for the following page, and is null on the last one.
-pub data Page<T> { items: List<T>, next: Text? }
-pub Page<T: Json> is Json { writes_null = true }
+data Page<T> { items: List<T>, next: Text? }
+Page<T: Json> is Json { writes_null = true }
 
-pub fn reply<T: Owned>(take page: store.Page<T>) -> Page<T> {
-  Page { items: page.items, next: page.next }
+// Call this inside `database.read`, where writing the JSON may run past the request's CPU limit.
+pub fn reply<T: Json + Owned>(take page: store.Page<T>) -> http.Response {
+  http.json_of(200, Page { items: page.items, next: page.next })
 }

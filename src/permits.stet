@@ -5,7 +5,7 @@ import time { YearMonth }
 import server/http { Request, Response }
 import server/verbs { Verbs }
 import ./access { Operator, Viewer }
-import ./paging { Page }
+import ./paging
 import ./state { Permit, Spaces, database }
 
 pub fn add_routes(edit router: http.Router<Text>) {
@@ -17,7 +17,7 @@ pub fn add_routes(edit router: http.Router<Text>) {
 data Sale is Json { spaces: Spaces }
 data PermitView is Json { month: YearMonth, spaces: Int }
 
-fn list(viewer: Viewer, request: Request, wanted: paging.Wanted) -> Page<PermitView> {
+fn list(viewer: Viewer, request: Request, wanted: paging.Wanted) -> Response {
   database.read(request, state => {
     _ = state.account(viewer.account)
     permits = state.permits.all().under(viewer.account)

@@ -7,7 +7,7 @@ import server/verbs { Verbs }
 import ./access { Operator, Reporter }
 import ./calendar
 import ./matching { Match }
-import ./paging { Page, PageSize }
+import ./paging { PageSize }
 import ./plate
 import ./reading { CameraText, Correction, Kind, Reading }
 import ./state { State, database }
@@ -106,7 +106,7 @@ data Search is http.Query {
 }
 
 // A search needs a month, since outcomes aren't stored and it has to match each reading.
-fn list(_: Operator, request: Request, search: Search) -> Page<ReadingView> {
+fn list(_: Operator, request: Request, search: Search) -> Response {
   month = calendar.garage().month(search.month)
   database.read(request, state => {
     rows = state.readings.all_by(it => it.identity).from(month.from).before(month.until)

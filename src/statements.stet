@@ -1,17 +1,18 @@
 // The routes for each account's minutes in a month.
 import json { Json }
 import time { YearMonth }
-import server/http { Request }
+import server/http { Request, Response }
 import server/verbs { Verbs }
 import ./access { Operator, Viewer }
 import ./calendar { Month }
 import ./coverage { Minutes, Span, Verdict }
 import ./ledger { Line, Period }
-import ./paging { Page }
+import ./paging
 import ./state { State, database }
 
 pub fn add_routes(edit router: http.Router<Text>) {
-  // A month of a thousand cars takes about a second.
+  // A month of a thousand cars takes about a second. Only work inside `database.read` may run that
+  // long, so the JSON is written there too.
   router.with(http.Options { slow: :finish }, group => {
     group.read("GET /statements/:month", list)
     group.read("GET /accounts/:account/statements/:month", show)
@@ -60,7 +61,7 @@ fn elapsed(dates: Month, now: Moment) -> Period {
   Period.between(dates.from, min(dates.until, now))
 }
 
-fn list(_: Operator, request: Request, month: YearMonth, wanted: paging.Wanted) -> Page<Summary> {
+fn list(_: Operator, request: Request, month: YearMonth, wanted: paging.Wanted) -> Response {
   (dates, now) = (calendar.garage().month(month), Clock.now())
   database.read(request, state => {
     paging.reply(state.accounts.all().page(wanted.cursor, wanted.limit, (account, _) => {
@@ -70,9 +71,11 @@ fn list(_: Operator, request: Request, month: YearMonth, wanted: paging.Wanted) 
   })
 }
 
-fn show(viewer: Viewer, request: Request, month: YearMonth) -> Statement {
+fn show(viewer: Viewer, request: Request, month: YearMonth) -> Response {
   (dates, now) = (calendar.garage().month(month), Clock.now())
-  database.read(request, state => draw_up(state, viewer.account, month, dates, now))
+  database.read(request, state => {
+    http.json_of(200, draw_up(state, viewer.account, month, dates, now))
+  })
 }
 
 fn draw_up(state: State, account: Str, month: YearMonth, dates: Month, now: Moment) -> Statement {
