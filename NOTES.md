@@ -5,9 +5,12 @@
 - **Who pays after a missed exit?** Nobody. The minutes from the last sighting to the evidence that the car had gone are unknown. So are a colleague's minutes that hang on whether the car was still there.
 - **How long is a car with no exit presumed to be inside?** For 72 hours after it was last seen. Until then a colleague may show as uncovered, on a statement that's marked provisional. After that, its minutes since that sighting are unknown until there's an exit, an entry or a check.
 - **What if an exit and the same car's next entry are both missed?** Nothing tells that from one long stay, so it's counted as one, against rule 5. The same goes for an entry that's read too badly to match the car. An operator mends it by adding the readings.
-- **What if a stranger's plate is read as mine, or as a lookalike of it?** It's believed, against rule 5, until an operator corrects or dismisses the reading.
+- **What if a stranger's plate is read as mine, or as a lookalike of it?** It's believed, against rule 5, until an operator corrects or dismisses the reading. A plate whose listing hasn't begun is a stranger's, even if it's spelled exactly. So is one whose listing has ended, if it's misread and has no stay.
 - **Who pays when a reading fits several cars?** Nobody, for the minutes that hang on which car it was. That's so even if later readings make one answer likely, so an account with lookalikes has more unknown minutes until an operator corrects those readings.
-- **May my statement show a trace of someone else's car?** In two cases it does, without naming the account. A reading that fits both our cars shows as a doubt, with its id, and with its time if it's an exit. And if my rental leaves unread, its next driver's readings count toward that stay and end it, so I see their ids and the time of that end.
+- **Should a stay that has no clear entry show as unknown?** It's on no statement, against rule 4, until the car is `seen` or an operator mends the readings. That happens if the entry was missed, fit two accounts, or spelled a lookalike whose listing has ended. A stay also loses its later minutes if a wrong guess between lookalikes ends it, or if a car leaves and returns at the very same time. Marking those minutes would take a guess at when the car came.
+- **Who pays if a rental changes hands while it's inside?** The first account does, as `plate_expired`, until the car leaves, even if the second has a free space. An operator can move the rest of the stay by adding an exit and then an entry.
+- **How long does a rental that never left stay a rival to its lookalikes?** Until an operator reports it `absent` or adds its exit. Until then its lookalikes' misread exits are ambiguous, which costs unknown minutes and never a wrong charge.
+- **May my statement show a trace of someone else's car?** In two cases it does, without naming the account. A reading that fits both our cars, even an ended rental that's still inside, shows as a doubt, with its id, and with its time if it's an exit. And if my rental leaves unread, its next driver's readings count toward that stay and end it, so I see their ids and the time of that end.
 - **Is a month ever closed?** No. A late reading, a correction, or a change to a past listing or permit changes old statements too, even those that aren't provisional. So does changing `TIME_ZONE`.
 - **What does a minute cost?** The spec gives no prices, so a statement has minutes and reasons, and no money.
 
@@ -23,8 +26,8 @@
 ## Other rules
 - An account has one permit, which all its plates share. Changing a month's spaces changes the whole month.
 - Cars get spaces in the order that they came in, and a tie goes by plate. A car whose plate is listed again during its stay has its old place back.
-- The lookalikes are 0 O D Q, 1 I L, 2 Z, 5 S, 6 G and 8 B. Any number may be confused in one reading. Case, spaces, hyphens and dots are ignored.
-- A plate has 1 to 16 letters and digits. A gate's text may be anything of up to 100 bytes, and is kept even if it matches nothing.
+- The lookalikes are 0 O D Q, 1 I L, 2 Z, 5 S, 6 G and 8 B. Any number may be confused in one reading. Case, spaces, `-`, `.` and `·` are ignored, but not other dashes.
+- A plate has 1 to 16 letters of any script and digits from 0 to 9. A gate's text may be anything of up to 100 bytes, and is kept even if it matches nothing.
 - A listing includes its `from` and not its `until`. Listing a plate that's already listed for any of that time gets 409.
 - A reading that fits several cars of one account is that account's. An entry goes to the first-listed of them that's outside, and anything else to the first that's inside.
 - A plate whose listing has ended starts no stay, so its driver is an ordinary visitor. Its readings still end a stay that began earlier, and one that spells it exactly isn't charged to a lookalike.
