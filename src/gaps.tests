@@ -1,0 +1,114 @@
+// Visits whose entry or exit wasn't read clearly, as the running server shows them.
+import json
+import server/scenarios { Reply }
+import ./scenes { customer, open_account, operator, sell_permit, with_server }
+
+with scenarios
+
+// Turns "11-05 08:00" or "11-05 08:00:01" into that time in 2026.
+fn time_of(short: Str) -> Text {
+  "2026-{short.replace(" ", "T")}{if short.count(":") == 1 { ":00" } else { "" }}.000Z"
+}
+
+// Opens an account with one space in November and December, and plates from November 1.
+fn firm(name: Str, plates: [Str]) -> Text {
+  account = open_account(name)
+  for month in ["2026-11", "2026-12"] { sell_permit(account, month, 1) }
+  for plate in plates {
+    body = json.object().put("plate", plate).put("from", time_of("11-01 00:00"))
+    expect operator().post("{account}/plates", body.finish()).status() == 201
+  }
+
+  account
+}
+
+fn acme_and_bolt() -> (Text, Text) {
+  (firm("Acme", ["XO1", "DAD2", "CAR1"]), firm("Bolt", ["X01"]))
+}
+
+fn send(kind: Str, plate: Str, at: Str) -> Reply {
+  body = json.object().put("plate", plate).put("kind", kind).put("at", time_of(at))
+  operator().post("/readings", body.finish())
+}
+
+// Returns the reading's id.
+fn report(kind: Str, plate: Str, at: Str) -> Text { send(kind, plate, at).text_at("id") }
+
+fn correct(id: Str, plate: Str) {
+  body = json.object().put("plate", plate).finish()
+  expect operator().put("/readings/{id}/plate", body).status() == 200
+}
+
+fn statement(account: Str, month: Str = "2026-11") -> Reply {
+  operator().get("{account}/statements/{month}")
+}
+
+// A statement's covered, uncovered and unknown minutes.
+fn totals(account: Str, month: Str = "2026-11") -> List<Int> {
+  reply = statement(account, month)
+  ["covered", "uncovered", "unknown"].map(verdict => reply.int_at("summary.minutes.{verdict}"))
+}
+
+test "a stay whose entry fit two accounts is unknown, once its exit is in" {
+  with_server(() => {
+    (acme, bolt) = acme_and_bolt()
+    entry = report("entry", "XD1", "11-05 08:00")
+    expect statement(acme).int_at("stays.size") == 0
+
+    exit = report("exit", "XO1", "11-05 17:00")
+    shown = customer(acme, "acme").get("{acme}/statements/2026-11")
+    expect shown.int_at("stays.size") == 1 and shown.text_at("stays.0.plate") == "XO1"
+    expect shown.json_at("stays.0.readings") == json.encode([entry, exit])
+    expect shown.json_at("summary.unknown_reasons") == `{"unclear_reading":540}`
+    expect not shown.contains("X01") and not shown.contains(bolt.trim_prefix("/accounts/"))
+    expect totals(acme) == [0, 0, 540] and statement(bolt).int_at("stays.size") == 0
+    expect operator().get("/readings/{entry}").text_at("outcome") == "ambiguous"
+
+    _ = operator().delete("/readings/{each(entry, exit)}/plate")
+    expect statement(acme).int_at("stays.size") == 0
+  })
+}
+
+test "such a stay stands in the queue until its entry is corrected" {
+  with_server(() => {
+    (acme, _) = acme_and_bolt()
+    entry = report("entry", "XD1", "11-05 08:00")
+    _ = report("exit", "XO1", "11-05 17:00")
+    _ = (report("entry", "DAD2", "11-05 09:00"), report("exit", "DAD2", "11-05 11:00"))
+    expect totals(acme) == [0, 0, 660]
+    expect statement(acme).int_at("summary.unknown_reasons.colleague_in_doubt") == 120
+
+    correct(entry, "XO1")
+    expect totals(acme) == [540, 120, 0]
+    expect statement(acme).json_at("summary.uncovered_reasons") == `{"permit_full":120}`
+
+    correct(entry, "X01")
+    expect totals(acme) == [120, 0, 0]
+  })
+}
+
+test "the latest ambiguous entry serves both accounts" {
+  with_server(() => {
+    (acme, bolt) = acme_and_bolt()
+    _ = (report("entry", "XD1", "11-05 08:00"), report("entry", "XD1", "11-05 09:00"))
+    _ = (report("exit", "XO1", "11-05 17:00"), report("exit", "X01", "11-05 18:00"))
+    expect totals(acme) == [0, 0, 480] and totals(bolt) == [0, 0, 540]
+  })
+}
+
+test "an ambiguous entry serves an exit for 72 hours" {
+  with_server(() => {
+    (acme, _) = acme_and_bolt()
+    (at, stays, unknown) = each(("11-05 08:00", 1, 4320), ("11-05 08:00:01", 0, 0))
+    _ = (report("entry", "XD1", "11-02 08:00"), report("exit", "XO1", at))
+    expect totals(acme) == [0, 0, unknown] and statement(acme).int_at("stays.size") == stays
+  })
+}
+
+test "an exit in the next month gives both months their unknown minutes" {
+  with_server(() => {
+    (acme, _) = acme_and_bolt()
+    _ = (report("entry", "XD1", "11-30 23:00"), report("exit", "XO1", "12-01 01:00"))
+    expect totals(acme) == [0, 0, 60] and totals(acme, "2026-12") == [0, 0, 60]
+  })
+}
