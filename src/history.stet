@@ -11,9 +11,10 @@ pub fn stays(state: State, account: Str, from: Moment, until: Moment) -> List<St
   claim every one in result { one.account == account }
   claim every i in 1..result.size { result[i - 1].since <= result[i].since }
 
-  // Each began with a saved reading that's charged to that account.
+  // Each began with a saved reading that's charged to that account, or else is all in doubt and
+  // ended with one.
   claim every one in result {
-    is_charged(state, one, state.lookalikes(plate.shape(one.plate)))
+    is_founded(state, one, state.lookalikes(plate.shape(one.plate)))
   }
 
   shapes = Set.of(state.listings_of(account).map(listed => plate.shape(listed.plate)))
@@ -28,7 +29,7 @@ pub fn stays(state: State, account: Str, from: Moment, until: Moment) -> List<St
 }
 
 fn replay(state: State, shape: Str, from: Moment, until: Moment) -> List<Stay> {
-  claim every one in result { is_charged(state, one, state.lookalikes(shape)) }
+  claim every one in result { is_founded(state, one, state.lookalikes(shape)) }
   claim every one in result { plate.shape(one.plate) == shape }
 
   listings = state.lookalikes(shape)
@@ -36,12 +37,13 @@ fn replay(state: State, shape: Str, from: Moment, until: Moment) -> List<Stay> {
   var tracker = Tracker()
   for row in state.readings.all_by(it => it.shape).under(shape).from((shape, start)) {
     invariant every found in tracker.inside { is_charged(state, found, listings) }
-    invariant every found in tracker.ended { is_charged(state, found, listings) }
+    invariant every found in tracker.possible { is_possible(state, found, listings) }
+    invariant every found in tracker.ended { is_founded(state, found, listings) }
 
     reading = row.value()
 
     // How a stay ends decides its earlier minutes, so this may have to go past the period.
-    if reading.at >= until and tracker.inside.all(stay => stay.since >= until) { break }
+    if reading.at >= until and tracker.is_settled(until, reading.at) { break }
     tracker.follow(row.key(), reading, listings)
   }
 
@@ -73,4 +75,19 @@ spec fn is_charged(state: State, found: Stay, listings: [Listing]) -> Bool {
     and state.readings.row(id) is some(first)
     and stay.begins(found, id, first, first.match_in(listings))
     and stay.was_listed(found, listings)
+}
+
+spec fn is_possible(state: State, found: Stay, listings: [Listing]) -> Bool {
+  found.readings.first() is some(id)
+    and state.readings.row(id) is some(first)
+    and stay.may_begin(found, id, first, first.match_in(listings))
+    and stay.was_listed(found, listings)
+}
+
+spec fn is_founded(state: State, found: Stay, listings: [Listing]) -> Bool {
+  is_charged(state, found, listings)
+    or (is_possible(state, found, listings)
+      and found.readings.last() is some(id)
+      and state.readings.row(id) is some(last)
+      and stay.ends(found, id, last, last.match_in(listings)))
 }

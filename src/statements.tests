@@ -63,7 +63,7 @@ test "an ambiguous entry is charged to neither account until it's corrected" {
     _ = (list_plate(acme, "ABO123"), list_plate(bolt, "AB0123"))
     id = report("entry", "ABD123", "01 06:00").text_at("id")
     _ = report("exit", "AB0123", "01 07:00")
-    expect totals(acme) == [0, 0, 0] and totals(bolt) == [0, 0, 0]
+    expect totals(acme) == [0, 0, 0] and totals(bolt) == [0, 0, 60]
 
     _ = operator().put("/readings/{id}/plate", `{"plate":"AB0123"}`)
     expect totals(acme) == [0, 0, 0] and totals(bolt) == [0, 60, 0]

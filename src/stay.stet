@@ -34,6 +34,8 @@ pub data Stay {
 pub type DoubtCause = missed_exit | ambiguous_exit | unclear_reading | no_recent_sighting
 pub data Doubt { from: Moment, cause: DoubtCause }
 
+fn Stay.is_stale(self, now: Moment) -> Bool { now - @last_seen > presumed_inside_for }
+
 // The time after which we can't tell whether the car was inside, if there's one.
 pub fn Stay.doubt(self, now: Moment) -> Doubt? {
   // No time is sure after a doubt was raised, or after the last sighting if no exit explains it.
@@ -48,7 +50,7 @@ pub fn Stay.doubt(self, now: Moment) -> Doubt? {
 
   cause: DoubtCause? = match @end {
     :missed(_) => :missed_exit
-    :open if now - @last_seen > presumed_inside_for => :no_recent_sighting
+    :open if @is_stale(now) => :no_recent_sighting
     :open | :exited(_) => none
   }
 
@@ -67,7 +69,14 @@ fn Stay.raise(edit self, doubt: Doubt, id: Str) {
 }
 
 // Follows the cars whose plates have one shape. Give it their readings in order.
-pub type Tracker { pub readonly inside: List<Stay> = [], pub readonly ended: List<Stay> = [] }
+//
+// `possible` has the stays that an entry may have begun, if it fit several accounts. One of those
+// counts only once its car's exit ends it, so until then it changes nothing else.
+pub type Tracker {
+  pub readonly inside: List<Stay> = [],
+  pub readonly possible: List<Stay> = [],
+  pub readonly ended: List<Stay> = [],
+}
   // A car is inside only once.
   claim every j in 0..@inside.size {
     every i in 0..j { @inside[i].plate != @inside[j].plate }
@@ -76,6 +85,12 @@ pub type Tracker { pub readonly inside: List<Stay> = [], pub readonly ended: Lis
 pub fn Tracker.new() -> Tracker { Tracker {} }
 
 pub fn Tracker.stays(take self) -> List<Stay> { @ended + @inside }
+
+// Whether no reading from `now` on can add or change a stay that began before `until`.
+pub fn Tracker.is_settled(self, until: Moment, now: Moment) -> Bool {
+  @inside.all(stay => stay.since >= until)
+    and @possible.all(stay => stay.since >= until or stay.is_stale(now))
+}
 
 pub fn Tracker.follow(edit self, id: Str, reading: Reading, listings: [Listing]) {
   spec charged = reading.match_in(listings)
@@ -86,11 +101,20 @@ pub fn Tracker.follow(edit self, id: Str, reading: Reading, listings: [Listing])
       or (begins(stay, id, reading, charged) and was_listed(stay, listings))
   }
 
+  // A possible stay begins at an entry that fit its car and another account's, and has no sure
+  // time.
+  claim every stay in @possible {
+    (old @possible).has(stay)
+      or (may_begin(stay, id, reading, charged) and was_listed(stay, listings))
+  }
+
   // A stay that has ended never changes, and one that was inside is never lost.
   claim @ended == old @ended
     or (@ended.size == old @ended.size + 1
       and (old @ended).is_prefix_of(@ended)
-      and any was in old @inside { continues(@ended[@ended.size - 1], was) })
+      and ((any was in old @inside { continues(@ended[@ended.size - 1], was) })
+        or (ends(@ended[@ended.size - 1], id, reading, charged)
+          and any was in old @possible { continues(@ended[@ended.size - 1], was) })))
 
   claim every was in old @inside {
     (any stay in @inside { continues(stay, was) })
@@ -109,10 +133,13 @@ pub fn Tracker.follow(edit self, id: Str, reading: Reading, listings: [Listing])
     @raise_doubts(id, reading, found.listings() + overstaying, is_ambiguous)
   }
 
+  if reading.kind is :entry and found is :ambiguous(fits) { @add_possible(id, reading.at, fits) }
+
   // A plate whose listing has ended starts no stay, so it's no rival for an entry's.
   if is_ambiguous and reading.kind is not :entry { return }
 
   plate = @likeliest_plate(found, reading) else return
+  possible = @take_possible(plate, found.account(), reading.at)
   if reading.kind is :exit | :seen { @doubt_guesses(id, reading, plate) }
   if @inside.find_where(stay => stay.plate == plate) is some(position) {
     edit evidence = @inside[position].readings
@@ -125,6 +152,8 @@ pub fn Tracker.follow(edit self, id: Str, reading: Reading, listings: [Listing])
       :exit => @close(position, :exited(reading.at))
       :entry | :absent => @close(position, :missed(reading.at))
     }
+  } else if reading.kind is :exit and possible is some(stay) {
+    @ended.push(Stay { ..stay, end: :exited(reading.at), readings: stay.readings + [id] })
   }
 
   // A car that's seen without having entered has been inside at least since then.
@@ -139,6 +168,33 @@ pub fn Tracker.follow(edit self, id: Str, reading: Reading, listings: [Listing])
       readings: [id],
     })
   }
+}
+
+// Only the latest such entry counts for each of an account's cars.
+fn Tracker.add_possible(edit self, id: Str, at: Moment, fits: [Listing]) {
+  for listed in fits {
+    @possible.retain(stay => stay.plate != listed.plate or stay.account != listed.account)
+    @possible.push(Stay {
+      account: listed.account,
+      plate: listed.plate,
+      since: at,
+      last_seen: at,
+      may_have_left: Doubt { from: at, cause: :unclear_reading },
+      readings: [id],
+    })
+  }
+}
+
+// A reading that's taken for a car uses up its possible stays. This returns the one that's recent
+// and this account's, if there's one.
+fn Tracker.take_possible(edit self, plate: Str, account: Str?, at: Moment) -> Stay? {
+  position = @possible.find_where(stay => {
+    stay.plate == plate and stay.account == account and not stay.is_stale(at)
+  })
+
+  own = if position is some(found) { some(@possible.remove(found)) } else { none }
+  @possible.retain(stay => stay.plate != plate)
+  own
 }
 
 // If a stay may be any of several cars', which it is matters once one of their listings ends.
@@ -227,6 +283,27 @@ pub spec fn begins(stay: Stay, id: Str, reading: Reading, charged: Match) -> Boo
   stay.since == reading.at
     and stay.readings.size > 0
     and stay.readings[0] == id
+    and charged.account() == stay.account
+    and charged.plates().has(stay.plate)
+}
+
+// `stay` starts at this entry, which fit several accounts, and is in doubt from the start.
+pub spec fn may_begin(stay: Stay, id: Str, reading: Reading, charged: Match) -> Bool {
+  stay.since == reading.at
+    and stay.readings.size > 0
+    and stay.readings[0] == id
+    and reading.kind is :entry
+    and charged is :ambiguous(_)
+    and stay.may_have_left is some(doubt)
+    and doubt.from <= stay.since
+}
+
+// `stay` ends at this exit, which is charged to its car and its account.
+pub spec fn ends(stay: Stay, id: Str, reading: Reading, charged: Match) -> Bool {
+  stay.end == :exited(reading.at)
+    and stay.readings.size > 0
+    and stay.readings[stay.readings.size - 1] == id
+    and reading.kind is :exit
     and charged.account() == stay.account
     and charged.plates().has(stay.plate)
 }

@@ -187,3 +187,20 @@ test "after a misread exit, no car that it fits is surely inside, however they'r
     expect stay.end is not :open or stay.doubt(hour(steps.size)) is not none
   }
 }
+
+test "an ambiguous entry gives no stay to an exit that's nobody's, or to a car that it didn't fit" {
+  (car, exit) = each(
+    (Listing { ..own("acme", "XQ"), until: hour(10) }, "XQ"),
+    (Listing { ..own("acme", "XQ"), from: hour(10) }, "XQ"),
+    (own("acme", "XQ"), "XD"),
+  )
+
+  cars = [own("bolt", "XO"), own("cole", "X0"), car]
+  expect track(cars, [(8, :entry, "XD"), (17, :exit, exit)]).is_empty()
+}
+
+test "an ambiguous entry serves each car that it fit once, even two of one account" {
+  cars = [own("acme", "XO"), own("acme", "XQ"), own("bolt", "X0")]
+  stays = track(cars, [(8, :entry, "XD"), (9, :exit, "XO"), (10, :exit, "XQ"), (11, :exit, "XO")])
+  expect stays.map(stay => "{stay.plate} {stay.readings.join(",")}") == ["XO 0,1", "XQ 0,2"]
+}
