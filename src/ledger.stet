@@ -1,8 +1,6 @@
 // Puts an account's stays on a grid of minutes, and has its permit decide them.
 import ./coverage { Span, Status, Stretch, Visit }
-import ./history
 import ./listing { Listing }
-import ./state { State }
 import ./stay { Doubt, Stay }
 
 // Whole minutes from `from`. A stay has the minute that it begins in and not the one that it ends
@@ -44,24 +42,23 @@ pub fn Line.reason(self, status: Status) -> Text? {
   }
 }
 
-// Returns a line for each stay that has a minute in the period, in the order that they began.
-pub fn lines(state: State, account: Str, spaces: Int, period: Period, now: Moment) -> List<Line> {
-  claim every line in result {
-    line.stay.account == account and line.doubt == line.stay.doubt(now)
-  }
-
+// Returns a line for each stay that has a minute in the period. The stays and the listings are one
+// account's, and the stays have to be in the order that they began.
+pub fn lines(
+  stays: [Stay],
+  listings: [Listing],
+  spaces: Int,
+  period: Period,
+  now: Moment,
+) -> List<Line> {
+  claim every line in result { stays.has(line.stay) and line.doubt == line.stay.doubt(now) }
   claim every line in result { is_whole(line, period) and is_sure(line, period) }
   claim every minute: Int { covered_at(result, minute) <= max(spaces, 0) }
 
-  // No stay that was found is left out or repeated.
-  claim any history.stays(_, _, from, until) returned found {
-    from == period.from
-      and until == period.until()
-      and result.map(line => line.stay) == found.filter(stay => length_in(period, stay) > 0)
-  }
+  // No stay is left out or repeated.
+  claim result.map(line => line.stay) == stays.filter(stay => length_in(period, stay) > 0)
 
-  stays = history.stays(state, account, period.from, period.until())
-  judged = judge(stays, state.listings_of(account), spaces, period, now)
+  judged = judge(stays, listings, spaces, period, now)
   proof same_are_kept(judged, stays, period)
   judged.filter(line => not line.spans.is_empty())
 }

@@ -1,5 +1,7 @@
 import ./coverage { Minutes }
+import ./history
 import ./reading { Kind, Reading }
+import ./state { State }
 
 type Car = a | b | c
 type Pause = Int where 1 <= it <= 150
@@ -59,7 +61,9 @@ test "whichever exits are missed, no real minute is lost, repeated or wrongly ju
   var verdicts = Map<(Text, Int), coverage.Verdict>(), totals = Minutes {}
   for (from, until) in [(0, split % end), (split % end, end)] {
     period = Period.between(Moment.from_seconds(from * 60), Moment.from_seconds(until * 60))
-    for line in lines(state, "acme", spaces, period, Moment.from_seconds(end * 120)) {
+    stays = history.stays(state, "acme", period.from, period.until())
+    now = Moment.from_seconds(end * 120)
+    for line in lines(stays, state.listings_of("acme"), spaces, period, now) {
       totals.add(line.spans)
       for span in line.spans {
         for minute in from + span.from..from + span.until {

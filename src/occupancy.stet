@@ -6,6 +6,7 @@ import server/verbs { Verbs }
 import ./access { Operator, Viewer }
 import ./calendar
 import ./coverage { Verdict }
+import ./history
 import ./ledger { Period }
 import ./paging
 import ./state { State, database }
@@ -43,8 +44,14 @@ fn show(viewer: Viewer, request: Request) -> Response {
 fn occupancy(state: State, account: Str, month: YearMonth, now: Moment) -> Occupancy {
   // It shows the account's own lines, and never more covered cars than that month's spaces.
   claim if succeeds {
-    any ledger.lines(_, asked, _, _, _) returned lines {
-      asked == account and result.cars.map(car => car.plate) == lines.map(line => line.stay.plate)
+    any history.stays(_, asked, from, until) returned found {
+      any ledger.lines(given, _, _, period, _) returned lines {
+        asked == account
+          and from == period.from
+          and until == period.until()
+          and given == found
+          and result.cars.map(car => car.plate) == lines.map(line => line.stay.plate)
+      }
     }
   }
 
@@ -54,7 +61,8 @@ fn occupancy(state: State, account: Str, month: YearMonth, now: Moment) -> Occup
 
   spaces = state.spaces(account, month)
   this_minute = Period { from: now.round_down(1m), minutes: 1 }
-  cars = ledger.lines(state, account, spaces, this_minute, now).map(line => {
+  stays = history.stays(state, account, this_minute.from, this_minute.until())
+  cars = ledger.lines(stays, state.listings_of(account), spaces, this_minute, now).map(line => {
     status = line.spans[0].status
     Car {
       plate: line.stay.plate,

@@ -6,6 +6,7 @@ import server/verbs { Verbs }
 import ./access { Operator, Viewer }
 import ./calendar { Month }
 import ./coverage { Minutes, Span, Verdict }
+import ./history
 import ./ledger { Line, Period }
 import ./paging
 import ./state { State, database }
@@ -65,7 +66,9 @@ fn list(_: Operator, request: Request, month: YearMonth, wanted: paging.Wanted) 
   (dates, now) = (calendar.garage().month(month), Clock.now())
   database.read(request, state => {
     paging.reply(state.accounts.all().page(wanted.cursor, wanted.limit, (account, _) => {
-      lines = ledger.lines(state, account, state.spaces(account, month), elapsed(dates, now), now)
+      stays = history.stays(state, account, dates.from, dates.until)
+      (listings, spaces) = (state.listings_of(account), state.spaces(account, month))
+      lines = ledger.lines(stays, listings, spaces, elapsed(dates, now), now)
       summarize(state, account, month, lines, now >= dates.until)
     }))
   })
@@ -79,11 +82,20 @@ fn show(viewer: Viewer, request: Request, month: YearMonth) -> Response {
 }
 
 fn draw_up(state: State, account: Str, month: YearMonth, dates: Month, now: Moment) -> Statement {
-  // It shows each of the account's lines, decided by that month's permit.
+  // It's made from the account's own stays in that month.
   claim if succeeds {
-    any ledger.lines(_, asked, spaces, period, at) returned lines {
+    any history.stays(_, asked, from, until) returned found {
       asked == account
-        and at == now
+        and from == dates.from
+        and until == dates.until
+        and every ledger.lines(given, _, _, _, _) returned _ { given == found }
+    }
+  }
+
+  // It shows each of their lines, decided by that month's permit.
+  claim if succeeds {
+    any ledger.lines(_, _, spaces, period, at) returned lines {
+      at == now
         and spaces == state.spaces(account, month)
         and period == elapsed(dates, now)
         and result.stays.size == lines.size
@@ -100,7 +112,8 @@ fn draw_up(state: State, account: Str, month: YearMonth, dates: Month, now: Mome
   }
 
   period = elapsed(dates, now)
-  lines = ledger.lines(state, account, state.spaces(account, month), period, now)
+  stays = history.stays(state, account, dates.from, dates.until)
+  lines = ledger.lines(stays, state.listings_of(account), state.spaces(account, month), period, now)
   prove every line in lines {
     coverage.minutes_with(line.spans, :covered)
         + coverage.minutes_with(line.spans, :uncovered)

@@ -200,7 +200,8 @@ fn Garage.verdicts(self, world: World) -> Map<(Text, Text, Int), Status> {
   for account in account_names {
     for (from, until) in [(0, split), (split, minutes)] {
       period = Period.between(Moment.from_seconds(from * 60), Moment.from_seconds(until * 60))
-      for line in ledger.lines(@state, account, world.spaces, period, @now) {
+      stays = history.stays(@state, account, period.from, period.until())
+      for line in ledger.lines(stays, @state.listings_of(account), world.spaces, period, @now) {
         for span in line.spans {
           for minute in from + span.from..from + span.until {
             expect used.add((line.stay.plate, minute))  // not even on the other account
