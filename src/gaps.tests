@@ -49,6 +49,18 @@ fn totals(account: Str, month: Str = "2026-11") -> List<Int> {
   ["covered", "uncovered", "unknown"].map(verdict => reply.int_at("summary.minutes.{verdict}"))
 }
 
+// A statement's unpaired exits, as in "CAR1 11-05 17:00:00". Both routes have to count them.
+fn unpaired(account: Str, month: Str = "2026-11") -> List<Text> {
+  reply = statement(account, month)
+  count = reply.int_at("unpaired_exits.size")
+  expect reply.int_at("summary.unpaired_exit_count") == count
+  expect operator().get("/statements/{month}").body.contains(reply.json_at("summary"))
+  List.filled_by(count, i => {
+    at = reply.text_at("unpaired_exits.{i}.at")
+    "{reply.text_at("unpaired_exits.{i}.plate")} {at[5..10]} {at[11..19]}"
+  })
+}
+
 test "a stay whose entry fit two accounts is unknown, once its exit is in" {
   with_server(() => {
     (acme, bolt) = acme_and_bolt()
@@ -62,6 +74,7 @@ test "a stay whose entry fit two accounts is unknown, once its exit is in" {
     expect shown.json_at("summary.unknown_reasons") == `{"unclear_reading":540}`
     expect not shown.contains("X01") and not shown.contains(bolt.trim_prefix("/accounts/"))
     expect totals(acme) == [0, 0, 540] and statement(bolt).int_at("stays.size") == 0
+    expect unpaired(acme).is_empty() and unpaired(bolt).is_empty()
     expect operator().get("/readings/{entry}").text_at("outcome") == "ambiguous"
 
     _ = operator().delete("/readings/{each(entry, exit)}/plate")
@@ -83,7 +96,7 @@ test "such a stay stands in the queue until its entry is corrected" {
     expect statement(acme).json_at("summary.uncovered_reasons") == `{"permit_full":120}`
 
     correct(entry, "X01")
-    expect totals(acme) == [120, 0, 0]
+    expect totals(acme) == [120, 0, 0] and unpaired(acme) == ["XO1 11-05 17:00:00"]
   })
 }
 
@@ -102,6 +115,7 @@ test "an ambiguous entry serves an exit for 72 hours" {
     (at, stays, unknown) = each(("11-05 08:00", 1, 4320), ("11-05 08:00:01", 0, 0))
     _ = (report("entry", "XD1", "11-02 08:00"), report("exit", "XO1", at))
     expect totals(acme) == [0, 0, unknown] and statement(acme).int_at("stays.size") == stays
+    expect unpaired(acme).size == 1 - stays
   })
 }
 
@@ -110,5 +124,63 @@ test "an exit in the next month gives both months their unknown minutes" {
     (acme, _) = acme_and_bolt()
     _ = (report("entry", "XD1", "11-30 23:00"), report("exit", "XO1", "12-01 01:00"))
     expect totals(acme) == [0, 0, 60] and totals(acme, "2026-12") == [0, 0, 60]
+    expect unpaired(acme).is_empty() and unpaired(acme, "2026-12").is_empty()
+  })
+}
+
+test "exits with no entry are listed, apart from repeats, until the entry is added" {
+  with_server(() => {
+    (acme, _) = acme_and_bolt()
+    for at in ["11-05 17:00", "11-05 17:05", "11-05 17:11"] { _ = report("exit", "CAR1", at) }
+    expect unpaired(acme) == ["CAR1 11-05 17:00:00", "CAR1 11-05 17:11:00"]
+    expect totals(acme) == [0, 0, 0]
+    expect statement(acme).json_at("summary.is_provisional") == "false"
+
+    _ = report("entry", "CAR1", "11-05 08:00")
+    expect totals(acme) == [540, 0, 0] and unpaired(acme) == ["CAR1 11-05 17:11:00"]
+  })
+}
+
+test "a car that leaves and returns at the same instant has its last exit listed" {
+  with_server(() => {
+    (acme, _) = acme_and_bolt()
+    _ = (report("entry", "CAR1", "11-05 08:00"), report("exit", "CAR1", "11-05 12:00"))
+    _ = (report("entry", "CAR1", "11-05 12:00"), report("exit", "CAR1", "11-05 17:00"))
+    expect statement(acme).json_at("summary.unknown_reasons") == `{"missed_exit":240}`
+    expect totals(acme) == [0, 0, 240] and unpaired(acme) == ["CAR1 11-05 17:00:00"]
+  })
+}
+
+test "unpaired exits have the listed plate and the reading's id, in order of time and plate" {
+  with_server(() => {
+    (acme, bolt) = acme_and_bolt()
+    id = report("exit", "d-a0z", "11-05 08:00")
+    for plate in ["XO1", "CARI", "XD1", "X01"] { _ = report("exit", plate, "11-05 09:00") }
+    expect statement(acme).json_at("unpaired_exits.0")
+      == json.object()
+        .put("plate", "DAD2")
+        .put("at", time_of("11-05 08:00"))
+        .put("reading", id)
+        .finish()
+    expect unpaired(acme) == ["DAD2 11-05 08:00:00", "CAR1 11-05 09:00:00", "XO1 11-05 09:00:00"]
+    expect unpaired(bolt) == ["X01 11-05 09:00:00"]
+  })
+}
+
+test "an exit may repeat one of the month before, whatever was read in between" {
+  with_server(() => {
+    (acme, _) = acme_and_bolt()
+    _ = (report("exit", "CAR1", "11-30 23:55"), report("absent", "CAR1", "11-30 23:59"))
+    _ = (report("exit", "CAR1", "12-01 00:00"), report("exit", "DAD2", "12-01 00:00"))
+    expect unpaired(acme) == ["CAR1 11-30 23:55:00"]
+    expect unpaired(acme, "2026-12") == ["DAD2 12-01 00:00:00"]
+  })
+}
+
+test "an exit is listed at once, though its minute isn't over or its gate's clock is ahead" {
+  with_server(() => {
+    home = scenes.family()
+    _ = scenes.report("exit", "MUM1", each("01 09:00", "01 09:04"))
+    expect unpaired(home, "2027-03").size == 1
   })
 }
