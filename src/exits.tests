@@ -5,13 +5,15 @@ import ./history
 import ./listing { Listing }
 import ./reading { Kind, Reading }
 import ./state { State }
-import ./stay { Doubt }
+import ./stay { Doubt, UnpairedExit }
 
-// XO passes from Acme to Cole, and X0 is Bolt's. So XD always fits two accounts.
+// XO passes from Acme to Cole, and X0 is Bolt's. So XD always fits two accounts. Y is Dale's, and
+// has no lookalike, so its replay starts late.
 table Spelling | text: Str {
   xo           | "XO"
   x0           | "X0"
   xd           | "XD"
+  y            | "Y"
 }
 
 // These add up to times on both sides of each limit.
@@ -52,12 +54,17 @@ fn Garage.state(self) -> State {
   state.listings.put("1", Listing { account: "acme", plate: "XO", from: opening, until: @handover })
   state.listings.put("2", Listing { account: "bolt", plate: "X0", from: opening })
   state.listings.put("3", Listing { account: "cole", plate: "XO", from: @handover })
+  state.listings.put("4", Listing { account: "dale", plate: "Y", from: opening })
   for id, reading in @sent { state.readings.insert("{id}", reading) }
   state
 }
 
 fn Garage.owner(self, plate: Str, at: Moment) -> Text {
-  if plate == "X0" { "bolt" } else if at < @handover { "acme" } else { "cole" }
+  match plate {
+    "X0" => "bolt"
+    "Y" => "dale"
+    else => if at < @handover { "acme" } else { "cole" }
+  }
 }
 
 // The position of the reading that began the stay which this exit ends, if it ends one.
@@ -71,7 +78,7 @@ fn Garage.start_of(self, position: Int) -> Int? {
     start = i
   }
 
-  if start is not none { return start }
+  if start is not none or exit.text == "Y" { return start }
   entry = try @sent[..position].find_last_where(it => {
     it.kind is :entry and it.text == "XD" and @owner(exit.text, it.at) == @owner(exit.text, exit.at)
   })
@@ -100,7 +107,7 @@ fn Garage.visits(self) -> List<Visit> {
 
 fn Garage.expect_visits(self, state: State, account: Str, from: Moment, until: Moment) {
   var found = List<Visit>()
-  for stay in history.stays(state, account, from, until) {
+  for stay in history.find(state, account, from, until).stays {
     :exited(at) = stay.end else continue
     (first, last) = (stay.readings[0], stay.readings[stay.readings.size - 1])
     found.push(Visit { account, plate: stay.plate, since: stay.since, until: at, first, last })
@@ -116,14 +123,37 @@ fn Garage.expect_visits(self, state: State, account: Str, from: Moment, until: M
     == @visits().filter(it => it.account == account and it.since < until and it.until > from)
 }
 
+fn Garage.unpaired_exits(self) -> List<UnpairedExit> {
+  var unpaired = List<UnpairedExit>()
+  for position, exit in @sent {
+    if exit.kind is not :exit or exit.text == "XD" { continue }
+    is_repeat = @sent[..position].any(it => {
+      it.kind is :exit and it.text == exit.text and exit.at - it.at <= 5m
+    })
+
+    if is_repeat or @start_of(position) is not none { continue }
+    account = @owner(exit.text, exit.at)
+    unpaired.push(UnpairedExit { account, plate: exit.text, at: exit.at, reading: "{position}" })
+  }
+
+  unpaired
+}
+
+fn Garage.expect_unpaired_exits(self, state: State, account: Str, from: Moment, until: Moment) {
+  expect history.find(state, account, from, until).unpaired_exits
+    == @unpaired_exits().filter(it => it.account == account and from <= it.at < until)
+}
+
 // A month may end at any of the readings.
 fn compare_with_model(steps: [Step], handover: Pause) {
   garage = Garage(steps, handover)
   state = garage.state()
   for cut in garage.sent.map(reading => reading.at) {
-    for account in ["acme", "bolt", "cole"] {
-      garage.expect_visits(state, account, opening, cut)
-      garage.expect_visits(state, account, cut, closing)
+    for account in ["acme", "bolt", "cole", "dale"] {
+      for (from, until) in [(opening, cut), (cut, closing)] {
+        garage.expect_visits(state, account, from, until)
+        garage.expect_unpaired_exits(state, account, from, until)
+      }
     }
   }
 }
@@ -139,10 +169,11 @@ test "each exit is accounted for as the model says, on busy days" (seed: u64) {
   var rng = random.new(seed)
   kinds: [Kind] = [:entry, :entry, :exit, :exit, :exit, :seen, :absent]
   for _ in 0..5 {
+    spellings: List<Spelling> = if rng.below(3) == 0 { [:y] } else { [:xo, :x0, :xd] }
     steps = List.filled_by(16, _ => Step {
       pause: pick(edit rng, Pause.all),
       kind: pick(edit rng, kinds),
-      spelling: pick(edit rng, Spelling.all),
+      spelling: pick(edit rng, spellings),
     })
 
     compare_with_model(steps, pick(edit rng, Pause.all))

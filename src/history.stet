@@ -3,17 +3,20 @@
 import ./listing { Listing }
 import ./plate
 import ./state { State }
-import ./stay { Stay, Tracker }
+import ./stay { Stay, Tracker, UnpairedExit }
 
-// Returns the account's stays that reach into the period, in the order that the cars came in.
-pub fn stays(state: State, account: Str, from: Moment, until: Moment) -> List<Stay> {
+// Both lists are in order of time, and then of plate.
+pub data History { stays: List<Stay>, unpaired_exits: List<UnpairedExit> }
+
+// Returns the account's stays that reach into the period, and its unpaired exits in it.
+pub fn find(state: State, account: Str, from: Moment, until: Moment) -> History {
   // An account gets only its own stays, and they're in the order of its queue.
-  claim every one in result { one.account == account }
-  claim every i in 1..result.size { result[i - 1].since <= result[i].since }
+  claim every one in result.stays { one.account == account }
+  claim every i in 1..result.stays.size { result.stays[i - 1].since <= result.stays[i].since }
 
   // Each began with a saved reading that's charged to that account, or else is all in doubt and
   // ended with one.
-  claim every one in result {
+  claim every one in result.stays {
     is_founded(state, one, state.lookalikes(plate.shape(one.plate)))
   }
 
@@ -25,7 +28,7 @@ pub fn stays(state: State, account: Str, from: Moment, until: Moment) -> List<St
   })
 
   found.sort_by(stay => (stay.since, stay.plate[..]))
-  found
+  History { stays: found, unpaired_exits: [] }
 }
 
 fn replay(state: State, shape: Str, from: Moment, until: Moment) -> List<Stay> {

@@ -52,7 +52,7 @@ test "readings that arrive in any order give the stays of one whole replay" (
     stay.account == "acme" and stay.since < stop and not is_over
   })
 
-  expect stays(state, "acme", start, stop)
+  expect find(state, "acme", start, stop).stays
     == expected.sorted_by(stay => (stay.since, stay.plate[..]))
 }
 
@@ -69,5 +69,5 @@ test "a stay's end is found, however long after the period it comes" {
   }
 
   state.readings.put("last", Reading { ..sighting, kind, at: later })
-  expect stays(state, "acme", hour(0), hour(2)).map(found => found.end) == [end]
+  expect find(state, "acme", hour(0), hour(2)).stays.map(found => found.end) == [end]
 }

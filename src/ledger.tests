@@ -61,7 +61,7 @@ test "whichever exits are missed, no real minute is lost, repeated or wrongly ju
   var verdicts = Map<(Text, Int), coverage.Verdict>(), totals = Minutes {}
   for (from, until) in [(0, split % end), (split % end, end)] {
     period = Period.between(Moment.from_seconds(from * 60), Moment.from_seconds(until * 60))
-    stays = history.stays(state, "acme", period.from, period.until())
+    stays = history.find(state, "acme", period.from, period.until()).stays
     now = Moment.from_seconds(end * 120)
     for line in lines(stays, state.listings_of("acme"), spaces, period, now) {
       totals.add(line.spans)

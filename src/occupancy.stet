@@ -44,12 +44,12 @@ fn show(viewer: Viewer, request: Request) -> Response {
 fn occupancy(state: State, account: Str, month: YearMonth, now: Moment) -> Occupancy {
   // It shows the account's own lines, and never more covered cars than that month's spaces.
   claim if succeeds {
-    any history.stays(_, asked, from, until) returned found {
+    any history.find(_, asked, from, until) returned found {
       any ledger.lines(given, _, _, period, _) returned lines {
         asked == account
           and from == period.from
           and until == period.until()
-          and given == found
+          and given == found.stays
           and result.cars.map(car => car.plate) == lines.map(line => line.stay.plate)
       }
     }
@@ -61,7 +61,7 @@ fn occupancy(state: State, account: Str, month: YearMonth, now: Moment) -> Occup
 
   spaces = state.spaces(account, month)
   this_minute = Period { from: now.round_down(1m), minutes: 1 }
-  stays = history.stays(state, account, this_minute.from, this_minute.until())
+  stays = history.find(state, account, this_minute.from, this_minute.until()).stays
   cars = ledger.lines(stays, state.listings_of(account), spaces, this_minute, now).map(line => {
     status = line.spans[0].status
     Car {

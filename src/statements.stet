@@ -66,7 +66,7 @@ fn list(_: Operator, request: Request, month: YearMonth, wanted: paging.Wanted) 
   (dates, now) = (calendar.garage().month(month), Clock.now())
   database.read(request, state => {
     paging.reply(state.accounts.all().page(wanted.cursor, wanted.limit, (account, _) => {
-      stays = history.stays(state, account, dates.from, dates.until)
+      stays = history.find(state, account, dates.from, dates.until).stays
       (listings, spaces) = (state.listings_of(account), state.spaces(account, month))
       lines = ledger.lines(stays, listings, spaces, elapsed(dates, now), now)
       summarize(state, account, month, lines, now >= dates.until)
@@ -84,11 +84,11 @@ fn show(viewer: Viewer, request: Request, month: YearMonth) -> Response {
 fn draw_up(state: State, account: Str, month: YearMonth, dates: Month, now: Moment) -> Statement {
   // It's made from the account's own stays in that month.
   claim if succeeds {
-    any history.stays(_, asked, from, until) returned found {
+    any history.find(_, asked, from, until) returned found {
       asked == account
         and from == dates.from
         and until == dates.until
-        and every ledger.lines(given, _, _, _, _) returned _ { given == found }
+        and every ledger.lines(given, _, _, _, _) returned _ { given == found.stays }
     }
   }
 
@@ -112,7 +112,7 @@ fn draw_up(state: State, account: Str, month: YearMonth, dates: Month, now: Mome
   }
 
   period = elapsed(dates, now)
-  stays = history.stays(state, account, dates.from, dates.until)
+  stays = history.find(state, account, dates.from, dates.until).stays
   lines = ledger.lines(stays, state.listings_of(account), state.spaces(account, month), period, now)
   prove every line in lines {
     coverage.minutes_with(line.spans, :covered)

@@ -68,6 +68,10 @@ fn Stay.raise(edit self, doubt: Doubt, id: Str) {
   @readings.push(id)
 }
 
+// An exit that's charged to an account, but ends no stay and repeats no other exit. `plate` is the
+// listed plate that it was taken for, and `reading` is its id.
+pub data UnpairedExit { account: Text, plate: Text, at: Moment, reading: Text }
+
 // Follows the cars whose plates have one shape. Give it their readings in order.
 //
 // `possible` has the stays that an entry may have begun, if it fit several accounts. One of those

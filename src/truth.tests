@@ -200,7 +200,7 @@ fn Garage.verdicts(self, world: World) -> Map<(Text, Text, Int), Status> {
   for account in account_names {
     for (from, until) in [(0, split), (split, minutes)] {
       period = Period.between(Moment.from_seconds(from * 60), Moment.from_seconds(until * 60))
-      stays = history.stays(@state, account, period.from, period.until())
+      stays = history.find(@state, account, period.from, period.until()).stays
       for line in ledger.lines(stays, @state.listings_of(account), world.spaces, period, @now) {
         for span in line.spans {
           for minute in from + span.from..from + span.until {
@@ -270,7 +270,7 @@ fn Garage.expect_no_overcharge(self, world: World, account: Str) {
 
 // Unless a stay is in doubt, the exit that ends it is that of a car that the account had listed.
 fn Garage.expect_own_exits(self, account: Str) {
-  for found in history.stays(@state, account, Moment.epoch(), Moment.from_seconds(for_good)) {
+  for found in history.find(@state, account, Moment.epoch(), Moment.from_seconds(for_good)).stays {
     :exited(at) = found.end else continue
     if found.doubt(at) is some(doubt) and doubt.from <= at { continue }
     left = @trips.first_where(trip => trip.until == at.seconds()) else panic("a car left then")
