@@ -7,7 +7,6 @@
 - **What if an exit and the same car's next entry are both missed?** Nothing tells that from one long stay, so it's counted as one, against rule 5. The same goes for an entry that's read too badly to match the car. An operator mends it by adding the readings.
 - **What if a stranger's plate is read as mine, or as a lookalike of it?** It's believed, against rule 5, until an operator corrects or dismisses the reading. A plate whose listing hasn't begun is a stranger's, even if it's spelled exactly. So is one whose listing has ended, if it's misread and has no stay.
 - **Who pays when a reading fits several cars?** Nobody, for the minutes that hang on which car it was. That's so even if later readings make one answer likely, so an account with lookalikes has more unknown minutes until an operator corrects those readings.
-- **Should a stay that has no clear entry show as unknown?** It's on no statement, against rule 4, until the car is `seen` or an operator mends the readings. That happens if the entry was missed, or spelled a lookalike whose listing has ended. A stay also loses its later minutes if a wrong guess between lookalikes ends it, or if a car leaves and returns at the very same time. Marking those minutes would take a guess at when the car came.
 - **Who pays if a rental changes hands while it's inside?** The first account does, as `plate_expired`, until the car leaves, even if the second has a free space. An operator can move the rest of the stay by adding an exit and then an entry.
 - **How long does a rental that never left stay a rival to its lookalikes?** Until an operator reports it `absent` or adds its exit. Until then its lookalikes' misread exits are ambiguous, which costs unknown minutes and never a wrong charge.
 - **May my statement show a trace of someone else's car?** In two cases it does, without naming the account. A reading that fits both our cars, even an ended rental that's still inside, shows as a doubt, with its id, and with its time if it's an exit or begins a stay. And if my rental leaves unread, its next driver's readings count toward that stay and end it, so I see their ids and the time of that end.
@@ -22,6 +21,7 @@
 5. I'm never charged for a minute when a space of mine was free, or may have been.
 6. A reading that was acknowledged is never lost or counted twice, and one that comes late counts as if it had come on time.
 7. No other customer sees my cars, and only the operator changes my permit.
+8. Every exit that's charged to me ends a stay, is listed as unpaired, or is a repeat.
 
 ## Other rules
 - An account has one permit, which all its plates share. Changing a month's spaces changes the whole month.
@@ -35,6 +35,8 @@
 - A stay belongs to the account that listed the plate when it began. A car that entered before it was listed has no stay until it's seen, or the listing is backdated.
 - A car that's `seen` with no entry has a stay from then.
 - If a charged exit ends no stay, its car has one from the latest entry that was ambiguous between accounts and fit that account's car. The entry has to be at most 72 hours earlier, and after every other reading that was taken for the car. That stay appears once the exit is in, is all `unclear_reading`, and stands in the queue like any car in doubt, so it changes no uncovered minute. One entry may serve each car that it fit, even two of one account.
+- A repeat is measured from the plate's last exit, even one that was a repeat itself, was in the month before or wasn't charged to this account. An ambiguous exit is no car's, so nothing repeats it.
+- An unpaired exit is listed as soon as it's saved, even if its minute isn't over. One that fits several of the account's cars, with none inside, has the first-listed plate.
 - After an ambiguous exit, the rest of the stay of each car that it fits is unknown, until an operator corrects or dismisses that reading.
 - An entry that fits several cars, on one account or more, may be the return of one that left unread. So each of them that's inside is unknown from when it was last seen, until that reading is corrected or dismissed. The same goes for any other reading that fits several cars of one account, if two of them are inside, or one was listed after that sighting, or the stay is another account's.
 - A stay whose first reading fit several cars is unknown once one of the others leaves or is seen with no sure stay of its own, or once any of their listings ends.

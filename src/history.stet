@@ -1,5 +1,5 @@
-// Finds an account's stays in the stored readings. Stays aren't stored, so a late reading, a
-// correction or a backdated plate needs nothing to be redone.
+// Finds an account's stays and unpaired exits in the stored readings. Those aren't stored, so a
+// late reading, a correction or a backdated plate needs nothing to be redone.
 import ./listing { Listing }
 import ./plate
 import ./state { State }
@@ -21,22 +21,32 @@ pub fn find(state: State, account: Str, from: Moment, until: Moment) -> History 
   }
 
   shapes = Set.of(state.listings_of(account).map(listed => plate.shape(listed.plate)))
-  var found = List<Stay>()
-  for shape in shapes { found.append(replay(state, shape, from, until)) }
+  var found = List<Stay>(), exits = List<UnpairedExit>()
+  for shape in shapes {
+    tracker = replay(state, shape, from, until)
+    exits.extend(tracker.unpaired_exits)
+    found.append(tracker.stays())
+  }
+
   found.retain(stay => {
     stay.account == account and stay.since < until and (stay.end.time() else until) > from
   })
 
   found.sort_by(stay => (stay.since, stay.plate[..]))
-  History { stays: found, unpaired_exits: [] }
+  exits.retain(exit => exit.account == account and from <= exit.at < until)
+  exits.sort_by(exit => (exit.at, exit.plate[..]))
+  History { stays: found, unpaired_exits: exits }
 }
 
-fn replay(state: State, shape: Str, from: Moment, until: Moment) -> List<Stay> {
-  claim every one in result { is_founded(state, one, state.lookalikes(shape)) }
-  claim every one in result { plate.shape(one.plate) == shape }
+fn replay(state: State, shape: Str, from: Moment, until: Moment) -> Tracker {
+  claim every one in result.ended + result.inside {
+    is_founded(state, one, state.lookalikes(shape)) and plate.shape(one.plate) == shape
+  }
 
   listings = state.lookalikes(shape)
-  start = replay_start(state, shape, listings, from)
+
+  // The period's first exits may repeat one from just before it.
+  start = replay_start(state, shape, listings, from - stay.repeat_within)
   var tracker = Tracker()
   for row in state.readings.all_by(it => it.shape).under(shape).from((shape, start)) {
     invariant every found in tracker.inside { is_charged(state, found, listings) }
@@ -50,7 +60,7 @@ fn replay(state: State, shape: Str, from: Moment, until: Moment) -> List<Stay> {
     tracker.follow(row.key(), reading, listings)
   }
 
-  tracker.stays()
+  tracker
 }
 
 // Returns a time from which a replay finds the same stays, for `from` onward, as one of all the

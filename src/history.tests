@@ -52,8 +52,11 @@ test "readings that arrive in any order give the stays of one whole replay" (
     stay.account == "acme" and stay.since < stop and not is_over
   })
 
-  expect find(state, "acme", start, stop).stays
-    == expected.sorted_by(stay => (stay.since, stay.plate[..]))
+  found = find(state, "acme", start, stop)
+  expect found.stays == expected.sorted_by(stay => (stay.since, stay.plate[..]))
+
+  exits = tracker.unpaired_exits.filter(it => it.account == "acme" and start <= it.at < stop)
+  expect found.unpaired_exits == exits.sorted_by(exit => (exit.at, exit.plate[..]))
 }
 
 test "a stay's end is found, however long after the period it comes" {

@@ -10,6 +10,7 @@ import ./history
 import ./ledger { Line, Period }
 import ./paging
 import ./state { State, database }
+import ./stay { UnpairedExit }
 
 pub fn add_routes(edit router: http.Router<Text>) {
   // A month of a thousand cars takes about a second. Only work inside `database.read` may run that
@@ -30,6 +31,7 @@ data Summary is Json {
   minutes: Minutes,
   uncovered_reasons: Map<Text, Int>,
   unknown_reasons: Map<Text, Int>,
+  unpaired_exit_count: Int,
 }
 
 data SpanView { from: Moment, until: Moment, minutes: Int, status: Verdict, reason: Text? }
@@ -48,7 +50,9 @@ data StayView {
 
 StayView is Json { writes_null = true }
 
-data Statement is Json { summary: Summary, stays: List<StayView> }
+data ExitView { plate: Text, at: Moment, reading: Text }
+
+data Statement is Json { summary: Summary, stays: List<StayView>, unpaired_exits: List<ExitView> }
 
 // The part of the month that has gone by.
 fn elapsed(dates: Month, now: Moment) -> Period {
@@ -66,10 +70,10 @@ fn list(_: Operator, request: Request, month: YearMonth, wanted: paging.Wanted) 
   (dates, now) = (calendar.garage().month(month), Clock.now())
   database.read(request, state => {
     paging.reply(state.accounts.all().page(wanted.cursor, wanted.limit, (account, _) => {
-      stays = history.find(state, account, dates.from, dates.until).stays
+      past = history.find(state, account, dates.from, dates.until)
       (listings, spaces) = (state.listings_of(account), state.spaces(account, month))
-      lines = ledger.lines(stays, listings, spaces, elapsed(dates, now), now)
-      summarize(state, account, month, lines, now >= dates.until)
+      lines = ledger.lines(past.stays, listings, spaces, elapsed(dates, now), now)
+      summarize(state, account, month, lines, past.unpaired_exits, now >= dates.until)
     }))
   })
 }
@@ -112,8 +116,9 @@ fn draw_up(state: State, account: Str, month: YearMonth, dates: Month, now: Mome
   }
 
   period = elapsed(dates, now)
-  stays = history.find(state, account, dates.from, dates.until).stays
-  lines = ledger.lines(stays, state.listings_of(account), state.spaces(account, month), period, now)
+  past = history.find(state, account, dates.from, dates.until)
+  (listings, spaces) = (state.listings_of(account), state.spaces(account, month))
+  lines = ledger.lines(past.stays, listings, spaces, period, now)
   prove every line in lines {
     coverage.minutes_with(line.spans, :covered)
         + coverage.minutes_with(line.spans, :uncovered)
@@ -124,8 +129,13 @@ fn draw_up(state: State, account: Str, month: YearMonth, dates: Month, now: Mome
   prove minutes_in(lines, :covered) + minutes_in(lines, :uncovered) + minutes_in(lines, :unknown)
     == lines.sum(line => ledger.length_in(period, line.stay))
   Statement {
-    summary: summarize(state, account, month, lines, now >= dates.until),
+    summary: summarize(state, account, month, lines, past.unpaired_exits, now >= dates.until),
     stays: lines.map(line => view(line, period)),
+    unpaired_exits: past.unpaired_exits.map(exit => ExitView {
+      plate: exit.plate,
+      at: exit.at,
+      reading: exit.reading,
+    }),
   }
 }
 
@@ -134,6 +144,7 @@ fn summarize(
   account: Str,
   month: YearMonth,
   lines: [Line],
+  unpaired_exits: [UnpairedExit],
   is_over: Bool,
 ) -> Summary {
   claim if succeeds {
@@ -159,6 +170,7 @@ fn summarize(
     minutes,
     uncovered_reasons: by_reason(lines, :uncovered),
     unknown_reasons: by_reason(lines, :unknown),
+    unpaired_exit_count: unpaired_exits.size,
   }
 }
 

@@ -7,6 +7,9 @@ import ./reading { Reading }
 // for a weekend.
 const presumed_inside_for = 72h
 
+// An exit this soon after the same car's last one is taken for a second reading of it.
+pub const repeat_within = 5m
+
 // `missed` is an exit that no gate reported. It holds the time by which the car had gone.
 pub type End = open | exited(Moment) | missed(Moment)
 
@@ -80,6 +83,8 @@ pub type Tracker {
   pub readonly inside: List<Stay> = [],
   pub readonly possible: List<Stay> = [],
   pub readonly ended: List<Stay> = [],
+  pub readonly unpaired_exits: List<UnpairedExit> = [],
+  last_exits: Map<Text, Moment> = Map(),  // by plate
 }
   // A car is inside only once.
   claim every j in 0..@inside.size {
@@ -158,7 +163,13 @@ pub fn Tracker.follow(edit self, id: Str, reading: Reading, listings: [Listing])
     }
   } else if reading.kind is :exit and possible is some(stay) {
     @ended.push(Stay { ..stay, end: :exited(reading.at), readings: stay.readings + [id] })
+  } else if reading.kind is :exit and found.account() is some(account) {
+    if not @is_repeat(plate, reading.at) {
+      @unpaired_exits.push(UnpairedExit { account, plate, at: reading.at, reading: id })
+    }
   }
+
+  if reading.kind is :exit { @last_exits[plate] = reading.at }
 
   // A car that's seen without having entered has been inside at least since then.
   if reading.kind is :entry | :seen and found.account() is some(account) {
@@ -199,6 +210,10 @@ fn Tracker.take_possible(edit self, plate: Str, account: Str?, at: Moment) -> St
   own = if position is some(found) { some(@possible.remove(found)) } else { none }
   @possible.retain(stay => stay.plate != plate)
   own
+}
+
+fn Tracker.is_repeat(self, plate: Str, at: Moment) -> Bool {
+  @last_exits.get(plate) is some(last) and at - last <= repeat_within
 }
 
 // If a stay may be any of several cars', which it is matters once one of their listings ends.
