@@ -1,5 +1,6 @@
 // Visits whose entry or exit wasn't read clearly, as the running server shows them.
 import json
+import tasks
 import server/scenarios { Reply }
 import ./scenes { customer, open_account, operator, sell_permit, with_server }
 
@@ -10,15 +11,17 @@ fn time_of(short: Str) -> Text {
   "2026-{short.replace(" ", "T")}{if short.count(":") == 1 { ":00" } else { "" }}.000Z"
 }
 
+fn list_plate(account: Str, plate: Str, from: Str = "11-01 00:00", until: Str? = none) {
+  var body = json.object().put("plate", plate).put("from", time_of(from))
+  if until is some(end) { body = body.put("until", time_of(end)) }
+  expect operator().post("{account}/plates", body.finish()).status() == 201
+}
+
 // Opens an account with one space in November and December, and plates from November 1.
 fn firm(name: Str, plates: [Str]) -> Text {
   account = open_account(name)
   for month in ["2026-11", "2026-12"] { sell_permit(account, month, 1) }
-  for plate in plates {
-    body = json.object().put("plate", plate).put("from", time_of("11-01 00:00"))
-    expect operator().post("{account}/plates", body.finish()).status() == 201
-  }
-
+  for plate in plates { list_plate(account, plate) }
   account
 }
 
@@ -182,5 +185,113 @@ test "an exit is listed at once, though its minute isn't over or its gate's cloc
     home = scenes.family()
     _ = scenes.report("exit", "MUM1", each("01 09:00", "01 09:04"))
     expect unpaired(home, "2027-03").size == 1
+  })
+}
+
+// Acme's XO1 comes in on November 2, and is still inside when its listing ends.
+fn overstay() -> (Text, Text) {
+  acme = firm("Acme", ["DAD2", "CAR1"])
+  list_plate(acme, "XO1", until: "11-03 00:00")
+  _ = report("entry", "XO1", "11-02 08:00")
+  (acme, firm("Bolt", ["X01"]))
+}
+
+// A reading's outcome and account, and the cars that it fits, as in "exact Acme: Acme XO1".
+fn matched(reading: Reply) -> Text {
+  fits = List.filled_by(reading.int_at("fits.size"), i => {
+    "{name_of(reading.text_at("fits.{i}.account"))} {reading.text_at("fits.{i}.plate")}"
+  })
+
+  is_charged = reading.json_at("account") != "null"
+  account = if is_charged { name_of(reading.text_at("account")) } else { "nobody" }
+  "{reading.text_at("outcome")} {account}: {fits.join(", ")}"
+}
+
+fn name_of(id: Str) -> Text { operator().get("/accounts/{id}").text_at("name") }
+
+// The ids of November's readings with this outcome.
+fn search(outcome: Str) -> List<Text> {
+  reply = operator().get("/readings?month=2026-11&outcome={outcome}")
+  List.filled_by(reply.int_at("items.size"), i => reply.text_at("items.{i}.id"))
+}
+
+test "an exit that also fits an overstaying rental is ambiguous, until that's reported absent" {
+  with_server(() => {
+    (_, bolt) = overstay()
+    _ = report("entry", "X01", "11-20 08:00")
+    id = report("exit", "XD1", "11-20 17:00")
+    _ = (report("entry", "X01", "11-23 08:00"), report("exit", "X01", "11-23 17:00"))
+    expect matched(operator().get("/readings/{id}")) == "ambiguous nobody: Acme XO1, Bolt X01"
+    expect search("ambiguous") == [id] and search("approximate").is_empty()
+    expect totals(bolt) == [540, 0, 4320] and unpaired(bolt).is_empty()
+
+    _ = report("absent", "XO1", "11-03 12:00")
+    expect matched(operator().get("/readings/{id}")) == "approximate Bolt: Bolt X01"
+    expect search("ambiguous").is_empty() and search("approximate") == [id]
+    expect totals(bolt) == [1080, 0, 0]
+  })
+}
+
+test "the sender of such a reading is told so, each time, unless it's an entry" {
+  with_server(() => {
+    _ = overstay()
+    (kind, expected) = each(
+      ("entry", "approximate Bolt: Bolt X01"),
+      ("seen", "ambiguous nobody: Acme XO1, Bolt X01"),
+      ("exit", "ambiguous nobody: Acme XO1, Bolt X01"),
+      ("absent", "ambiguous nobody: Acme XO1, Bolt X01"),
+    )
+
+    body =
+      json.object().put("plate", "XD1").put("kind", kind).put("at", time_of("11-20 17:00")).finish()
+    sender = operator().with_header("idempotency-key", "the-first-try")
+    replies = [
+      sender.post("/readings", body),
+      sender.post("/readings", body),
+      operator().post("/readings", body),
+    ]
+
+    expect replies.map(reply => reply.status()) == [201, 201, 200]
+    expect replies.all(reply => reply.body == replies[0].body)
+    expect matched(replies[0]) == expected
+
+    corrected = operator().put("/readings/{replies[0].text_at("id")}/plate", `{"plate":"X01"}`)
+    expect matched(corrected) == "exact Bolt: Bolt X01"
+  })
+}
+
+test "such an exit that's sent three times at once is saved once, and is nobody's in each reply" {
+  with_server(() => {
+    _ = overstay()
+    replies = simulate(only: [], () => tasks.map_index(3, _ => send("exit", "XD1", "11-20 17:00")))
+    expect replies.map(reply => reply.status()).sorted() == [200, 200, 201]
+    for reply in replies {
+      expect matched(reply) == "ambiguous nobody: Acme XO1, Bolt X01"
+    }
+  })
+}
+
+test "a rental that was listed several times is shown once, under the account whose stay it is" {
+  with_server(() => {
+    (acme, _) = overstay()
+    cole = firm("Cole", [])
+    list_plate(cole, "XO1", from: "11-04 00:00", until: "11-05 00:00")
+    list_plate(acme, "XO1", from: "11-06 00:00", until: "11-07 00:00")
+    expect matched(send("exit", "XD1", "11-20 17:00")) == "ambiguous nobody: Acme XO1, Bolt X01"
+
+    list_plate(cole, "XQ1")
+    expect matched(send("exit", "XD1", "11-20 18:00"))
+      == "ambiguous nobody: Acme XO1, Bolt X01, Cole XQ1"
+  })
+}
+
+test "a misread is ambiguous too if the rental's lookalike is its own account's, or has ended" {
+  with_server(() => {
+    acme = firm("Acme", [])
+    list_plate(acme, "XO1", until: "11-03 00:00")
+    (until, fits) = each(("12-01 00:00", "Acme XO1, Acme X01"), ("11-03 00:00", "Acme XO1"))
+    list_plate(acme, "X01", until: until)
+    _ = report("entry", "XO1", "11-02 08:00")
+    expect matched(send("exit", "XD1", "11-04 08:00")) == "ambiguous nobody: {fits}"
   })
 }
