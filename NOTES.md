@@ -22,6 +22,7 @@
 6. A reading that was acknowledged is never lost or counted twice, and one that comes late counts as if it had come on time.
 7. No other customer sees my cars, and only the operator changes my permit.
 8. Every exit that's charged to me ends a stay, is listed as unpaired, or is a repeat.
+9. A reading that's passed over as ambiguous is never shown as an account's.
 
 ## Other rules
 - An account has one permit, which all its plates share. Changing a month's spaces changes the whole month.
@@ -31,7 +32,7 @@
 - A listing includes its `from` and not its `until`. Listing a plate that's already listed for any of that time gets 409.
 - A reading that fits several cars of one account is that account's. An entry goes to the first-listed of them that's outside, and anything else to the first that's inside.
 - A plate whose listing has ended starts no stay, so its driver is an ordinary visitor. Its readings still end a stay that began earlier, and one that spells it exactly isn't charged to a lookalike.
-- While such a car is inside, a misread that also fits a lookalike is ambiguous, even within one account. An entry still starts the listed car's stay. The reading's own `outcome` doesn't show this, so an operator finds it by its id in the statement.
+- While such a car is inside, a misread that also fits a lookalike is ambiguous, even within one account. An entry still starts the listed car's stay, and is shown as that car's. An exit, a sighting or an absence is shown as `ambiguous` with no account, even if no plate that it fits is listed then. Its `fits` has the listed cars and each such rental, once, under the account whose stay it is.
 - A stay belongs to the account that listed the plate when it began. A car that entered before it was listed has no stay until it's seen, or the listing is backdated.
 - A car that's `seen` with no entry has a stay from then.
 - If a charged exit ends no stay, its car has one from the latest entry that was ambiguous between accounts and fit that account's car. The entry has to be at most 72 hours earlier, and after every other reading that was taken for the car. That stay appears once the exit is in, is all `unclear_reading`, and stands in the queue like any car in doubt, so it changes no uncovered minute. One entry may serve each car that it fit, even two of one account.

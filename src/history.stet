@@ -38,7 +38,8 @@ pub fn find(state: State, account: Str, from: Moment, until: Moment) -> History 
   History { stays: found, unpaired_exits: exits }
 }
 
-fn replay(state: State, shape: Str, from: Moment, until: Moment) -> Tracker {
+// Follows the readings of one shape, for as long as they bear on the period.
+pub fn replay(state: State, shape: Str, from: Moment, until: Moment) -> Tracker {
   claim every one in result.ended + result.inside {
     is_founded(state, one, state.lookalikes(shape)) and plate.shape(one.plate) == shape
   }

@@ -3,7 +3,8 @@ import ./listing { Listing }
 import ./plate
 
 // - `approximate` has the plates that fit, which are all on one account.
-// - `ambiguous` has those that fit, which are on several.
+// - `ambiguous` has those that fit, which are on several. matcher.stet also gives it for a reading
+//   that fits an overstaying rental.
 // - `expired` is a plate whose listing has ended. It starts no stay, but it can end one, since a
 //   rental may still be inside after its time is up.
 pub type Match =

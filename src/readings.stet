@@ -6,6 +6,7 @@ import server/http { Request, Response }
 import server/verbs { Verbs }
 import ./access { Operator, Reporter }
 import ./calendar
+import ./matcher { Matcher }
 import ./matching { Match }
 import ./paging { PageSize }
 import ./plate
@@ -16,13 +17,14 @@ import ./state { State, database }
 const max_clock_lead = 5m
 
 pub fn add_routes(edit router: http.Router<Text>) {
-  // A reading has to be saved even if its gate hangs up, and a search may scan a whole month.
+  // A reading has to be saved even if its gate hangs up. A search may scan a whole month, and even
+  // one reading may take a replay.
   router.with(http.Options { slow: :finish }, group => {
     group.write("POST /readings", record)
     group.read("GET /readings", list)
+    group.read("GET /readings/:id", show)
   })
 
-  router.read("GET /readings/:id", show)
   router.write("PUT /readings/:id/plate", correct)
   router.write("DELETE /readings/:id/plate", dismiss)
 }
@@ -56,12 +58,7 @@ fn outcome_of(found: Match) -> Outcome {
   }
 }
 
-fn view(state: State, id: Str, reading: Reading) -> ReadingView {
-  found = match reading.shape() {
-    some(shape) => reading.match_in(state.lookalikes(shape))
-    none => Match.unmatched
-  }
-
+fn view(id: Str, reading: Reading, found: Match) -> ReadingView {
   ReadingView {
     id,
     plate: reading.text,
@@ -78,10 +75,10 @@ fn view(state: State, id: Str, reading: Reading) -> ReadingView {
 
 fn record(reporter: Reporter, request: Request, new: NewReading) -> Response {
   access.permit_report(reporter, new.kind)
-  database.write(request, reporter.caller, (state, tx) => {
-    reading = Reading { text: new.plate, kind: new.kind, at: new.at, source: tx.user_id }
+  reading = Reading { text: new.plate, kind: new.kind, at: new.at, source: reporter.caller.id }
+  saved = database.write(request, reporter.caller, (state, tx) => {
     if state.readings.find(it => it.identity, reading.identity()) is some((id, earlier)) {
-      return http.json_of(200, view(state, id, earlier))
+      return quick_reply(state, 200, id, earlier)
     }
 
     if reading.at > tx.now + max_clock_lead {
@@ -90,12 +87,29 @@ fn record(reporter: Reporter, request: Request, new: NewReading) -> Response {
 
     id = tx.new_id()
     state.readings.insert(id, reading)
-    http.json_of(201, view(state, id, reading))
+    quick_reply(state, 201, id, reading)
+  })
+
+  if saved.bytes() is some(body) and not body.is_empty() { return saved }
+  database.read(request, state => {
+    (id, kept) =
+      state.readings.find(it => it.identity, reading.identity()) else panic("it was saved")
+    http.json_of(saved.status, view(id, kept, matcher.match_one(state, id, kept)))
   })
 }
 
+// The reply has no body if that would take a replay, which has to wait until the reading is saved.
+// Inside the write it would hold up every gate, and a long one would have the reading refused.
+fn quick_reply(state: State, status: u16, id: Str, reading: Reading) -> Response {
+  found = matcher.by_listings(state, reading) else return http.empty(status)
+  http.json_of(status, view(id, reading, found))
+}
+
 fn show(_: Operator, request: Request, id: Str) -> ReadingView {
-  database.read(request, state => view(state, id, error.found(state.readings.get(id))))
+  database.read(request, state => {
+    reading = error.found(state.readings.get(id))
+    view(id, reading, matcher.match_one(state, id, reading))
+  })
 }
 
 data Search is http.Query {
@@ -110,8 +124,9 @@ fn list(_: Operator, request: Request, search: Search) -> Response {
   month = calendar.garage().month(search.month)
   database.read(request, state => {
     rows = state.readings.all_by(it => it.identity).from(month.from).before(month.until)
+    var in_month = Matcher(month.from, month.until)
     paging.reply(rows.page(search.cursor, search.limit, (id, reading) => {
-      shown = view(state, id, reading)
+      shown = view(id, reading, in_month.match_of(state, id, reading))
       if search.outcome is none or search.outcome == shown.outcome { some(shown) } else { none }
     }))
   })
@@ -132,6 +147,6 @@ fn save_correction(operator: Operator, request: Request, id: Str, typed: Text?) 
     correction = Correction { plate: typed, by: tx.user_id, at: tx.now }
     reading = Reading { ..error.found(state.readings.get(id)), correction }
     state.readings.put(id, reading)
-    http.json_of(200, view(state, id, reading))
+    http.json_of(200, view(id, reading, matcher.match_one(state, id, reading)))
   })
 }

@@ -79,11 +79,15 @@ pub data UnpairedExit { account: Text, plate: Text, at: Moment, reading: Text }
 //
 // `possible` has the stays that an entry may have begun, if it fit several accounts. One of those
 // counts only once its car's exit ends it, so until then it changes nothing else.
+//
+// `passed_over` has the readings that counted for no car because they also fit an overstaying
+// rental, by id, with all the cars that each one fit.
 pub type Tracker {
   pub readonly inside: List<Stay> = [],
   pub readonly possible: List<Stay> = [],
   pub readonly ended: List<Stay> = [],
   pub readonly unpaired_exits: List<UnpairedExit> = [],
+  pub readonly passed_over: Map<Text, List<Listing>> = Map(),
   last_exits: Map<Text, Moment> = Map(),  // by plate
 }
   // A car is inside only once.
@@ -145,7 +149,13 @@ pub fn Tracker.follow(edit self, id: Str, reading: Reading, listings: [Listing])
   if reading.kind is :entry and found is :ambiguous(fits) { @add_possible(id, reading.at, fits) }
 
   // A plate whose listing has ended starts no stay, so it's no rival for an entry's.
-  if is_ambiguous and reading.kind is not :entry { return }
+  if is_ambiguous and reading.kind is not :entry {
+    if not overstaying.is_empty() {
+      @passed_over[id] = listings.filter(it => found.listings().has(it) or overstaying.has(it))
+    }
+
+    return
+  }
 
   plate = @likeliest_plate(found, reading) else return
   possible = @take_possible(plate, found.account(), reading.at)
@@ -236,13 +246,20 @@ fn Tracker.doubt_guesses(edit self, id: Str, reading: Reading, plate: Str) {
   }
 }
 
-// The ended listings of the cars inside that a misread also fits. Matching passes over those, since
-// it doesn't know who is inside.
-fn Tracker.overstaying(self, reading: Reading, found: Match, listings: [Listing]) -> List<Listing> {
+// The ended listings that a misread also fits, of plates that nobody lists at the time. Matching
+// passes over those, since it doesn't know who is inside.
+pub fn ended_rivals(reading: Reading, found: Match, listings: [Listing]) -> List<Listing> {
   if reading.correction is not none or found is :exact(_) | :expired(_) { return [] }
+  current = found.listings()
   listings.filter(listed => {
-    listed.has_ended(reading.at)
-      and @inside.any(stay => stay.plate == listed.plate and not stay.is_among(found.listings()))
+    listed.has_ended(reading.at) and not current.any(other => other.plate == listed.plate)
+  })
+}
+
+// Those of them that a car came in under, if it's still inside.
+fn Tracker.overstaying(self, reading: Reading, found: Match, listings: [Listing]) -> List<Listing> {
+  ended_rivals(reading, found, listings).filter(listed => {
+    @inside.any(stay => stay.plate == listed.plate and listed.is_current(stay.since))
   })
 }
 
