@@ -9,6 +9,7 @@ import ./listing { Listing }
 import ./reading { Correction, Kind, Reading }
 import ./state { State }
 import ./history
+import ./plate
 
 // All but YO look alike. A camera may read either letter after the first as a D.
 table Car | plate: Str | misread: Str {
@@ -280,6 +281,23 @@ fn Garage.expect_own_exits(self, account: Str) {
   }
 }
 
+// The stays that began with an entry that's nobody's make no difference to who is uncovered.
+fn Garage.expect_same_charges(self, world: World, account: Str) {
+  period = Period { from: Moment.epoch(), minutes }
+  stays = history.find(@state, account, period.from, period.until()).stays
+  clear = stays.filter(stay => {
+    first = @state.readings.get(stay.readings[0]) else panic("readings are kept")
+    first.match_in(@state.lookalikes(plate.shape(stay.plate))).account() is not none
+  })
+
+  charges = [stays, clear].map(given => {
+    ledger.lines(given, @state.listings_of(account), world.spaces, period, @now)
+      .flat_map(line => line.spans.filter(span => span.status.verdict is :uncovered))
+  })
+
+  expect charges[0] == charges[1]
+}
+
 // If every exit is read, even a provisional statement never overcharges.
 fn compare_while_cars_are_inside(world: World) {
   moves = world.moves.map(move => {
@@ -298,6 +316,7 @@ fn compare_with_truth(world: World) {
   for account in ["acme", "bolt"] {
     garage.expect_no_overcharge(world, account)
     garage.expect_own_exits(account)
+    garage.expect_same_charges(world, account)
   }
 
   // Once the unclear readings are corrected, each real minute is there, and is right or unknown.
