@@ -20,9 +20,24 @@ pub fn find(state: State, account: Str, from: Moment, until: Moment) -> History 
     is_founded(state, one, state.lookalikes(plate.shape(one.plate)))
   }
 
+  // Each unpaired exit is a saved one of the period, and is charged to that account.
+  claim every exit in result.unpaired_exits {
+    exit.account == account
+      and from <= exit.at < until
+      and is_saved(state, exit, state.lookalikes(plate.shape(exit.plate)))
+  }
+
   shapes = Set.of(state.listings_of(account).map(listed => plate.shape(listed.plate)))
   var found = List<Stay>(), exits = List<UnpairedExit>()
   for shape in shapes {
+    invariant every one in found {
+      is_founded(state, one, state.lookalikes(plate.shape(one.plate)))
+    }
+
+    invariant every exit in exits {
+      is_saved(state, exit, state.lookalikes(plate.shape(exit.plate)))
+    }
+
     tracker = replay(state, shape, from, until)
     exits.extend(tracker.unpaired_exits)
     found.append(tracker.stays())
@@ -44,6 +59,10 @@ pub fn replay(state: State, shape: Str, from: Moment, until: Moment) -> Tracker 
     is_founded(state, one, state.lookalikes(shape)) and plate.shape(one.plate) == shape
   }
 
+  claim every exit in result.unpaired_exits {
+    is_saved(state, exit, state.lookalikes(shape)) and plate.shape(exit.plate) == shape
+  }
+
   listings = state.lookalikes(shape)
 
   // The period's first exits may repeat one from just before it.
@@ -53,6 +72,7 @@ pub fn replay(state: State, shape: Str, from: Moment, until: Moment) -> Tracker 
     invariant every found in tracker.inside { is_charged(state, found, listings) }
     invariant every found in tracker.possible { is_possible(state, found, listings) }
     invariant every found in tracker.ended { is_founded(state, found, listings) }
+    invariant every exit in tracker.unpaired_exits { is_saved(state, exit, listings) }
 
     reading = row.value()
 
@@ -104,4 +124,10 @@ spec fn is_founded(state: State, found: Stay, listings: [Listing]) -> Bool {
       and found.readings.last() is some(id)
       and state.readings.row(id) is some(last)
       and stay.ends(found, id, last, last.match_in(listings)))
+}
+
+spec fn is_saved(state: State, exit: UnpairedExit, listings: [Listing]) -> Bool {
+  state.readings.row(exit.reading) is some(saved)
+    and stay.is_of(exit, exit.reading, saved, saved.match_in(listings))
+    and listings.any(listed => listed.plate == exit.plate)
 }

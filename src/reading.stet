@@ -64,6 +64,11 @@ pub fn Reading.match_in(self, listings: [Listing]) -> Match {
     }
   }
 
+  // An ambiguous reading fits only cars that are listed at the time.
+  claim if result is :ambiguous(fits) {
+    every listed in fits { listings.has(listed) and listed.is_current(@at) }
+  }
+
   text = @plate() else return :unmatched
 
   // Matching a correction loosely would leave no way to say that it was a stranger's lookalike.

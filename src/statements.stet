@@ -86,12 +86,15 @@ fn show(viewer: Viewer, request: Request, month: YearMonth) -> Response {
 }
 
 fn draw_up(state: State, account: Str, month: YearMonth, dates: Month, now: Moment) -> Statement {
-  // It's made from the account's own stays in that month.
+  // It's made from the account's own history in that month, and shows each unpaired exit.
   claim if succeeds {
     any history.find(_, asked, from, until) returned found {
       asked == account
         and from == dates.from
         and until == dates.until
+        and result.summary.unpaired_exit_count == found.unpaired_exits.size
+        and result.unpaired_exits.map(it => (it.plate, it.at, it.reading))
+          == found.unpaired_exits.map(it => (it.plate, it.at, it.reading))
         and every ledger.lines(given, _, _, _, _) returned _ { given == found.stays }
     }
   }
@@ -152,6 +155,8 @@ fn summarize(
       and result.minutes.uncovered == minutes_in(lines, :uncovered)
       and result.minutes.unknown == minutes_in(lines, :unknown)
   }
+
+  claim if succeeds { result.unpaired_exit_count == unpaired_exits.size }
 
   // The reasons add up to the totals.
   claim if succeeds {

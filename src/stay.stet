@@ -139,6 +139,24 @@ pub fn Tracker.follow(edit self, id: Str, reading: Reading, listings: [Listing])
     @inside.last() is some(stay) and stay.account == account and stay.since == reading.at
   }
 
+  // An exit that's charged ends a stay, is listed as unpaired, is a repeat or is passed over.
+  claim if reading.kind is :exit and charged.account() is some(account) {
+    (@ended.size > old @ended.size and @ended[@ended.size - 1].end == :exited(reading.at))
+      or (@unpaired_exits.last() is some(exit) and exit.reading == id and exit.account == account)
+      or (any car in charged.plates() {
+        (old @last_exits).get(car) is some(last) and reading.at - last <= 5m
+      })
+      or @passed_over.has(id)
+  }
+
+  // No unpaired exit is lost, and only a charged exit that ends no stay is added.
+  claim @unpaired_exits == old @unpaired_exits
+    or (@unpaired_exits.last() is some(exit)
+      and @unpaired_exits == old @unpaired_exits + [exit]
+      and @ended == old @ended
+      and is_of(exit, id, reading, charged)
+      and listings.any(listed => listed.plate == exit.plate))
+
   found = reading.match_in(listings)
   overstaying = @overstaying(reading, found, listings)
   is_ambiguous = found is :ambiguous(_) or not overstaying.is_empty()
@@ -159,10 +177,14 @@ pub fn Tracker.follow(edit self, id: Str, reading: Reading, listings: [Listing])
 
   plate = @likeliest_plate(found, reading) else return
   possible = @take_possible(plate, found.account(), reading.at)
+  is_repeat = reading.kind is :exit and @note_exit(plate, reading.at)
   if reading.kind is :exit | :seen { @doubt_guesses(id, reading, plate) }
+  prove @ended == old @ended and @inside.size == old @inside.size
+  prove every i, stay in @inside { continues(stay, (old @inside)[i]) }
   if @inside.find_where(stay => stay.plate == plate) is some(position) {
     edit evidence = @inside[position].readings
     if evidence.last() != id { evidence.push(id) }  // It may have just raised a doubt.
+    prove every i, stay in @inside { continues(stay, (old @inside)[i]) }
     match reading.kind {
       :seen => {
         @inside[position].last_seen = reading.at
@@ -171,15 +193,40 @@ pub fn Tracker.follow(edit self, id: Str, reading: Reading, listings: [Listing])
       :exit => @close(position, :exited(reading.at))
       :entry | :absent => @close(position, :missed(reading.at))
     }
-  } else if reading.kind is :exit and possible is some(stay) {
-    @ended.push(Stay { ..stay, end: :exited(reading.at), readings: stay.readings + [id] })
-  } else if reading.kind is :exit and found.account() is some(account) {
-    if not @is_repeat(plate, reading.at) {
-      @unpaired_exits.push(UnpairedExit { account, plate, at: reading.at, reading: id })
+
+    prove continues(@ended[@ended.size - 1], (old @inside)[position])
+    prove any was in old @inside { continues(@ended[@ended.size - 1], was) }
+    prove every i, stay in @inside {
+      continues(stay, (old @inside)[if i < position { i } else { i + 1 }])
     }
+
+    prove every i, was in old @inside {
+      if i != position {
+        continues(@inside[if i < position { i } else { i - 1 }], was)
+      }
+    }
+  } else if reading.kind is :exit {
+    if found.account() is some(account) {
+      exit = UnpairedExit { account, plate, at: reading.at, reading: id }
+      @pair_or_list(exit, possible, is_repeat)
+      prove if possible is some(stay) {
+        ends(@ended[@ended.size - 1], id, reading, charged)
+          and (old @possible).has(stay)
+          and continues(@ended[@ended.size - 1], stay)
+      }
+    }
+
+    return
   }
 
-  if reading.kind is :exit { @last_exits[plate] = reading.at }
+  prove every stay in @inside {
+    any was in old @inside { continues(stay, was) }
+  }
+
+  prove every was in old @inside {
+    (any stay in @inside { continues(stay, was) })
+      or (@ended.size > old @ended.size and continues(@ended[@ended.size - 1], was))
+  }
 
   // A car that's seen without having entered has been inside at least since then.
   if reading.kind is :entry | :seen and found.account() is some(account) {
@@ -197,6 +244,13 @@ pub fn Tracker.follow(edit self, id: Str, reading: Reading, listings: [Listing])
 
 // Only the latest such entry counts for each of an account's cars.
 fn Tracker.add_possible(edit self, id: Str, at: Moment, fits: [Listing]) {
+  claim every stay in @possible {
+    (old @possible).has(stay)
+      or (is_unclear_from(stay, id, at) and any listed in fits {
+        listed.account == stay.account and listed.plate == stay.plate
+      })
+  }
+
   for listed in fits {
     @possible.retain(stay => stay.plate != listed.plate or stay.account != listed.account)
     @possible.push(Stay {
@@ -213,6 +267,11 @@ fn Tracker.add_possible(edit self, id: Str, at: Moment, fits: [Listing]) {
 // A reading that's taken for a car uses up its possible stays. This returns the one that's recent
 // and this account's, if there's one.
 fn Tracker.take_possible(edit self, plate: Str, account: Str?, at: Moment) -> Stay? {
+  claim every stay in @possible { (old @possible).has(stay) }
+  claim if result is some(stay) {
+    (old @possible).has(stay) and stay.plate == plate and stay.account == account
+  }
+
   position = @possible.find_where(stay => {
     stay.plate == plate and stay.account == account and not stay.is_stale(at)
   })
@@ -222,8 +281,22 @@ fn Tracker.take_possible(edit self, plate: Str, account: Str?, at: Moment) -> St
   own
 }
 
-fn Tracker.is_repeat(self, plate: Str, at: Moment) -> Bool {
-  @last_exits.get(plate) is some(last) and at - last <= repeat_within
+// Returns whether this exit repeats the car's last one.
+fn Tracker.note_exit(edit self, plate: Str, at: Moment) -> Bool {
+  claim result == ((old @last_exits).get(plate) is some(last) and at - last <= 5m)
+
+  is_repeat = @last_exits.get(plate) is some(last) and at - last <= repeat_within
+  @last_exits[plate] = at
+  is_repeat
+}
+
+// Accounts for a charged exit of a car that wasn't known to be inside.
+fn Tracker.pair_or_list(edit self, exit: UnpairedExit, possible: Stay?, is_repeat: Bool) {
+  if possible is some(stay) {
+    @ended.push(Stay { ..stay, end: :exited(exit.at), readings: stay.readings + [exit.reading] })
+  } else if not is_repeat {
+    @unpaired_exits.push(exit)
+  }
 }
 
 // If a stay may be any of several cars', which it is matters once one of their listings ends.
@@ -325,13 +398,15 @@ pub spec fn begins(stay: Stay, id: Str, reading: Reading, charged: Match) -> Boo
 
 // `stay` starts at this entry, which fit several accounts, and is in doubt from the start.
 pub spec fn may_begin(stay: Stay, id: Str, reading: Reading, charged: Match) -> Bool {
-  stay.since == reading.at
+  reading.kind is :entry and charged is :ambiguous(_) and is_unclear_from(stay, id, reading.at)
+}
+
+spec fn is_unclear_from(stay: Stay, id: Str, at: Moment) -> Bool {
+  stay.since == at
     and stay.readings.size > 0
     and stay.readings[0] == id
-    and reading.kind is :entry
-    and charged is :ambiguous(_)
     and stay.may_have_left is some(doubt)
-    and doubt.from <= stay.since
+    and doubt.from <= at
 }
 
 // `stay` ends at this exit, which is charged to its car and its account.
@@ -342,6 +417,15 @@ pub spec fn ends(stay: Stay, id: Str, reading: Reading, charged: Match) -> Bool 
     and reading.kind is :exit
     and charged.account() == stay.account
     and charged.plates().has(stay.plate)
+}
+
+// `exit` stands for this reading, which is an exit that's charged to its car and its account.
+pub spec fn is_of(exit: UnpairedExit, id: Str, reading: Reading, charged: Match) -> Bool {
+  exit.reading == id
+    and exit.at == reading.at
+    and reading.kind is :exit
+    and charged.account() == exit.account
+    and charged.plates().has(exit.plate)
 }
 
 // The stay's account listed its plate when it began.
