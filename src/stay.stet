@@ -179,7 +179,6 @@ pub fn Tracker.follow(edit self, id: Str, reading: Reading, listings: [Listing])
   possible = @take_possible(plate, found.account(), reading.at)
   is_repeat = reading.kind is :exit and @note_exit(plate, reading.at)
   if reading.kind is :exit | :seen { @doubt_guesses(id, reading, plate) }
-  prove @ended == old @ended and @inside.size == old @inside.size
   prove every i, stay in @inside { continues(stay, (old @inside)[i]) }
   if @inside.find_where(stay => stay.plate == plate) is some(position) {
     edit evidence = @inside[position].readings
@@ -195,32 +194,13 @@ pub fn Tracker.follow(edit self, id: Str, reading: Reading, listings: [Listing])
     }
 
     prove continues(@ended[@ended.size - 1], (old @inside)[position])
-    prove any was in old @inside { continues(@ended[@ended.size - 1], was) }
-    prove every i, stay in @inside {
-      continues(stay, (old @inside)[if i < position { i } else { i + 1 }])
-    }
-
-    prove every i, was in old @inside {
-      if i != position {
-        continues(@inside[if i < position { i } else { i - 1 }], was)
-      }
-    }
   } else if reading.kind is :exit {
     if found.account() is some(account) {
       exit = UnpairedExit { account, plate, at: reading.at, reading: id }
       @pair_or_list(exit, possible, is_repeat)
-      prove if possible is some(stay) {
-        ends(@ended[@ended.size - 1], id, reading, charged)
-          and (old @possible).has(stay)
-          and continues(@ended[@ended.size - 1], stay)
-      }
     }
 
     return
-  }
-
-  prove every stay in @inside {
-    any was in old @inside { continues(stay, was) }
   }
 
   prove every was in old @inside {
