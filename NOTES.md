@@ -1,17 +1,7 @@
 # Notes
 
 ## Open questions
-- **What makes a match approximate?** The spec says that gates confuse characters. So a reading fits a plate that differs only by lookalikes, such as 0 and O. One with a character missing, added or otherwise wrong fits nothing, since a looser fit would charge accounts for strangers' cars.
-- **Who pays after a missed exit?** Nobody. The minutes from the last sighting to the evidence that the car had gone are unknown. So are a colleague's minutes that hang on whether the car was still there.
-- **How long is a car with no exit presumed to be inside?** For 72 hours after it was last seen. Until then a colleague may show as uncovered, on a statement that's marked provisional. After that, its minutes since that sighting are unknown until there's an exit, an entry or a check.
-- **What if an exit and the same car's next entry are both missed?** Nothing tells that from one long stay, so it's counted as one, against rule 5. The same goes for an entry that's read too badly to match the car. An operator mends it by adding the readings.
-- **What if a stranger's plate is read as mine, or as a lookalike of it?** It's believed, against rule 5, until an operator corrects or dismisses the reading. A plate whose listing hasn't begun is a stranger's, even if it's spelled exactly. So is one whose listing has ended, if it's misread and has no stay.
-- **Who pays when a reading fits several cars?** Nobody, for the minutes that hang on which car it was. That's so even if later readings make one answer likely, so an account with lookalikes has more unknown minutes until an operator corrects those readings.
-- **Who pays if a rental changes hands while it's inside?** The first account does, as `plate_expired`, until the car leaves, even if the second has a free space. An operator can move the rest of the stay by adding an exit and then an entry.
-- **How long does a rental that never left stay a rival to its lookalikes?** Until an operator reports it `absent` or adds its exit. Until then its lookalikes' misread exits are ambiguous, which costs unknown minutes and never a wrong charge.
-- **May my statement show a trace of someone else's car?** In two cases it does, without naming the account. A reading that fits both our cars, even an ended rental that's still inside, shows as a doubt, with its id, and with its time if it's an exit or begins a stay. And if my rental leaves unread, its next driver's readings count toward that stay and end it, so I see their ids and the time of that end.
-- **Is a month ever closed?** No. A late reading, a correction, or a change to a past listing or permit changes old statements too, even those that aren't provisional. So does changing `TIME_ZONE`.
-- **What does a minute cost?** The spec gives no prices, so a statement has minutes and reasons, and no money.
+None.
 
 ## Rules that must always hold
 1. A permit never covers more cars at once than it has spaces.
@@ -28,16 +18,23 @@
 - An account has one permit, which all its plates share. Changing a month's spaces changes the whole month.
 - Cars get spaces in the order that they came in, and a tie goes by plate. A car whose plate is listed again during its stay has its old place back.
 - The lookalikes are 0 O D Q, 1 I L, 2 Z, 5 S, 6 G and 8 B. Any number may be confused in one reading. Case, spaces, `-`, `.` and `·` are ignored, but not other dashes.
+- A reading fits a plate only if it differs just by lookalikes. One with a character missing, added or otherwise wrong fits nothing, since a looser fit would charge accounts for strangers' cars.
+- A gate's reply shows the account and the plates that its reading fits.
 - A plate has 1 to 16 letters of any script and digits from 0 to 9. A gate's text may be anything of up to 100 bytes, and is kept even if it matches nothing.
 - A listing includes its `from` and not its `until`. Listing a plate that's already listed for any of that time gets 409.
 - A reading that fits several cars of one account is that account's. An entry goes to the first-listed of them that's outside, and anything else to the first that's inside.
 - A plate whose listing has ended starts no stay, so its driver is an ordinary visitor. Its readings still end a stay that began earlier, and one that spells it exactly isn't charged to a lookalike.
 - While such a car is inside, a misread that also fits a lookalike is ambiguous, even within one account. An entry still starts the listed car's stay, and is shown as that car's. An exit, a sighting or an absence is shown as `ambiguous` with no account, even if no plate that it fits is listed then. Its `fits` has the listed cars and each such rental, once, under the account whose stay it is.
+- A rental that never left stays such a rival until an operator reports it `absent` or adds its exit. That costs its lookalikes unknown minutes, and never a wrong charge.
+- If a rental changes hands while it's inside, the first account pays, as `plate_expired`, until the car leaves, even if the second has a free space. That exit ends the first account's stay, so it isn't one of the second's unpaired exits. An operator can move the rest of the stay by adding an exit and then an entry.
 - A stay belongs to the account that listed the plate when it began. A car that entered before it was listed has no stay until it's seen, or the listing is backdated.
 - A car that's `seen` with no entry has a stay from then.
 - If a charged exit ends no stay, its car has one from the latest entry that was ambiguous between accounts and fit that account's car. The entry has to be at most 72 hours earlier, and after every other reading that was taken for the car. That stay appears once the exit is in, is all `unclear_reading`, and stands in the queue like any car in doubt, so it changes no uncovered minute. One entry may serve each car that it fit, even two of one account.
 - A repeat is measured from the plate's last exit, even one that was a repeat itself, was in the month before or wasn't charged to this account. An ambiguous exit is no car's, so nothing repeats it.
 - An unpaired exit is listed as soon as it's saved, even if its minute isn't over. One that fits several of the account's cars, with none inside, has the first-listed plate.
+- Nobody pays after a missed exit. The minutes from the last sighting to the evidence that the car had gone are unknown. So are a colleague's minutes that hang on whether the car was still there.
+- A car with no exit is presumed to be inside for 72 hours after it was last seen. Until then a colleague may show as uncovered, on a statement that's marked provisional. After that, its minutes since that sighting are unknown until there's an exit, an entry or a check.
+- When a reading fits several cars, nobody pays for the minutes that hang on which car it was, even if later readings make one answer likely. So an account with lookalikes has more unknown minutes until an operator corrects those readings.
 - After an ambiguous exit, the rest of the stay of each car that it fits is unknown, until an operator corrects or dismisses that reading.
 - An entry that fits several cars, on one account or more, may be the return of one that left unread. So each of them that's inside is unknown from when it was last seen, until that reading is corrected or dismissed. The same goes for any other reading that fits several cars of one account, if two of them are inside, or one was listed after that sighting, or the stay is another account's.
 - A stay whose first reading fit several cars is unknown once one of the others leaves or is seen with no sure stay of its own, or once any of their listings ends.
@@ -45,3 +42,11 @@
 - A stay has the clock minute that it begins in, and not the one that it ends in. A statement lists only stays with a minute in its month, and stops at the last whole minute.
 - Readings with the same time are taken in the order entry, seen, exit, absent.
 - A reading with the same sender, text, kind and time as an earlier one gets 200 and that reading. One that's over five minutes in the future gets 400.
+- A month never closes. A late reading, a correction, or a change to a past listing or permit changes old statements too, even those that aren't provisional. So does changing `TIME_ZONE`.
+- Minutes have no price, so a statement has no money.
+
+### Known limits
+- If an exit and the same car's next entry are both missed, nothing tells that from one long stay, so it's counted as one, against rule 5. The same goes for an entry that's read too badly to match the car. An operator mends it by adding the readings.
+- A stranger's plate that's read as mine, or as a lookalike of it, is believed, against rule 5, until an operator corrects or dismisses the reading. A plate whose listing hasn't begun is a stranger's, even if it's spelled exactly. So is one whose listing has ended, if it's misread and has no stay.
+- A visit with no entry has no minutes, against rule 4, and shows only as an unpaired exit. README.md says when that happens, and how to mend it.
+- My statement may show a trace of someone else's car in two cases, without naming the account. A reading that fits both our cars, even an ended rental that's still inside, shows as a doubt, with its id, and with its time if it's an exit or begins a stay. And if my rental leaves unread, its next driver's readings count toward that stay and end it, so I see their ids and the time of that end.

@@ -1,7 +1,7 @@
 // Plays out what really happened in a small garage, with lookalikes, rentals, misreads and missed
 // exits, and compares each account's minutes with that. It shares no rule with the code.
 //
-// Every entry is read, if only as a lookalike. NOTES.md says what happens if one isn't.
+// Every entry is read, if only as a lookalike. README.md says what happens if one isn't.
 import random
 import ./coverage { Status }
 import ./ledger { Period }
