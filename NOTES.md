@@ -13,6 +13,9 @@ None.
 7. No other customer sees my cars, and only the operator changes my permit.
 8. Every exit that's charged to me ends a stay, is listed as unpaired, or is a repeat.
 9. A reading that's passed over as ambiguous is never shown as an account's.
+10. An invoice never changes or disappears once it's issued.
+11. After each closing, my invoices add up to exactly what the closed months then came to, so no cent is billed twice or dropped.
+12. I pay only for my permit and my uncovered minutes, and never more than the cap for one plate's day.
 
 ## Other rules
 - An account has one permit, which all its plates share. Changing a month's spaces changes the whole month.
@@ -42,8 +45,14 @@ None.
 - A stay has the clock minute that it begins in, and not the one that it ends in. A statement lists only stays with a minute in its month, and stops at the last whole minute.
 - Readings with the same time are taken in the order entry, seen, exit, absent.
 - A reading with the same sender, text, kind and time as an earlier one gets 200 and that reading. One that's over five minutes in the future gets 400.
-- A month never closes. A late reading, a correction, or a change to a past listing or permit changes old statements too, even those that aren't provisional. So does changing `TIME_ZONE`.
-- Minutes have no price, so a statement has no money.
+- Closing a month fixes its invoices, and not its statements. A late reading, a correction, or a change to a past listing, permit or price changes old statements too, even those that aren't provisional. So does changing `TIME_ZONE`. The next closing bills the difference.
+- A `PUT` replaces the whole of a month's prices or of a permit, so a cap or a `space_cents` that's left out goes back to null. Prices can't be removed.
+- An account with no permit has charges with 0 `spaces` and the garage's `space_cents`.
+- Every uncovered minute has a price, whatever its reason. So a car pays as `plate_expired` even while its account has a free space, which rule 5 only promises to listed cars.
+- A day's minutes are added up over all of that plate's stays before they're rounded and capped. A day of 23 or 25 hours has the same cap, and a rental that two accounts use on one day has a cap on each.
+- A day that costs 0 is still listed, and a permit or an uncovered minute that costs 0 still gets an invoice. So do adjustments that cancel out.
+- `closed_at` is when the closing began to work out its invoices. A change that's saved after that counts in the next one. Closings take turns, so one that's asked for meanwhile waits.
+- A permit of over 100,000 spaces that was saved before that limit is kept, and is charged in full. If that makes an amount too large for 64 bits, the statement or the closing gets 409 `too_large` until the permit is changed.
 
 ### Known limits
 - If an exit and the same car's next entry are both missed, nothing tells that from one long stay, so it's counted as one, against rule 5. The same goes for an entry that's read too badly to match the car. An operator mends it by adding the readings.
