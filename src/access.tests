@@ -70,6 +70,7 @@ test "no reply to another customer depends on my permit, my plates or where my c
 fn set_up_customer(name: Str) -> Customer {
   account = open_account(name)
   sell_permit(account, "2027-03", 1)
+  _ = operator().put("/prices/2027-03", `{"space_cents":10000,"hour_cents":250}`)
   _ = list_plate(account, "{name}1")
   rental = list_plate(account, "{name}2", until: "01 07:30")
   _ = operator().patch(rental, `{"until":"2027-03-01T08:30:00Z"}`)
@@ -86,6 +87,7 @@ fn set_up_customer(name: Str) -> Customer {
       "/readings/*",
       "/inside",
       "/statements/*",
+      "/prices/*",
     ],
     refused: [(gate(), "/* except /readings /healthz")],
   }

@@ -14,6 +14,7 @@ import ./calendar { Calendar }
 import ./listings
 import ./occupancy
 import ./permits
+import ./prices
 import ./readings
 import ./state { database }
 import ./statements
@@ -30,6 +31,7 @@ fn add_routes(edit router: http.Router<Text>) {
 
   accounts.add_routes(edit router)
   permits.add_routes(edit router)
+  prices.add_routes(edit router)
   listings.add_routes(edit router)
   readings.add_routes(edit router)
   occupancy.add_routes(edit router)

@@ -4,6 +4,7 @@ import time { YearMonth }
 import server/saved_state { Tx }
 import server/store
 import ./access
+import ./charges { Prices }
 import ./listing { Listing }
 import ./plate
 import ./reading { Identity, Reading }
@@ -56,6 +57,7 @@ pub type State {
   pub permits: store.Table<(Text, YearMonth), Permit> = store.Table(),  // by account and month
   pub listings: store.Table<Text, Listing, store.InMemory, ListingIndexes> = store.Table(),
   pub readings: store.Table<Text, Reading, store.OnDisk, ReadingIndexes> = store.Table(),
+  pub prices: store.Table<YearMonth, Prices> = store.Table(),
 }
 
 pub State is store.Tables
@@ -120,7 +122,7 @@ pub State is saved_state.Stored {
 
   fn rules(before: State, after: State, edit tx: Tx) {
     // A new table won't compile until it's listed here.
-    State { accounts, permits, listings, readings } = after
+    State { accounts, permits, listings, readings, prices } = after
 
     accounts_stay = accounts.all_changes(before.accounts, (_, _, account) => account is not none)
     kept_accounts_stay = tx.keeps_rule("an account is never removed", accounts_stay)
@@ -149,9 +151,14 @@ pub State is saved_state.Stored {
     kept_readings_stay = tx.keeps_rule("a reading is kept as it was sent", readings_stay)
     proved require kept_readings_stay
 
+    prices_stay = prices.all_changes(before.prices, (_, _, now) => now is not none)
+    kept_prices_stay = tx.keeps_rule("a month's prices are never removed", prices_stay)
+    proved require kept_prices_stay
+
     only_reports = accounts.all_changes(before.accounts, (_, _, _) => false)
       and permits.all_changes(before.permits, (_, _, _) => false)
       and listings.all_changes(before.listings, (_, _, _) => false)
+      and prices.all_changes(before.prices, (_, _, _) => false)
       and readings.all_changes(before.readings, (_, was, now) => {
         was is none and now is some(new) and new.kind.is_from_gate and new.correction is none
       })

@@ -2,8 +2,11 @@
 // would notice if a rule were weakened.
 import ./reading { CameraText }
 
+const october = YearMonth { year: 2026, month: 10 }
+const free = Prices { space_cents: 0, hour_cents: 0 }
+
 // Returns whether the rules allow this edit, starting from two accounts, of which Acme lists AB123,
-// and one reading.
+// one reading, and October's prices.
 fn is_allowed(make_edit: fn(edit State)) -> Bool { is_allowed_for(access.operator_role, make_edit) }
 
 fn is_allowed_for(role: Int, make_edit: fn(edit State)) -> Bool {
@@ -11,6 +14,7 @@ fn is_allowed_for(role: Int, make_edit: fn(edit State)) -> Bool {
   for id in ["acme", "bolt"] { before.accounts.put(id, Account { name: id }) }
   before.listings.put("1", listed("acme", "AB123"))
   before.readings.put("1", entry_of("AB123"))
+  before.prices.put(october, free)
   var after = copy before, tx = saved_state.fake_tx("someone", Moment.epoch(), role)
   make_edit(edit after)
   saved_state.run_rules(before, after, edit tx)
@@ -55,6 +59,11 @@ test "a reading is kept as it was sent" {
   expect is_allowed(state => state.readings.put("1", Reading { ..entry_of("AB123"), correction }))
 }
 
+test "prices are changed, but never removed" {
+  expect is_allowed(state => state.prices.put(october, Prices { ..free, hour_cents: 1 }))
+  expect not is_allowed(state => state.prices.remove(october))
+}
+
 test "a gate only adds entries and exits, and a customer changes nothing" {
   role = each(0, access.gate_role)
   sent = Reading { ..entry_of("X1"), kind: each(reading.Kind.all) }
@@ -65,6 +74,7 @@ test "a gate only adds entries and exits, and a customer changes nothing" {
   expect not is_allowed_for(role, state => state.permits.put(("acme", march), Permit { spaces: 9 }))
   expect not is_allowed_for(role, state => state.accounts.put("acme", Account { name: "Mine" }))
   expect not is_allowed_for(role, state => state.listings.remove("1"))
+  expect not is_allowed_for(role, state => state.prices.put(march, free))
 
   dismissal = reading.Correction { plate: none, by: "someone", at: Moment.epoch() }
   dismissed = Reading { ..entry_of("AB123"), correction: dismissal }
