@@ -5,8 +5,9 @@ import time { YearMonth }
 import server/http { Request, Response }
 import server/verbs { Verbs }
 import ./access { Operator, Viewer }
+import ./charges { Price }
 import ./paging
-import ./state { Permit, Spaces, database }
+import ./state { Permit, database }
 
 pub fn add_routes(edit router: http.Router<Text>) {
   router.read("GET /accounts/:account/permits", list)
@@ -14,15 +15,24 @@ pub fn add_routes(edit router: http.Router<Text>) {
   router.write("DELETE /accounts/:account/permits/:month", cancel)
 }
 
-data Sale is Json { spaces: Spaces }
-data PermitView is Json { month: YearMonth, spaces: Int }
+// This limit isn't on the stored type, since a larger permit may have been saved before it came in.
+type SpacesSold = Int where 1 <= it <= 100_000
+
+data Sale is Json { spaces: SpacesSold, space_cents: Price? }
+
+data PermitView { month: YearMonth, spaces: Int, space_cents: Int? }
+PermitView is Json { writes_null = true }
+
+fn view(month: YearMonth, permit: Permit) -> PermitView {
+  PermitView { month, spaces: permit.spaces, space_cents: permit.space_cents }
+}
 
 fn list(viewer: Viewer, request: Request, wanted: paging.Wanted) -> Response {
   database.read(request, state => {
     _ = state.account(viewer.account)
     permits = state.permits.all().under(viewer.account)
     paging.reply(permits.page(wanted.cursor, wanted.limit, ((_, month), permit) => {
-      PermitView { month, spaces: permit.spaces }
+      view(month, permit)
     }))
   })
 }
@@ -36,8 +46,9 @@ fn sell(
 ) -> Response {
   database.write(request, operator, (state, _) => {
     _ = state.account(account)
-    state.permits.put((account, month), Permit { spaces: sale.spaces })
-    http.json_of(200, PermitView { month, spaces: sale.spaces })
+    permit = Permit { spaces: sale.spaces, space_cents: sale.space_cents }
+    state.permits.put((account, month), permit)
+    http.json_of(200, view(month, permit))
   })
 }
 

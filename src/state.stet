@@ -4,7 +4,7 @@ import time { YearMonth }
 import server/saved_state { Tx }
 import server/store
 import ./access
-import ./charges { Prices }
+import ./charges { Price, Prices }
 import ./listing { Listing }
 import ./plate
 import ./reading { Identity, Reading }
@@ -24,8 +24,9 @@ pub AccountIndexes is store.Indexes<Text, Account> {
 
 pub type Spaces = Int where it >= 1
 
-// One month of an account's permit, which all of its cars share.
-pub data Permit { spaces: Spaces }
+// One month of an account's permit, which all of its cars share. `space_cents` replaces the
+// garage's price.
+pub data Permit { spaces: Spaces, space_cents: Price? = none }
 
 pub data ListingIndexes { account: store.Index<Text>, shape: store.Index<Text> }
 
