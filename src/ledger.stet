@@ -24,7 +24,7 @@ pub fn Period.time_of(self, minute: Int) -> Moment { @from + 1m * minute }
 pub fn Period.until(self) -> Moment { @time_of(@minutes) }
 
 // A time outside the period goes to its nearer end, and so does none, which means "not yet".
-fn Period.minute_of(self, at: Moment?) -> Size {
+pub fn Period.minute_of(self, at: Moment?) -> Size {
   claim result == minute_in(self, at)
 
   min(Period.between(@from, at else return @minutes).minutes, @minutes)

@@ -1,5 +1,7 @@
-import server/scenarios
-import ./scenes { customer, family, gate, operator, with_server }
+import json
+import server/scenarios { start }
+import ./autumn { acme_and_bolt, list_plate, park, set_prices, statement, total }
+import ./scenes { customer, family, gate, operator, sell_permit, with_server }
 
 with scenarios
 
@@ -42,5 +44,92 @@ test "only an operator reads or sets prices" {
       expect caller.get("/prices/2026-10").status() == 403
       expect caller.put("/prices/2026-10", `{"space_cents":1,"hour_cents":2}`).status() == 403
     }
+  })
+}
+
+// A statement's days, as in "10-05 CAR2 91 379", which ends with the minutes and the cents.
+fn days(account: Str, month: Str = "2026-10") -> List<Text> {
+  shown = statement(account, month)
+  List.filled_by(shown.int_at("charges.days.size"), i => {
+    day = "charges.days.{i}"
+    (date, plate) = (shown.text_at("{day}.date"), shown.text_at("{day}.plate"))
+    "{date[5..]} {plate} {shown.int_at("{day}.minutes")} {shown.int_at("{day}.cents")}"
+  })
+}
+
+test "a statement charges for the permit and for each plate's day, if its month has prices" {
+  with_server(() => {
+    (acme, bolt) = acme_and_bolt()
+    expect statement(acme).json_at("charges")
+      == `{"spaces":1,"space_cents":10000,"hour_cents":250,"day_cap_cents":1500,`
+        + `"permit_cents":10000,`
+        + `"days":[{"date":"2026-10-05","plate":"CAR2","minutes":91,"cents":379}],`
+        + `"total_cents":10379}`
+    expect total(acme) == 10_379 and total(bolt) == 0
+
+    // Rounding each stay by itself would give 399.
+    park("CAR2", "10-05 13:00", "10-05 13:05")
+    expect days(acme) == ["10-05 CAR2 96 400"]
+
+    expect statement(acme, "2026-09").json_at("charges") == "null"
+    expect statement(acme, "2026-09").json_at("summary.total_cents") == "null"
+    expect operator().get("/statements/2026-09").json_at("items.0.total_cents") == "null"
+  })
+}
+
+test "a stay is split at local midnight, and each day is capped" {
+  with_server(() => {
+    (_, bolt) = acme_and_bolt()
+    park("VAN7", "10-05 22:00", "10-06 09:00")
+    expect days(bolt) == ["10-05 VAN7 120 500", "10-06 VAN7 540 1500"] and total(bolt) == 2000
+
+    start(["TIME_ZONE=America/New_York"])
+    expect days(bolt) == ["10-05 VAN7 360 1500", "10-06 VAN7 300 1250"] and total(bolt) == 2750
+
+    // The clocks go back on 1 November.
+    set_prices("2026-11", cap: none)
+    park("VAN7", "11-01 03:00", "11-02 06:00")
+    expect days(bolt).last() == "10-31 VAN7 60 250"
+    expect days(bolt, "2026-11") == ["11-01 VAN7 1500 6250", "11-02 VAN7 60 250"]
+    expect statement(bolt, "2026-11").json_at("charges.day_cap_cents") == "null"
+  })
+}
+
+test "days are in order of date and plate, with one cap for all of a plate's stays and reasons" {
+  with_server(() => {
+    (_, bolt) = acme_and_bolt()
+    list_plate(bolt, "RENT1", until: "10-06 12:00")
+    park("VAN7", "10-05 01:00", "10-05 05:00")
+    park("VAN7", "10-05 06:00", "10-05 10:00")
+    park("VAN7", "10-06 01:00", "10-06 01:01")
+    park("RENT1", "10-06 08:00", "10-06 16:00")
+    expect days(bolt) == ["10-05 VAN7 480 1500", "10-06 RENT1 480 1500", "10-06 VAN7 1 4"]
+
+    set_prices("2026-10", cap: 0)
+    expect days(bolt) == ["10-05 VAN7 480 0", "10-06 RENT1 480 0", "10-06 VAN7 1 0"]
+  })
+}
+
+test "a permit's own price replaces the garage's, even if it's 0" {
+  with_server(() => {
+    (_, bolt) = acme_and_bolt()
+    own = each(0, 8000)
+    sale = json.object().put("spaces", 2).put("space_cents", own).finish()
+    for month in ["2026-09", "2026-10"] { _ = operator().put("{bolt}/permits/{month}", sale) }
+    expect statement(bolt).int_at("charges.space_cents") == own and total(bolt) == 2 * own
+    expect statement(bolt, "2026-09").json_at("charges") == "null"
+  })
+}
+
+test "a month that's running has its whole permit, and the minutes that are over" {
+  with_server(() => {
+    home = family()
+    set_prices("2027-03")
+    _ = (scenes.report("entry", "MUM1", "01 06:00"), scenes.report("entry", "DAD2", "01 08:00"))
+    expect days(home, "2027-03") == ["03-01 DAD2 60 250"] and total(home, "2027-03") == 10_250
+
+    set_prices("2027-04")
+    sell_permit(home, "2027-04", 3)
+    expect total(home, "2027-04") == 30_000
   })
 }

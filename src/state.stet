@@ -79,6 +79,15 @@ pub fn State.spaces(self, account: Str, month: YearMonth) -> Int {
   @permits.get((account, month))?.spaces else 0
 }
 
+// The month's prices as they apply to this account, if the month has any.
+pub fn State.prices_for(self, account: Str, month: YearMonth) -> Prices? {
+  prices = try @prices.get(month)
+  Prices {
+    ..prices,
+    space_cents: @permits.get((account, month))?.space_cents else prices.space_cents,
+  }
+}
+
 pub fn State.listings_of(self, account: Str) -> List<Listing> {
   claim every listed in result { listed.account == account }
   claim every id: Text {

@@ -1,10 +1,11 @@
-// The routes for each account's minutes in a month.
+// The routes for each account's minutes in a month, and what they cost.
 import json { Json }
 import time { YearMonth }
 import server/http { Request, Response }
 import server/verbs { Verbs }
 import ./access { Operator, Viewer }
 import ./calendar { Month }
+import ./charges { Charges }
 import ./coverage { Minutes, Span, Verdict }
 import ./history
 import ./ledger { Line, Period }
@@ -22,7 +23,7 @@ pub fn add_routes(edit router: http.Router<Text>) {
 }
 
 // `is_provisional` is true while the month or one of its stays hasn't ended.
-data Summary is Json {
+data Summary {
   account: Text,
   name: Text,
   month: YearMonth,
@@ -32,7 +33,10 @@ data Summary is Json {
   uncovered_reasons: Map<Text, Int>,
   unknown_reasons: Map<Text, Int>,
   unpaired_exit_count: Int,
+  total_cents: Int?,
 }
+
+Summary is Json { writes_null = true }
 
 data SpanView { from: Moment, until: Moment, minutes: Int, status: Verdict, reason: Text? }
 SpanView is Json { writes_null = true }
@@ -52,7 +56,15 @@ StayView is Json { writes_null = true }
 
 data ExitView { plate: Text, at: Moment, reading: Text }
 
-data Statement is Json { summary: Summary, stays: List<StayView>, unpaired_exits: List<ExitView> }
+// `charges` is none if the month has no prices.
+data Statement {
+  summary: Summary,
+  charges: Charges?,
+  stays: List<StayView>,
+  unpaired_exits: List<ExitView>,
+}
+
+Statement is Json { writes_null = true }
 
 // The part of the month that has gone by.
 fn elapsed(dates: Month, now: Moment) -> Period {
@@ -73,7 +85,8 @@ fn list(_: Operator, request: Request, month: YearMonth, wanted: paging.Wanted) 
       past = history.find(state, account, dates.from, dates.until)
       (listings, spaces) = (state.listings_of(account), state.spaces(account, month))
       lines = ledger.lines(past.stays, listings, spaces, elapsed(dates, now), now)
-      summarize(state, account, month, lines, past.unpaired_exits, now >= dates.until)
+      charged = price(state, account, month, dates, lines, now)
+      summarize(state, account, month, lines, past.unpaired_exits, charged, now >= dates.until)
     }))
   })
 }
@@ -131,8 +144,18 @@ fn draw_up(state: State, account: Str, month: YearMonth, dates: Month, now: Mome
 
   prove minutes_in(lines, :covered) + minutes_in(lines, :uncovered) + minutes_in(lines, :unknown)
     == lines.sum(line => ledger.length_in(period, line.stay))
+  charged = price(state, account, month, dates, lines, now)
   Statement {
-    summary: summarize(state, account, month, lines, past.unpaired_exits, now >= dates.until),
+    summary: summarize(
+      state,
+      account,
+      month,
+      lines,
+      past.unpaired_exits,
+      charged,
+      now >= dates.until,
+    ),
+    charges: charged,
     stays: lines.map(line => view(line, period)),
     unpaired_exits: past.unpaired_exits.map(exit => ExitView {
       plate: exit.plate,
@@ -142,12 +165,25 @@ fn draw_up(state: State, account: Str, month: YearMonth, dates: Month, now: Mome
   }
 }
 
+fn price(
+  state: State,
+  account: Str,
+  month: YearMonth,
+  dates: Month,
+  lines: [Line],
+  now: Moment,
+) -> Charges? {
+  prices = try state.prices_for(account, month)
+  charges.work_out(lines, elapsed(dates, now), dates.days, state.spaces(account, month), prices)
+}
+
 fn summarize(
   state: State,
   account: Str,
   month: YearMonth,
   lines: [Line],
   unpaired_exits: [UnpairedExit],
+  charged: Charges?,
   is_over: Bool,
 ) -> Summary {
   claim if succeeds {
@@ -176,6 +212,7 @@ fn summarize(
     uncovered_reasons: by_reason(lines, :uncovered),
     unknown_reasons: by_reason(lines, :unknown),
     unpaired_exit_count: unpaired_exits.size,
+    total_cents: charged?.total_cents,
   }
 }
 

@@ -1,0 +1,60 @@
+// The garage in the autumn of 2026, from which the tests of charges and invoices start.
+import json
+import server/scenarios { Reply }
+import ./scenes { gate, open_account, operator, sell_permit }
+
+// Turns "10-05 08:00" into that time in 2026.
+pub fn time_of(short: Str) -> Text { "2026-{short.replace(" ", "T")}:00.000Z" }
+
+pub fn send(kind: Str, plate: Str, at: Str) -> Reply {
+  body = json.object().put("plate", plate).put("kind", kind).put("at", time_of(at))
+  gate().post("/readings", body.finish())
+}
+
+pub fn report(kind: Str, plate: Str, at: Str) { expect send(kind, plate, at).status() == 201 }
+
+pub fn park(plate: Str, from: Str, until: Str) {
+  report("entry", plate, from)
+  report("exit", plate, until)
+}
+
+pub fn list_plate(account: Str, plate: Str, from: Str = "10-01 00:00", until: Str? = none) {
+  var body = json.object().put("plate", plate).put("from", time_of(from))
+  if until is some(end) { body = body.put("until", time_of(end)) }
+  expect operator().post("{account}/plates", body.finish()).status() == 201
+}
+
+pub fn set_prices(month: Str, hour_cents: Int = 250, cap: Int? = 1500) {
+  var body = json.object().put("space_cents", 10_000).put("hour_cents", hour_cents)
+  if cap is some(cents) { body = body.put("day_cap_cents", cents) }
+  expect operator().put("/prices/{month}", body.finish()).status() == 200
+}
+
+// Returns the paths of Acme, which has two cars and one space, and Bolt, which has a van and no
+// permit. Acme's second car is uncovered for 91 minutes on 5 October.
+pub fn acme_and_bolt(has_first_exit: Bool = true) -> (Text, Text) {
+  (acme, bolt) = (open_account("Acme"), open_account("Bolt"))
+  for month in ["2026-10", "2026-11", "2026-12"] {
+    set_prices(month)
+    sell_permit(acme, month, 1)
+  }
+
+  for plate in ["CAR1", "CAR2"] { list_plate(acme, plate) }
+  list_plate(bolt, "VAN7")
+  report("entry", "CAR1", "10-05 08:00")
+  if has_first_exit { report("exit", "CAR1", "10-05 17:00") }
+  park("CAR2", "10-05 09:00", "10-05 10:31")
+  (acme, bolt)
+}
+
+pub fn statement(account: Str, month: Str = "2026-10") -> Reply {
+  operator().get("{account}/statements/{month}")
+}
+
+// A statement's total, which its charges, its summary and the garage's list all have to show.
+pub fn total(account: Str, month: Str = "2026-10") -> Int {
+  shown = statement(account, month)
+  expect shown.json_at("summary.total_cents") == shown.json_at("charges.total_cents")
+  expect operator().get("/statements/{month}").body.contains(shown.json_at("summary"))
+  shown.int_at("summary.total_cents")
+}
