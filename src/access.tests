@@ -14,7 +14,7 @@ test "a key reads its own account, until it's replaced or revoked" {
   with_server(() => {
     (home, acme) = (family(), open_account("Acme"))
     first = customer(home, "first")
-    for page in ["", "/permits", "/plates", "/inside", "/statements/2027-03"] {
+    for page in ["", "/permits", "/plates", "/inside", "/statements/2027-03", "/invoices"] {
       expect first.get("{home}{page}").status() == 200
       expect first.get("{acme}{page}").status() == 404
       expect gate().get("{home}{page}").status() == 404
@@ -78,6 +78,19 @@ fn set_up_customer(name: Str) -> Customer {
   id = report("entry", "{name}Z", "01 07:00").text_at("id")
   _ = operator().put("/readings/{id}/plate", "\{\"plate\":\"{name}2\"}")
   _ = operator().get("{account}/statements/2027-03")
+
+  // A month closes only once, so each customer's invoice is for the next one. The month after that
+  // is left ready to close.
+  count = operator().get("/accounts").int_at("items.size")
+  (month, next) = ("2026-{count.zero_pad(2)}", "2026-{(count + 1).zero_pad(2)}")
+  for priced in [month, next] {
+    _ = operator().put("/prices/{priced}", `{"space_cents":10000,"hour_cents":250}`)
+  }
+
+  sell_permit(account, month, 1)
+  _ = operator().post("/invoices/{month}", "")
+  _ = operator().get("{account}/invoices/{month}")
+  _ = operator().get("/invoices/{next}")
   Customer {
     people: [customer(account, name)],
     staff: [operator(), gate()],
@@ -88,6 +101,7 @@ fn set_up_customer(name: Str) -> Customer {
       "/inside",
       "/statements/*",
       "/prices/*",
+      "/invoices/*",
     ],
     refused: [(gate(), "/* except /readings /healthz")],
   }

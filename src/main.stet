@@ -2,6 +2,7 @@
 // and README.md says what checks each of them.
 
 import cores
+import semaphore
 import settings
 import system
 import server/config
@@ -11,6 +12,7 @@ import server/saved_state_disk
 import ./access
 import ./accounts
 import ./calendar { Calendar }
+import ./invoices { ClosingTurn }
 import ./listings
 import ./occupancy
 import ./permits
@@ -36,6 +38,7 @@ fn add_routes(edit router: http.Router<Text>) {
   readings.add_routes(edit router)
   occupancy.add_routes(edit router)
   statements.add_routes(edit router)
+  invoices.add_routes(edit router)
   router.health("/healthz", () => true)
 }
 
@@ -53,7 +56,9 @@ pub fn main() {
 
   // Check the settings first, since opening the data may upgrade it, and that can't be undone.
   http_config.validate(host)
-  with settings.Given = settings.give(garage), saved_state.Store = saved_state_disk.open(database) {
+  with settings.Given = settings.give(garage),
+      saved_state.Store = saved_state_disk.open(database),
+      ClosingTurn = semaphore.Semaphore.new(1) {
     cores.each(config.core_count(port), _ => {
       http.serve(
         host,

@@ -5,6 +5,7 @@ import server/saved_state { Tx }
 import server/store
 import ./access
 import ./charges { Price, Prices }
+import ./invoice { Closing, Invoice }
 import ./listing { Listing }
 import ./plate
 import ./reading { Identity, Reading }
@@ -53,12 +54,23 @@ pub ReadingIndexes is store.Indexes<Text, Reading> {
   }
 }
 
+pub data InvoiceIndexes { month: store.Index<YearMonth> }
+
+pub InvoiceIndexes is store.Indexes<(Text, YearMonth), Invoice> {
+  fn add_keys(edit self, id: (Text, YearMonth), _invoice: Invoice) { @month.add(id.1) }
+}
+
 pub type State {
   pub accounts: store.Table<Text, Account, store.InMemory, AccountIndexes> = store.Table(),
   pub permits: store.Table<(Text, YearMonth), Permit> = store.Table(),  // by account and month
   pub listings: store.Table<Text, Listing, store.InMemory, ListingIndexes> = store.Table(),
   pub readings: store.Table<Text, Reading, store.OnDisk, ReadingIndexes> = store.Table(),
   pub prices: store.Table<YearMonth, Prices> = store.Table(),
+  pub closings: store.Table<YearMonth, Closing> = store.Table(),
+
+  // These are by account and month too.
+  pub invoices: store.Table<(Text, YearMonth), Invoice, store.OnDisk, InvoiceIndexes> =
+    store.Table(),
 }
 
 pub State is store.Tables
@@ -86,6 +98,14 @@ pub fn State.prices_for(self, account: Str, month: YearMonth) -> Prices? {
     ..prices,
     space_cents: @permits.get((account, month))?.space_cents else prices.space_cents,
   }
+}
+
+pub fn State.last_closed(self) -> YearMonth? { @closings.all().keys().last() }
+
+// The first closing may be of any month.
+pub fn State.is_next_to_close(self, month: YearMonth) -> Bool {
+  last = @last_closed() else return true
+  last.months_until(month) == 1
 }
 
 pub fn State.listings_of(self, account: Str) -> List<Listing> {
@@ -132,7 +152,7 @@ pub State is saved_state.Stored {
 
   fn rules(before: State, after: State, edit tx: Tx) {
     // A new table won't compile until it's listed here.
-    State { accounts, permits, listings, readings, prices } = after
+    State { accounts, permits, listings, readings, prices, closings, invoices } = after
 
     accounts_stay = accounts.all_changes(before.accounts, (_, _, account) => account is not none)
     kept_accounts_stay = tx.keeps_rule("an account is never removed", accounts_stay)
@@ -165,10 +185,27 @@ pub State is saved_state.Stored {
     kept_prices_stay = tx.keeps_rule("a month's prices are never removed", prices_stay)
     proved require kept_prices_stay
 
+    in_order = closings.all_changes(before.closings, (month, was, _) => {
+      was is none and before.is_next_to_close(month)
+    })
+
+    kept_in_order = tx.keeps_rule("months are closed in order, and stay as they were", in_order)
+    proved require kept_in_order
+
+    invoices_stay = invoices.all_changes(before.invoices, ((_, month), was, _) => {
+      was is none and closings.has(month) and not before.closings.has(month)
+    })
+
+    kept_invoices_stay =
+      tx.keeps_rule("an invoice is issued as its month closes, and never changes", invoices_stay)
+    proved require kept_invoices_stay
+
     only_reports = accounts.all_changes(before.accounts, (_, _, _) => false)
       and permits.all_changes(before.permits, (_, _, _) => false)
       and listings.all_changes(before.listings, (_, _, _) => false)
       and prices.all_changes(before.prices, (_, _, _) => false)
+      and closings.all_changes(before.closings, (_, _, _) => false)
+      and invoices.all_changes(before.invoices, (_, _, _) => false)
       and readings.all_changes(before.readings, (_, was, now) => {
         was is none and now is some(new) and new.kind.is_from_gate and new.correction is none
       })

@@ -165,6 +165,20 @@ fn draw_up(state: State, account: Str, month: YearMonth, dates: Month, now: Mome
   }
 }
 
+// The charges on the account's statement, without the rest of it.
+pub fn charges_of(
+  state: State,
+  account: Str,
+  month: YearMonth,
+  dates: Month,
+  now: Moment,
+) -> Charges? {
+  stays = history.find(state, account, dates.from, dates.until).stays
+  (listings, spaces) = (state.listings_of(account), state.spaces(account, month))
+  lines = ledger.lines(stays, listings, spaces, elapsed(dates, now), now)
+  price(state, account, month, dates, lines, now)
+}
+
 fn price(
   state: State,
   account: Str,

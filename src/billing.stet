@@ -1,0 +1,69 @@
+// Closes a month in two steps, so that the gates needn't wait for it. The slow one drafts every
+// invoice from the State at one moment, and the quick one saves them all in one change.
+import error
+import time { YearMonth }
+import ./calendar { Calendar, Month }
+import ./charges { Charges }
+import ./invoice { Closing, Invoice }
+import ./state { State }
+import ./statements
+
+// How long after its end a month has to stay open.
+const wait_to_close = 72h
+
+// `follows` is the last month that was closed when it was drafted. `invoices` are by account.
+pub data Draft { follows: YearMonth?, closed_at: Moment, invoices: List<(Text, Invoice)> }
+
+// Fails with 409 unless the month can be closed now.
+pub fn draft(state: State, garage: Calendar, month: YearMonth, now: Moment) -> Draft {
+  check_can_close(state, garage, month, now)
+  dates = garage.month(month)
+  var invoices = List<(Text, Invoice)>()
+  for (id, account) in state.accounts.all().to_list() {
+    charged = charges_of(state, id, month, dates, now)
+    if invoice.draw_up(account.name, charged, now) is some(drawn) { invoices.push((id, drawn)) }
+  }
+
+  Draft { follows: state.last_closed(), closed_at: now, invoices }
+}
+
+fn check_can_close(state: State, garage: Calendar, month: YearMonth, now: Moment) {
+  // The first test spares the calendar a month that's too far ahead for it.
+  if month >= garage.month_at(now) or now - garage.month(month).until < wait_to_close {
+    fail error.conflict("a month can be closed from 72 hours after its end", code: "too_early")
+  }
+
+  if not state.is_next_to_close(month) {
+    fail error.conflict(
+      "only the month after the last closed one can be closed",
+      code: "out_of_order",
+    )
+  }
+
+  if not state.prices.has(month) {
+    fail error.conflict("that month has no prices", code: "no_prices")
+  }
+}
+
+fn charges_of(state: State, account: Str, month: YearMonth, dates: Month, now: Moment) -> Charges {
+  statements.charges_of(state, account, month, dates, now)
+    else panic("a month needs prices to close")
+}
+
+// Saves the draft's invoices, and with them that the month is closed.
+pub fn issue(edit state: State, month: YearMonth, drafted: Draft) -> Closing {
+  // Closings take turns, but one whose outcome was unknown may have been saved since the draft.
+  if state.last_closed() != drafted.follows or not state.is_next_to_close(month) {
+    fail error.new(503, "another month was closed meanwhile")
+  }
+
+  closing = Closing {
+    closed_at: drafted.closed_at,
+    invoice_count: drafted.invoices.size,
+    due_cents: charges.add_up(drafted.invoices.map(((_, drawn)) => drawn.due_cents)),
+  }
+
+  state.closings.insert(month, closing)
+  for (account, drawn) in drafted.invoices { state.invoices.insert((account, month), drawn) }
+  closing
+}
