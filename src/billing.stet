@@ -4,7 +4,7 @@ import error
 import time { YearMonth }
 import ./calendar { Calendar, Month }
 import ./charges { Charges }
-import ./invoice { Closing, Invoice }
+import ./invoice { Amount, Closing, Invoice }
 import ./state { State }
 import ./statements
 
@@ -18,10 +18,18 @@ pub data Draft { follows: YearMonth?, closed_at: Moment, invoices: List<(Text, I
 pub fn draft(state: State, garage: Calendar, month: YearMonth, now: Moment) -> Draft {
   check_can_close(state, garage, month, now)
   dates = garage.month(month)
+  closed = state.closings.all().keys().map(earlier => (earlier, garage.month(earlier)))
   var invoices = List<(Text, Invoice)>()
   for (id, account) in state.accounts.all().to_list() {
     charged = charges_of(state, id, month, dates, now)
-    if invoice.draw_up(account.name, charged, now) is some(drawn) { invoices.push((id, drawn)) }
+    totals = closed.map(((earlier, its_dates)) => {
+      Amount { month: earlier, cents: charges_of(state, id, earlier, its_dates, now).total_cents }
+    })
+
+    adjustments = invoice.adjustments(totals, billed(state, id))
+    if invoice.draw_up(account.name, charged, adjustments, now) is some(drawn) {
+      invoices.push((id, drawn))
+    }
   }
 
   Draft { follows: state.last_closed(), closed_at: now, invoices }
@@ -48,6 +56,18 @@ fn check_can_close(state: State, garage: Calendar, month: YearMonth, now: Moment
 fn charges_of(state: State, account: Str, month: YearMonth, dates: Month, now: Moment) -> Charges {
   statements.charges_of(state, account, month, dates, now)
     else panic("a month needs prices to close")
+}
+
+// Every amount on the account's invoices, under the month that it was for.
+fn billed(state: State, account: Str) -> List<Amount> {
+  var amounts = List<Amount>()
+  for row in state.invoices.all().under(account) {
+    issued = row.value()
+    amounts.push(Amount { month: row.key().1, cents: issued.charges.total_cents })
+    amounts.extend(issued.adjustments)
+  }
+
+  amounts
 }
 
 // Saves the draft's invoices, and with them that the month is closed.

@@ -10,7 +10,7 @@ import ./access { Operator, Viewer }
 import ./billing
 import ./calendar
 import ./charges { Charges }
-import ./invoice { Closing, Invoice }
+import ./invoice { Amount, Closing, Invoice }
 import ./paging
 import ./state { database }
 
@@ -36,12 +36,13 @@ data InvoiceView is Json {
   month: YearMonth,
   closed_at: Moment,
   charges: Charges,
+  adjustments: List<Amount>,
   due_cents: Int,
 }
 
 fn view(account: Str, month: YearMonth, issued: Invoice) -> InvoiceView {
-  Invoice { name, closed_at, charges: charged, due_cents } = issued
-  InvoiceView { account, name, month, closed_at, charges: charged, due_cents }
+  Invoice { name, closed_at, charges: charged, adjustments, due_cents } = issued
+  InvoiceView { account, name, month, closed_at, charges: charged, adjustments, due_cents }
 }
 
 fn closing_reply(status: u16, month: YearMonth, closing: Closing) -> Response {

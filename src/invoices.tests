@@ -1,7 +1,7 @@
 import tasks
 import time
 import server/scenarios { Reply, checkpoint, move_clock, power_loss, start }
-import ./autumn { acme_and_bolt, park, report, set_prices, statement, time_of }
+import ./autumn { acme_and_bolt, park, report, set_prices, statement, time_of, total }
 import ./scenes { customer, gate, open_account, operator, sell_permit, with_server }
 
 with scenarios
@@ -22,6 +22,16 @@ fn refusal(month: Str) -> Text {
 }
 
 fn invoice_of(account: Str, month: Str) -> Reply { operator().get("{account}/invoices/{month}") }
+
+// An invoice's own total, its adjustments and what's due, as in "10000 2026-10:-254 = 9746".
+fn bill(account: Str, month: Str) -> Text {
+  issued = invoice_of(account, month)
+  adjustments = List.filled_by(issued.int_at("adjustments.size"), i => {
+    " {issued.text_at("adjustments.{i}.month")}:{issued.int_at("adjustments.{i}.cents")}"
+  })
+
+  "{issued.int_at("charges.total_cents")}{adjustments.join("")} = {issued.int_at("due_cents")}"
+}
 
 fn set_clock(to: Str) {
   move_clock((time.parse(to) else panic("that's a time")) - Moment.from_ms(checkpoint().at))
@@ -46,7 +56,7 @@ test "two operators close a month at once, and its invoice outlasts a move to an
       + closed_at
       + `,"charges":`
       + statement(acme).json_at("charges")
-      + `,"due_cents":10379}`
+      + `,"adjustments":[],"due_cents":10379}`
     expect invoice_of(acme, "2026-10").body == expected
     expect invoice_of(bolt, "2026-10").status() == 404
 
@@ -134,5 +144,76 @@ test "a customer reads their own invoices, and the rest is for operators" {
       expect caller.get("/invoices/2026-10").status() == 403
       expect caller.post("/invoices/2026-10", "").status() == 403
     }
+  })
+}
+
+test "a late exit is refunded once, at its own month's prices" {
+  with_server(() => {
+    (acme, _) = acme_and_bolt()
+    _ = close_month("2026-10")
+    october = invoice_of(acme, "2026-10").body
+    report("exit", "CAR1", "10-05 09:30")
+    expect total(acme) == 10_125 and bill(acme, "2026-10") == "10379 = 10379"
+
+    set_prices("2026-11", hour_cents: 600)
+    expect close_month("2026-11") == (1, 9746)
+    expect invoice_of(acme, "2026-11").json_at("adjustments")
+      == `[{"month":"2026-10","cents":-254}]`
+    expect close_month("2026-12") == (1, 10_000)
+    expect bill(acme, "2026-12") == "10000 = 10000"
+    expect invoice_of(acme, "2026-10").body == october
+  })
+}
+
+test "a canceled permit is a credit, and a backdated one is billed to an account that had no invoice" {
+  with_server(() => {
+    (acme, bolt) = acme_and_bolt()
+    _ = close_month("2026-10")
+    for month in ["2026-10", "2026-11"] { _ = operator().delete("{acme}/permits/{month}") }
+    _ = operator().put("{bolt}/permits/2026-10", `{"spaces":2,"space_cents":8000}`)
+    expect close_month("2026-11") == (2, 7500)
+    expect bill(acme, "2026-11") == "0 2026-10:-8500 = -8500"
+    expect bill(bolt, "2026-11") == "0 2026-10:16000 = 16000"
+    expect invoice_of(bolt, "2026-10").status() == 404
+    expect close_month("2026-12") == (1, 10_000)
+  })
+}
+
+test "a provisional month closes, and is adjusted each time that it changes" {
+  with_server(() => {
+    (acme, _) = acme_and_bolt(has_first_exit: false)
+    expect statement(acme).json_at("summary.is_provisional") == "true"
+    expect statement(acme).int_at("summary.unknown_reasons.colleague_in_doubt") == 91
+    expect close_month("2026-10") == (1, 10_000)
+
+    report("exit", "CAR1", "10-05 17:00")
+    _ = close_month("2026-11")
+    expect bill(acme, "2026-11") == "10000 2026-10:379 = 10379"
+
+    set_prices("2026-10", cap: 300)
+    _ = close_month("2026-12")
+    expect bill(acme, "2026-12") == "10000 2026-10:-79 = 9921"
+  })
+}
+
+test "a new time zone moves minutes between closed months, and bills none of them twice" {
+  with_server(() => {
+    (_, bolt) = acme_and_bolt()
+    park("VAN7", "11-01 01:00", "11-01 02:00")
+    _ = (close_month("2026-10"), close_month("2026-11"))
+    start(["TIME_ZONE=America/New_York"])
+    _ = close_month("2026-12")
+    expect bill(bolt, "2026-11") == "250 = 250"
+    expect bill(bolt, "2026-12") == "0 2026-10:250 2026-11:-250 = 0"
+  })
+}
+
+test "months before the first closing are never billed" {
+  with_server(() => {
+    (acme, _) = acme_and_bolt()
+    _ = close_month("2026-11")
+    sell_permit(acme, "2026-10", 5)
+    _ = close_month("2026-12")
+    expect bill(acme, "2026-11") == "10000 = 10000" and bill(acme, "2026-12") == "10000 = 10000"
   })
 }

@@ -31,7 +31,7 @@ fn close(edit state: State, month: YearMonth) {
 
 fn invoice_for(name: Str) -> Invoice {
   nothing = charges.work_out([], ledger.Period { from: Moment.epoch(), minutes: 0 }, [], 0, free)
-  Invoice { name, closed_at: Moment.epoch(), charges: nothing, due_cents: 0 }
+  Invoice { name, closed_at: Moment.epoch(), charges: nothing, adjustments: [], due_cents: 0 }
 }
 
 fn listed(account: Str, text: Str) -> Listing {
