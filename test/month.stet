@@ -1,5 +1,6 @@
 // Runs the built server through a whole month of a firm with fifty cars and twenty spaces, kills
-// it, and checks the statement. It's given the program's path in PROGRAM, and its address in URL.
+// it, checks the statement and closes the month. It's given the program's path in PROGRAM, and its
+// address in URL.
 import exec
 import json { Json }
 import tasks
@@ -12,6 +13,7 @@ const spaces = 20
 const days = 31
 
 data Created is Json { id: Text }
+data Due is Json { due_cents: Int }
 data Minutes { covered: Int, uncovered: Int, unknown: Int }
 data Summary { minutes: Minutes }
 data Statement is Json { summary: Summary, stays: List<json.RawJson> }
@@ -32,10 +34,8 @@ fn main() {
   var server = built.start()
   account = api.post_json<Created>("/accounts", `{"name":"Acme"}`).id
   sale = json.object().put("spaces", spaces).finish()
-  _ = api.request("/accounts/{account}/permits/2026-12", web.Request {
-    method: "PUT",
-    body: :json(sale),
-  })
+  built.put(api, "/accounts/{account}/permits/2026-12", sale)
+  built.put(api, "/prices/2026-12", `{"space_cents":10000,"hour_cents":100}`)
 
   for car in 0..cars {
     listing = json.object().put("plate", "FLEET{car}").put("from", "2026-01-01T00:00:00Z")
@@ -52,6 +52,13 @@ fn main() {
   statement = api.get_json<Statement>("/accounts/{account}/statements/2026-12")
   if statement.summary.minutes != expected { panic("got {statement.summary.minutes}") }
   if statement.stays.size != days * cars { panic("got {statement.stays.size} stays") }
+
+  due = Due { due_cents: spaces * 10_000 + days * (cars - spaces) * ((480 - spaces) * 100 / 60) }
+  closing = api.post_json<Due>("/invoices/2026-12", "\{}")
+  _ = exec.stop(server, :kill, 0s)
+  server = built.start()
+  invoice = api.get_json<Due>("/accounts/{account}/invoices/2026-12")
+  if closing != due or invoice != due { panic("got {closing} and {invoice}") }
 
   built.stop(server)
 }

@@ -31,6 +31,10 @@ pub fn report(api: web.Client, kind: Str, plate: Str, at: Moment) {
   _ = api.post_json<json.RawJson>("/readings", body.finish())
 }
 
+pub fn put(api: web.Client, path: Url, body: Str) {
+  _ = api.request(path, web.Request { method: "PUT", body: :json(body) })
+}
+
 pub fn operator() -> web.Client { client(token) }
 
 pub fn client(bearer: Str) -> web.Client {
