@@ -72,6 +72,16 @@ fn billed(state: State, account: Str) -> List<Amount> {
 
 // Saves the draft's invoices, and with them that the month is closed.
 pub fn issue(edit state: State, month: YearMonth, drafted: Draft) -> Closing {
+  // Each of the draft's invoices is saved, and is counted in the closing.
+  claim if succeeds {
+    state.closings.row(month) == result
+      and result.invoice_count == drafted.invoices.size
+      and result.due_cents == drafted.invoices.sum(((_, drawn)) => drawn.due_cents)
+      and every (account, drawn) in drafted.invoices {
+        state.invoices.row((account, month)) == drawn
+      }
+  }
+
   // Closings take turns, but one whose outcome was unknown may have been saved since the draft.
   if state.last_closed() != drafted.follows or not state.is_next_to_close(month) {
     fail error.new(503, "another month was closed meanwhile")
@@ -84,6 +94,18 @@ pub fn issue(edit state: State, month: YearMonth, drafted: Draft) -> Closing {
   }
 
   state.closings.insert(month, closing)
-  for (account, drawn) in drafted.invoices { state.invoices.insert((account, month), drawn) }
+  for done, (account, drawn) in drafted.invoices {
+    invariant every (earlier, saved) in drafted.invoices[..done] {
+      state.invoices.row((earlier, month)) == saved
+    }
+
+    invariant every key: (Text, YearMonth) {
+      state.invoices.row(key) == (old state).invoices.row(key)
+        or (key.1 == month and (old state).invoices.row(key) is none)
+    }
+
+    state.invoices.insert((account, month), drawn)
+  }
+
   closing
 }

@@ -93,6 +93,15 @@ pub fn State.spaces(self, account: Str, month: YearMonth) -> Int {
 
 // The month's prices as they apply to this account, if the month has any.
 pub fn State.prices_for(self, account: Str, month: YearMonth) -> Prices? {
+  claim match @prices.row(month) {
+    none => result is none
+    some(garage) => result is some(applied)
+      and applied.hour_cents == garage.hour_cents
+      and applied.day_cap_cents == garage.day_cap_cents
+      and applied.space_cents
+        == (@permits.row((account, month))?.space_cents else garage.space_cents)
+  }
+
   prices = try @prices.get(month)
   Prices {
     ..prices,

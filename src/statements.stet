@@ -131,6 +131,23 @@ fn draw_up(state: State, account: Str, month: YearMonth, dates: Month, now: Mome
       and result.summary.minutes.unknown == minutes_shown(result.stays, :unknown)
   }
 
+  // It has charges just if the month has prices, and they're for the lines that it shows.
+  claim if succeeds {
+    (result.charges is none) == (state.prices.row(month) is none)
+      and result.summary.total_cents == result.charges?.total_cents
+  }
+
+  claim if succeeds and result.charges is some(shown) {
+    any charges.work_out(priced, period, days, spaces, prices) returned worked_out {
+      shown == worked_out
+        and period == elapsed(dates, now)
+        and days == dates.days
+        and spaces == state.spaces(account, month)
+        and prices == state.prices_for(account, month)
+        and every ledger.lines(_, _, _, _, _) returned lines { priced == lines }
+    }
+  }
+
   period = elapsed(dates, now)
   past = history.find(state, account, dates.from, dates.until)
   (listings, spaces) = (state.listings_of(account), state.spaces(account, month))
@@ -207,6 +224,7 @@ fn summarize(
   }
 
   claim if succeeds { result.unpaired_exit_count == unpaired_exits.size }
+  claim if succeeds { result.total_cents == charged?.total_cents }
 
   // The reasons add up to the totals.
   claim if succeeds {
