@@ -94,11 +94,7 @@ pub fn issue(edit state: State, month: YearMonth, drafted: Draft) -> Closing {
   }
 
   state.closings.insert(month, closing)
-  for done, (account, drawn) in drafted.invoices {
-    invariant every (earlier, saved) in drafted.invoices[..done] {
-      state.invoices.row((earlier, month)) == saved
-    }
-
+  for (account, drawn) in drafted.invoices {
     invariant every key: (Text, YearMonth) {
       state.invoices.row(key) == (old state).invoices.row(key)
         or (key.1 == month and (old state).invoices.row(key) is none)

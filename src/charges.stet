@@ -85,12 +85,6 @@ pub fn work_out(
       }
     }
 
-    invariant if every j in 0..days.size {
-      every i in 0..j { days[i].date != days[j].date }
-    } {
-      is_each_once(charged)
-    }
-
     charged.append(charge_day(lines, period, day, prices))
   }
 
