@@ -55,6 +55,7 @@ None.
 - A permit of over 100,000 spaces that was saved before that limit is kept, and is charged in full. If that makes an amount too large for 64 bits, the statement or the closing gets 409 `too_large` until the permit is changed.
 
 ### Known limits
+- Each closing works out every closed month again, so it takes longer as they add up. One that takes over an hour is given up, and saves nothing.
 - If an exit and the same car's next entry are both missed, nothing tells that from one long stay, so it's counted as one, against rule 5. The same goes for an entry that's read too badly to match the car. An operator mends it by adding the readings.
 - A stranger's plate that's read as mine, or as a lookalike of it, is believed, against rule 5, until an operator corrects or dismisses the reading. A plate whose listing hasn't begun is a stranger's, even if it's spelled exactly. So is one whose listing has ended, if it's misread and has no stay.
 - A visit with no entry has no minutes, against rule 4, and shows only as an unpaired exit. README.md says when that happens, and how to mend it.
