@@ -1,14 +1,14 @@
 # Notes
 
 ## Open questions
-None.
+- How much may a customer see of a reading that their statement cites, but that fits or is charged to another account? Showing it just as `GET /readings/:id` does would name that account and its plates, against rule 7. For now it opens without those, and keeps its true `outcome`, time and gate. The last of the known limits says what that still gives away.
 
 ## Rules that must always hold
 1. A permit never covers more cars at once than it has spaces.
 2. An exact plate match beats an approximate one.
 3. A reading that fits two accounts is charged to neither.
 4. Every minute of a stay is covered, uncovered or marked unknown, exactly once.
-5. I'm never charged for a minute when a space of mine was free, or may have been.
+5. I'm never charged for a listed car's minute when a space of mine was free, or may have been.
 6. A reading that was acknowledged is never lost or counted twice, and one that comes late counts as if it had come on time.
 7. No other customer sees my cars, and only the operator changes my permit.
 8. Every exit that's charged to me ends a stay, is listed as unpaired, or is a repeat.
@@ -16,6 +16,8 @@ None.
 10. An invoice never changes or disappears once it's issued.
 11. After each closing, my invoices add up to exactly what the closed months then came to, so no cent is billed twice or dropped.
 12. I pay only for my permit and my uncovered minutes, and never more than the cap for one plate's day.
+13. I can open the readings that my statement cites.
+14. A reading is shown as it counts now, so it never disagrees with my statement.
 
 ## Other rules
 - An account has one permit, which all its plates share. Changing a month's spaces changes the whole month.
@@ -45,10 +47,12 @@ None.
 - A stay has the clock minute that it begins in, and not the one that it ends in. A statement lists only stays with a minute in its month, and stops at the last whole minute.
 - Readings with the same time are taken in the order entry, seen, exit, absent.
 - A reading with the same sender, text, kind and time as an earlier one gets 200 and that reading. One that's over five minutes in the future gets 400.
+- A reading opens under an account if, at the time of asking, it's charged to that account or is cited on its statement for any month. Any other gets the same 404 as one that doesn't exist. So a stay that has no whole minute, or none yet, opens only its charged readings.
+- A customer's copy of a reading has only their own cars in `fits`, and a null `account` if it's charged to another. An operator gets all of it, under any account where it opens.
 - Closing a month fixes its invoices, and not its statements. A late reading, a correction, or a change to a past listing, permit or price changes old statements too, even those that aren't provisional. So does changing `TIME_ZONE`. The next closing bills the difference.
 - A `PUT` replaces the whole of a month's prices or of a permit, so a cap or a `space_cents` that's left out goes back to null. Prices can't be removed.
 - An account with no permit has charges with 0 `spaces` and the garage's `space_cents`.
-- Every uncovered minute has a price, whatever its reason. So a car pays as `plate_expired` even while its account has a free space, which rule 5 only promises to listed cars.
+- Every uncovered minute has a price, whatever its reason. A car that stays after its listing has ended isn't on the permit, so it pays as `plate_expired` even while its account has a free space.
 - A day's minutes are added up over all of that plate's stays before they're rounded and capped. A day of 23 or 25 hours has the same cap, and a rental that two accounts use on one day has a cap on each.
 - A day that costs 0 is still listed, and a permit or an uncovered minute that costs 0 still gets an invoice. So do adjustments that cancel out.
 - `closed_at` is when the closing began to work out its invoices. A change that's saved after that counts in the next one. Closings take turns, so one that's asked for meanwhile waits.
@@ -59,4 +63,4 @@ None.
 - If an exit and the same car's next entry are both missed, nothing tells that from one long stay, so it's counted as one, against rule 5. The same goes for an entry that's read too badly to match the car. An operator mends it by adding the readings.
 - A stranger's plate that's read as mine, or as a lookalike of it, is believed, against rule 5, until an operator corrects or dismisses the reading. A plate whose listing hasn't begun is a stranger's, even if it's spelled exactly. So is one whose listing has ended, if it's misread and has no stay.
 - A visit with no entry has no minutes, against rule 4, and shows only as an unpaired exit. README.md says when that happens, and how to mend it.
-- My statement may show a trace of someone else's car in two cases, without naming the account. A reading that fits both our cars, even an ended rental that's still inside, shows as a doubt, with its id, and with its time if it's an exit or begins a stay. And if my rental leaves unread, its next driver's readings count toward that stay and end it, so I see their ids and the time of that end.
+- My statement may show a trace of someone else's car in two cases, without naming the account. A reading that fits both our cars, even an ended rental that's still inside, shows as a doubt, with its id, and with its time if it's an exit or begins a stay. And if my rental leaves unread, its next driver's readings count toward that stay and end it, so I see their ids and the time of that end. I can open those readings, and so see their text, time and gate. An `exact` or `approximate` one with no `account` tells me that it's charged to someone else, but not to whom.
