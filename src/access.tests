@@ -78,6 +78,7 @@ fn set_up_customer(name: Str) -> Customer {
   id = report("entry", "{name}Z", "01 07:00").text_at("id")
   _ = operator().put("/readings/{id}/plate", "\{\"plate\":\"{name}2\"}")
   _ = operator().get("{account}/statements/2027-03")
+  _ = operator().get("{account}/readings/{id}")
 
   // A month closes only once, so each customer's invoice is for the next one. The month after that
   // is left ready to close.

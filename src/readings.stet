@@ -4,7 +4,7 @@ import json { Json }
 import time { YearMonth }
 import server/http { Request, Response }
 import server/verbs { Verbs }
-import ./access { Operator, Reporter }
+import ./access { Operator, Reporter, Viewer }
 import ./calendar
 import ./matcher { Matcher }
 import ./matching { Match }
@@ -23,6 +23,7 @@ pub fn add_routes(edit router: http.Router<Text>) {
     group.write("POST /readings", record)
     group.read("GET /readings", list)
     group.read("GET /readings/:id", show)
+    group.read("GET /accounts/:account/readings/:id", show_to_account)
   })
 
   router.write("PUT /readings/:id/plate", correct)
@@ -110,6 +111,17 @@ fn show(_: Operator, request: Request, id: Str) -> ReadingView {
     reading = error.found(state.readings.get(id))
     view(id, reading, matcher.match_one(state, id, reading))
   })
+}
+
+fn show_to_account(viewer: Viewer, request: Request, id: Str) -> ReadingView {
+  database.read(request, state => error.found(open(state, viewer.account, id)))
+}
+
+// Returns the reading if it's charged to the account.
+fn open(state: State, account: Str, id: Str) -> ReadingView? {
+  reading = try state.readings.get(id)
+  found = matcher.match_one(state, id, reading)
+  if found.account() == account { some(view(id, reading, found)) } else { none }
 }
 
 data Search is http.Query {
