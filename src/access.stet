@@ -54,7 +54,7 @@ pub fn sign_in(tokens: Tokens, request: http.SignInRequest) -> auth.SignIn<Text>
 fn customer_id(account: Str) -> Text { "customer:{account}" }
 
 // Someone who may read the account in the request's path.
-pub check Viewer { pub readonly account: Text }
+pub check Viewer { pub readonly account: Text, pub readonly is_operator: Bool }
 
 pub data InAccount { account: Text }
 
@@ -64,9 +64,11 @@ pub Viewer is verbs.Caller<Text> {
   fn admit(take by: http.SignedIn<Text>, given: InAccount, edit _tx: verbs.NoDatabase) -> Viewer {
     claim succeeds == (by.role >= operator_role or by.id == "customer:{given.account}")
     claim if succeeds { result.account == given.account }
+    claim if succeeds { result.is_operator == (by.role >= operator_role) }
 
     // Someone else's account gets 404, as if it didn't exist.
-    if by.role < operator_role and by.id != customer_id(given.account) { fail error.not_found() }
-    Viewer { account: given.account }
+    is_operator = by.role >= operator_role
+    if not is_operator and by.id != customer_id(given.account) { fail error.not_found() }
+    Viewer { account: given.account, is_operator }
   }
 }

@@ -1,6 +1,6 @@
 // Checks which readings a customer can open, and what they're shown. The times are in 2026.
 import json
-import server/scenarios { Reply, TestClient, anonymous }
+import server/scenarios { Reply, TestClient, anonymous, wait }
 import ./autumn { list_plate, time_of }
 import ./scenes { customer, gate, open_account, operator, sell_permit, with_server }
 
@@ -26,6 +26,20 @@ fn Garage.open_whole(self, id: Str) -> Reply {
   expect shown.status() == 200 and shown.body == operator().get("/readings/{id}").body
   expect shown.body == operator().get("{@acme}/readings/{id}").body
   shown
+}
+
+// Expects a statement to cite a reading that has to do with Bolt, and Ann to get all of it but
+// that. An operator still gets it whole.
+fn Garage.expect_without_bolt(self, id: Str, outcome: Str, fits: Str) {
+  expect autumn.statement(@acme).contains(id)
+  (shown, whole) = (@open(id), operator().get("/readings/{id}"))
+  expect whole.contains(id_of(@bolt)) and whole.body == operator().get("{@acme}/readings/{id}").body
+  expect not shown.contains(id_of(@bolt))
+  expect shown.text_at("outcome") == outcome
+  expect shown.json_at("account") == "null" and shown.json_at("fits") == fits
+  for field in ["id", "plate", "kind", "at", "source", "correction", "outcome"] {
+    expect shown.json_at(field) == whole.json_at(field)
+  }
 }
 
 // Expects Ann and an operator to be told just what they would be of an id that doesn't exist.
@@ -122,5 +136,113 @@ test "a key opens only its own account's readings, and can't change them" {
     expect garage.ann.put("/readings/{id}/plate", `{"plate":"CAR2"}`).status() == 403
     expect garage.ann.delete("/readings/{id}/plate").status() == 403
     expect garage.ann.get("{garage.acme}/readings").status() == 404
+  })
+}
+
+test "the exit that ends a rental's stay opens, and its next visit doesn't" {
+  with_server(() => {
+    garage = Garage()
+    _ = report("entry", "RENT9", "10-06 10:00")
+    exit = garage.open_whole(report("exit", "RENT9", "10-06 13:00"))
+    expect exit.text_at("outcome") == "expired"
+    expect exit.json_at("account") == "null" and exit.json_at("fits") == "[]"
+    garage.expect_hidden(report("entry", "RENT9", "10-07 10:00"))
+  })
+}
+
+test "an exit that only the month before cites opens, even once that's closed" {
+  with_server(() => {
+    garage = Garage()
+    _ = report("entry", "RENT9", "10-06 10:00")
+    id = report("exit", "RENT9", "11-01 00:00")
+    expect autumn.statement(garage.acme).contains(id)
+    expect not autumn.statement(garage.acme, "2026-11").contains(id)
+    _ = garage.open_whole(id)
+
+    autumn.set_prices("2026-10")
+    expect operator().post("/invoices/2026-10", "").status() == 201
+    _ = garage.open_whole(id)
+  })
+}
+
+test "a late reading changes which exit a stay cites" {
+  with_server(() => {
+    garage = Garage()
+    id = report("exit", "RENT9", "10-06 14:00")
+    garage.expect_hidden(id)
+    _ = report("entry", "RENT9", "10-06 10:00")
+    _ = garage.open_whole(id)
+    _ = garage.open_whole(report("exit", "RENT9", "10-06 13:00"))
+    garage.expect_hidden(id)
+  })
+}
+
+test "a stay with no whole minute opens only its charged readings" {
+  with_server(() => {
+    garage = Garage()
+    body = `{"plate":"RENT7","from":"2026-10-01T00:00:00Z","until":"2026-10-06T12:00:30Z"}`
+    expect operator().post("{garage.acme}/plates", body).status() == 201
+    _ = garage.open_whole(report_at("entry", "RENT7", "2026-10-06T12:00:00Z"))
+    garage.expect_hidden(report_at("exit", "RENT7", "2026-10-06T12:00:59.999Z"))
+    expect autumn.statement(garage.acme).int_at("stays.size") == 0
+  })
+}
+
+// The clock starts just after 09:00, and a gate's may be ahead of it.
+test "a stay's uncharged reading opens when its first minute is over" {
+  with_server(() => {
+    garage = Garage()
+    _ = scenes.list_plate(garage.acme, "RENT7", until: "01 09:02")
+    _ = report_at("entry", "RENT7", "2027-03-01T09:01:00Z")
+    id = report_at("exit", "RENT7", "2027-03-01T09:04:00Z")
+    for is_over in [false, false, true] {
+      expect autumn.statement(garage.acme, "2027-03").contains(id) == is_over
+      if is_over { _ = garage.open_whole(id) } else { garage.expect_hidden(id) }
+      wait(1m)
+    }
+  })
+}
+
+test "a reading that fits two accounts opens without the other's car" {
+  with_server(() => {
+    garage = Garage()
+    list_plate(garage.bolt, "CARI")
+    garage.expect_hidden(report("exit", "CARL", "10-04 17:00"))
+
+    _ = report("entry", "CAR1", "10-05 08:00")
+    id = report("exit", "CARL", "10-05 17:00")
+    garage.expect_without_bolt(id, "ambiguous", only_car(garage.acme, "CAR1"))
+    expect not garage.open(id).contains("CARI")
+
+    // Bolt's car wasn't inside, so its statement doesn't cite the reading.
+    expect customer(garage.bolt, "bo").get("{garage.bolt}/readings/{id}").status() == 404
+
+    expect operator().put("/readings/{id}/plate", `{"plate":"CARI"}`).status() == 200
+    garage.expect_hidden(id)
+  })
+}
+
+test "a rental's readings open without the account that has it next" {
+  with_server(() => {
+    garage = Garage()
+    list_plate(garage.bolt, "RENT9", from: "10-06 12:00")
+    _ = report("entry", "RENT9", "10-06 10:00")
+    garage.expect_without_bolt(report("seen", "RENT9", "10-06 12:30"), "exact", "[]")
+    garage.expect_without_bolt(report("exit", "RENT9", "10-06 13:00"), "exact", "[]")
+    garage.expect_hidden(report("entry", "RENT9", "10-06 14:00"))
+  })
+}
+
+test "a misread that also fits an overstaying rental is nobody's, unless it's an entry" {
+  with_server(() => {
+    garage = Garage()
+    list_plate(garage.acme, "XO", until: "10-06 12:00")
+    list_plate(garage.bolt, "X0")
+    _ = report("entry", "XO", "10-06 10:00")
+    exit = report("exit", "XD", "10-06 13:00")
+    garage.expect_without_bolt(exit, "ambiguous", only_car(garage.acme, "XO"))
+    expect operator().get("{garage.bolt}/readings/{exit}").status() == 404
+
+    garage.expect_without_bolt(report("entry", "XD", "10-06 14:00"), "approximate", "[]")
   })
 }

@@ -2,6 +2,7 @@
 // late reading, a correction or a backdated plate needs nothing to be redone.
 import ./listing { Listing }
 import ./plate
+import ./reading { Reading }
 import ./state { State }
 import ./stay { Stay, Tracker, UnpairedExit }
 
@@ -51,6 +52,15 @@ pub fn find(state: State, account: Str, from: Moment, until: Moment) -> History 
   exits.retain(exit => exit.account == account and from <= exit.at < until)
   exits.sort_by(exit => (exit.at, exit.plate[..]))
   History { stays: found, unpaired_exits: exits }
+}
+
+// Returns the account's stays that have this reading among their evidence, whatever their months. A
+// stay only cites readings of its own shape, from between its start and its end.
+pub fn stays_citing(state: State, account: Str, id: Str, reading: Reading) -> List<Stay> {
+  shape = reading.shape() else return []
+  if not state.lookalikes(shape).any(listed => listed.account == account) { return [] }
+  stays = replay(state, shape, reading.at, reading.at + 1us).stays()
+  stays.filter(stay => stay.account == account and stay.readings.has(id))
 }
 
 // Follows the readings of one shape, for as long as they bear on the period.

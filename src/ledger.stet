@@ -63,6 +63,11 @@ pub fn lines(
   judged.filter(line => not line.spans.is_empty())
 }
 
+// Whether one of the stay's minutes is over, which is what puts it on some month's statement.
+pub fn has_minute(stay: Stay, now: Moment) -> Bool {
+  stay.since < min(stay.end.time() else now, now).round_down(1m)
+}
+
 // Returns a line for each stay, even one that has no minute in the period.
 fn judge(
   stays: [Stay],

@@ -6,6 +6,8 @@ import server/http { Request, Response }
 import server/verbs { Verbs }
 import ./access { Operator, Reporter, Viewer }
 import ./calendar
+import ./history
+import ./ledger
 import ./matcher { Matcher }
 import ./matching { Match }
 import ./paging { PageSize }
@@ -114,14 +116,30 @@ fn show(_: Operator, request: Request, id: Str) -> ReadingView {
 }
 
 fn show_to_account(viewer: Viewer, request: Request, id: Str) -> ReadingView {
-  database.read(request, state => error.found(open(state, viewer.account, id)))
+  now = Clock.now()
+  database.read(request, state => {
+    whole = error.found(open(state, viewer.account, id, now))
+    if viewer.is_operator { whole } else { whole.without_others(viewer.account) }
+  })
 }
 
-// Returns the reading if it's charged to the account.
-fn open(state: State, account: Str, id: Str) -> ReadingView? {
+// Returns the reading if it's charged to the account, as each unpaired exit is, or if a stay on one
+// of its statements cites it.
+fn open(state: State, account: Str, id: Str, now: Moment) -> ReadingView? {
   reading = try state.readings.get(id)
   found = matcher.match_one(state, id, reading)
-  if found.account() == account { some(view(id, reading, found)) } else { none }
+  may_open = found.account() == account
+    or history.stays_citing(state, account, id, reading).any(stay => ledger.has_minute(stay, now))
+  if may_open { some(view(id, reading, found)) } else { none }
+}
+
+// A statement may cite a reading that fits another account's car, or is even charged to it.
+fn ReadingView.without_others(self, account: Str) -> ReadingView {
+  ReadingView {
+    ..self,
+    account: if @account == account { @account } else { none },
+    fits: @fits.filter(car => car.account == account),
+  }
 }
 
 data Search is http.Query {
