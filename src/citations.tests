@@ -1,0 +1,118 @@
+// Compares the readings that open under each account with its statements, in drawn garages of
+// lookalikes and rentals at the turn of a month. It goes by the replies alone.
+import json { Json }
+import random
+import time
+import server/scenarios
+import ./scenes { customer, open_account, operator, with_server }
+
+with scenarios
+
+data Car { account: Text, plate: Text }
+data Correction { plate: Text?, by: Text, at: Moment }
+
+data Shown is Json {
+  id: Text,
+  plate: Text,
+  kind: Text,
+  at: Moment,
+  source: Text,
+  correction: Correction?,
+  outcome: Text,
+  account: Text?,
+  fits: List<Car>,
+}
+
+data Stay { readings: List<Text> }
+data Unpaired { reading: Text }
+data Statement is Json { stays: List<Stay>, unpaired_exits: List<Unpaired> }
+
+const steps = 16
+
+fn pick<T: Copy>(edit rng: random.Rng, choices: [T]) -> T { choices[rng.below(choices.size)] }
+
+// The times may tie, share a minute or be days apart. One of them is the start of November.
+fn draw_times(edit rng: random.Rng) -> List<Text> {
+  var offsets: List<Duration> = [0s]
+  for step in 0..steps {
+    offsets.push(offsets[step] + pick(edit rng, [0s, 20s, 20s, 10m, 40h]))
+  }
+
+  november = time.parse("2026-11-01T00:00:00Z") else panic("that's a time")
+  first = november - pick(edit rng, offsets)
+  offsets.map(offset => time.format(first + offset))
+}
+
+// Returns the readings' ids. A listing whose times tie is refused, and so is left out.
+fn play(edit rng: random.Rng, accounts: [Text]) -> List<Text> {
+  times = draw_times(edit rng)
+  plates: [Str] = ["XO", "X0", "XQ"]
+  for plate in plates[..1 + rng.below(3)] {
+    var from = 0
+    for _ in 0..1 + rng.below(2) {
+      until = min(from + pick(edit rng, [2, 4, 8, steps]), steps)
+      body = json.object().put("plate", plate).put("from", times[from]).put("until", times[until])
+      status = operator().post("{pick(edit rng, accounts)}/plates", body.finish()).status()
+      expect status == if times[from] == times[until] { 400 } else { 201 }
+      from = min(until + rng.below(2), steps)
+    }
+  }
+
+  kinds: [Str] = ["entry", "entry", "exit", "exit", "seen", "absent"]
+  spellings: [Str] = ["XO", "XO", "X0", "XQ", "XD", "XD"]
+  var ids = List<Text>()
+  for step in 0..steps {
+    kind = if step < 2 { "entry" } else { pick(edit rng, kinds) }
+    body = json.object().put("plate", pick(edit rng, spellings)).put("kind", kind)
+    ids.push(operator().post("/readings", body.put("at", times[step]).finish()).text_at("id"))
+  }
+
+  truth = json.object().put("plate", pick(edit rng, plates)).finish()
+  expect operator().put("/readings/{pick(edit rng, ids)}/plate", truth).status() == 200
+  expect operator().delete("/readings/{pick(edit rng, ids)}/plate").status() == 200
+  ids
+}
+
+fn cited_by(account: Str) -> List<Text> {
+  ["2026-10", "2026-11", "2026-12"].flat_map(month => {
+    statement = json.decode<Statement>(operator().get("{account}/statements/{month}").body)
+    statement.stays.flat_map(it => it.readings) + statement.unpaired_exits.map(it => it.reading)
+  })
+}
+
+fn compare_with_statements(seed: u64) {
+  with_server(() => {
+    var rng = random.new(seed)
+    accounts = [open_account("Acme"), open_account("Bolt")]
+    readings = play(edit rng, accounts)
+      .map(id => { json.decode<Shown>(operator().get("/readings/{id}").body) })
+
+    for i, account in accounts {
+      (own, other) = (account.trim_prefix("/accounts/"), accounts[1 - i].trim_prefix("/accounts/"))
+      (key, cited) = (customer(account, "customer{i}"), cited_by(account))
+      own_plates = key.get("{account}/plates")
+      for whole in readings {
+        reply = key.get("{account}/readings/{whole.id}")
+        is_charged = whole.account == own
+        expect reply.status() == if is_charged or cited.has(whole.id) { 200 } else { 404 }
+        expect not reply.contains(other)
+        if reply.status() == 404 { continue }
+
+        fits = whole.fits.filter(car => car.account != other)
+        expected = if is_charged { whole } else { Shown { ..whole, account: none, fits } }
+        expect json.decode_strict<Shown>(reply.body) == expected
+
+        // A reading that's surely of another account's plate opens only if that was mine too.
+        if whole.outcome == "exact" { expect own_plates.contains("\"{whole.fits[0].plate}\"") }
+      }
+    }
+  })
+}
+
+test "just the charged and the cited readings open" (seed: u64) { compare_with_statements(seed) }
+
+// A scene is slow, so a quick run draws too few to be sure of meeting an overstay.
+test "just the charged and the cited readings open, in forty fixed garages" {
+  set_time_limit(120s)
+  compare_with_statements(u64(each(0..40)))
+}
