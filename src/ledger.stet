@@ -152,6 +152,18 @@ pub proof fn months_share_no_minute(first: Period, second: Period, both: Period,
   claim length_in(first, stay) + length_in(second, stay) == length_in(both, stay)
 }
 
+// `has_minute` agrees with `lines`. It's true of each stay that's shown for a period that's over,
+// and a stay that it's true of is shown for the period that it begins in.
+pub proof fn has_minute_means_shown(period: Period, stay: Stay, now: Moment) {
+  require period.from.micros().floor_mod(60_000_000) == 0
+
+  spec until = period.from.micros() + period.minutes * 60_000_000
+  claim if until <= now.micros() and length_in(period, stay) > 0 { has_minute(stay, now) }
+  claim if period.from <= stay.since and stay.since.micros() < until and has_minute(stay, now) {
+    length_in(period, stay) > 0
+  }
+}
+
 // The terms that the claims use.
 
 // The minute of the period that a time falls in, or else the period's nearer end.

@@ -116,6 +116,12 @@ fn show(_: Operator, request: Request, id: Str) -> ReadingView {
 }
 
 fn show_to_account(viewer: Viewer, request: Request, id: Str) -> ReadingView {
+  // A customer is never shown another account, or a car as another account's.
+  claim if succeeds and not viewer.is_operator {
+    (result.account is none or result.account == viewer.account)
+      and every car in result.fits { car.account == viewer.account }
+  }
+
   now = Clock.now()
   database.read(request, state => {
     whole = error.found(open(state, viewer.account, id, now))
@@ -126,6 +132,19 @@ fn show_to_account(viewer: Viewer, request: Request, id: Str) -> ReadingView {
 // Returns the reading if it's charged to the account, as each unpaired exit is, or if a stay on one
 // of its statements cites it.
 fn open(state: State, account: Str, id: Str, now: Moment) -> ReadingView? {
+  // What opens is the saved reading, and it's charged to the account or cited by one of its stays.
+  claim if result is some(shown) {
+    state.readings.row(id) is some(saved)
+      and (any matcher.match_one(_, asked, given) returned counted {
+        asked == id and given == saved and shown == view(id, saved, counted)
+      })
+      and (shown.account == account or any history.stays_citing(_, _, _, _) returned stays {
+        any stay in stays {
+          stay.account == account and stay.readings.has(id) and ledger.has_minute(stay, now)
+        }
+      })
+  }
+
   reading = try state.readings.get(id)
   found = matcher.match_one(state, id, reading)
   may_open = found.account() == account
@@ -135,6 +154,13 @@ fn open(state: State, account: Str, id: Str, now: Moment) -> ReadingView? {
 
 // A statement may cite a reading that fits another account's car, or is even charged to it.
 fn ReadingView.without_others(self, account: Str) -> ReadingView {
+  // The customer loses nothing that's their own.
+  claim result == ReadingView { ..self, account: result.account, fits: result.fits }
+  claim if @account == account { result.account == account }
+  claim every car in @fits {
+    if car.account == account { result.fits.has(car) }
+  }
+
   ReadingView {
     ..self,
     account: if @account == account { @account } else { none },
