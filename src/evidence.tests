@@ -246,3 +246,21 @@ test "a misread that also fits an overstaying rental is nobody's, unless it's an
     garage.expect_without_bolt(report("entry", "XD", "10-06 14:00"), "approximate", "[]")
   })
 }
+
+test "an overstay pays while a space is free, until an operator extends its listing" {
+  with_server(() => {
+    garage = Garage()
+    autumn.set_prices("2026-10")
+    body = `{"plate":"RENT7","from":"2026-10-01T00:00:00Z","until":"2026-10-06T12:00:00Z"}`
+    listing = operator().post("{garage.acme}/plates", body).text_at("id")
+    _ = report("entry", "RENT7", "10-06 10:00")
+    id = report("exit", "RENT7", "10-06 13:00")
+    expect autumn.statement(garage.acme).int_at("summary.uncovered_reasons.plate_expired") == 60
+    expect autumn.total(garage.acme) == 10_250
+
+    extension = `{"until":"2026-10-06T13:01:00Z"}`
+    expect operator().patch("{garage.acme}/plates/{listing}", extension).status() == 200
+    expect autumn.total(garage.acme) == 10_000
+    expect garage.open_whole(id).text_at("outcome") == "exact"
+  })
+}
