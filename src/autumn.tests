@@ -58,3 +58,16 @@ pub fn total(account: Str, month: Str = "2026-10") -> Int {
   expect operator().get("/statements/{month}").body.contains(shown.json_at("summary"))
   shown.int_at("summary.total_cents")
 }
+
+// Returns the path of Acme, which has one space in these months. They have prices with no cap. Of
+// its three cars, the first two look alike.
+pub fn acme_with_lookalikes(months: [Str] = ["2026-10"]) -> Text {
+  acme = open_account("Acme")
+  for month in months {
+    set_prices(month, cap: none)
+    sell_permit(acme, month, 1)
+  }
+
+  for plate in ["AB10", "AB1O", "CAR1"] { list_plate(acme, plate) }
+  acme
+}

@@ -1,7 +1,9 @@
 import tasks
 import time
 import server/scenarios { Reply, checkpoint, move_clock, power_loss, start }
-import ./autumn { acme_and_bolt, park, report, set_prices, statement, time_of, total }
+import ./autumn {
+  acme_and_bolt, acme_with_lookalikes, park, report, set_prices, statement, time_of, total,
+}
 import ./scenes { customer, gate, open_account, operator, sell_permit, with_server }
 
 with scenarios
@@ -19,6 +21,12 @@ fn refusal(month: Str) -> Text {
   refused = post_closing(month)
   expect refused.status() == 409
   refused.text_at("error")
+}
+
+// Expects a closing to be refused because it would leave October unbilled.
+fn expect_october_first(month: Str) {
+  expect refusal(month) == "out_of_order"
+  expect post_closing(month).text_at("message").contains("2026-10")
 }
 
 fn invoice_of(account: Str, month: Str) -> Reply { operator().get("{account}/invoices/{month}") }
@@ -86,6 +94,52 @@ test "a month closes 72 hours after its end, in order, and if it has prices" {
     // A closed month stays closed if the clock is set back.
     set_clock(time_of("11-01 00:00"))
     expect post_closing("2026-10").status() == 200
+  })
+}
+
+test "the first closing is refused while an earlier month has prices" {
+  with_server(() => {
+    _ = acme_with_lookalikes(["2026-10", "2026-11"])
+    expect_october_first("2026-11")
+    expect operator().get("/invoices/2026-11").status() == 404
+    expect close_month("2026-10") == (1, 10_000) and close_month("2026-11") == (1, 10_000)
+  })
+}
+
+test "that refusal comes after too_early, and before no_prices" {
+  with_server(() => {
+    sell_permit(acme_with_lookalikes(["2026-10"]), "2026-11", 1)
+    expect_october_first("2026-11")
+    expect refusal("2026-11?skip_earlier=true") == "no_prices"
+    expect refusal("2027-03") == "too_early" and refusal("2027-03?skip_earlier=true") == "too_early"
+  })
+}
+
+test "an earlier month with a permit and no prices doesn't stop the first closing" {
+  with_server(() => {
+    sell_permit(acme_with_lookalikes(["2026-11"]), "2026-10", 1)
+    expect close_month("2026-11") == (1, 10_000)
+  })
+}
+
+test "an operator can skip the earlier months on purpose" {
+  with_server(() => {
+    _ = acme_with_lookalikes(["2026-11", "2026-10", "2026-12"])
+    for option in ["", "?skip_earlier=false"] { expect_october_first("2026-12{option}") }
+    expect post_closing("2026-12?skip_earlier=perhaps").status() == 400
+    expect close_month("2026-11?skip_earlier=true") == (1, 10_000)
+    for option in ["", "?skip_earlier=true"] {
+      expect post_closing("2026-11{option}").status() == 200
+      expect refusal("2026-10{option}") == "out_of_order"
+    }
+  })
+}
+
+test "once a month is closed, skip_earlier skips nothing" {
+  with_server(() => {
+    _ = acme_with_lookalikes(["2026-10", "2026-11", "2026-12"])
+    _ = close_month("2026-10")
+    expect refusal("2026-12?skip_earlier=true") == "out_of_order"
   })
 }
 
