@@ -1,5 +1,6 @@
 // Checks that invoices add up, whatever happens between closings or during one.
 import json { Json }
+import random
 import tasks
 import time { Date, YearMonth }
 import tzdata
@@ -58,6 +59,60 @@ test "a draft isn't issued if another month was closed since" {
   var state = State {}
   _ = issue(edit state, october, drafted)
   expect issue(edit state, november, drafted) fails error.Error { status: 503, .. }
+}
+
+// Drawn lists are mostly too short for two prices and a closing, so this goes by seeds.
+test "in any order of prices and closings, only an operator's word leaves a month unbilled" {
+  var rng = random.new(u64(each(0..40)))
+  options: [Str] = ["", "?skip_earlier=false", "?skip_earlier=true"]
+  with_server(() => {
+    var priced = List<Int>(), closed = List<Int>()
+    for _ in 0..10 {
+      (month, option) = (rng.below(3), options[rng.below(3)])
+      if rng.below(2) == 0 {
+        autumn.set_prices(month_name(month))
+        priced.push(month)
+        continue
+      }
+
+      reply = operator().post("/invoices/{month_name(month)}{option}", "")
+      lost = priced.filter(it => it < month and closed.is_empty() and not option.ends_with("true"))
+      if closed.has(month) {
+        expect reply.status() == 200
+      } else if lost.min() is some(earliest) {
+        expect reply.status() == 409 and reply.text_at("error") == "out_of_order"
+        expect reply.text_at("message").contains(month_name(earliest))
+      } else if priced.has(month) and (closed.is_empty() or closed.last() == month - 1) {
+        expect reply.status() == 201
+        closed.push(month)
+      } else {
+        expect reply.status() == 409
+      }
+
+      for any_month in 0..3 {
+        status = operator().get("/invoices/{month_name(any_month)}").status()
+        expect status == if closed.has(any_month) { 200 } else { 404 }
+      }
+    }
+  })
+}
+
+test "a month that's priced while the first closing is under way isn't skipped" {
+  with_server(() => {
+    _ = autumn.acme_with_lookalikes(["2026-11"])
+    (closing, was_open_once_priced) = simulate(
+      only: [],
+      () => tasks.all(
+        () => operator().post("/invoices/2026-11", "").status(),
+        () => {
+          autumn.set_prices("2026-10")
+          operator().get("/invoices/2026-11").status() == 404
+        },
+      ),
+    )
+
+    expect closing == 409 or (closing == 201 and not was_open_once_priced)
+  })
 }
 
 type Car = car1 | car2 | van7
