@@ -18,6 +18,7 @@
 12. I pay only for my permit and my uncovered minutes, and never more than the cap for one plate's day.
 13. I can open the readings that my statement cites.
 14. A reading is shown as it counts now, so it never disagrees with my statement.
+15. The first closing never skips a priced month unless an operator asks.
 
 ## Other rules
 - An account has one permit, which all its plates share. Changing a month's spaces changes the whole month.
@@ -55,7 +56,7 @@
 - Every uncovered minute has a price, whatever its reason. A car that stays after its listing has ended isn't on the permit, so it pays as `plate_expired` even while its account has a free space.
 - A day's minutes are added up over all of that plate's stays before they're rounded and capped. A day of 23 or 25 hours has the same cap, and a rental that two accounts use on one day has a cap on each.
 - A day that costs 0 is still listed, and a permit or an uncovered minute that costs 0 still gets an invoice. So do adjustments that cancel out.
-- `closed_at` is when the closing began to work out its invoices. A change that's saved after that counts in the next one. Closings take turns, so one that's asked for meanwhile waits.
+- `closed_at` is when the closing began to work out its invoices. A change that's saved after that counts in the next one, except that prices for an earlier month still stop a first closing. Once a month is closed, pricing one before the first closed month doesn't get it billed. Closings take turns, so one that's asked for meanwhile waits.
 - A permit of over 100,000 spaces that was saved before that limit is kept, and is charged in full. If that makes an amount too large for 64 bits, the statement or the closing gets 409 `too_large` until the permit is changed.
 
 ### Known limits

@@ -46,16 +46,17 @@ test "a reading that arrives while two months close is billed once" {
       ),
     )
 
-    // If November came first, October is never billed.
-    expect (october, november) is (201, 201) | (409, 201)
+    // If November came first, it was refused, and has to be asked for again.
+    again = operator().post("/invoices/2026-11", "").status()
+    expect (october, november, again) is (201, 201, 200) | (201, 409, 201)
     expect operator().post("/invoices/2026-12", "").status() == 201
-    expect sum_of_invoices(acme) == 20_000 + if october == 201 { 10_125 } else { 0 }
+    expect sum_of_invoices(acme) == 30_125
   })
 }
 
 test "a draft isn't issued if another month was closed since" {
   (october, november) = (YearMonth { year: 2026, month: 10 }, YearMonth { year: 2026, month: 11 })
-  drafted = Draft { follows: none, closed_at: Moment.epoch(), invoices: [] }
+  drafted = Draft { follows: none, skip_earlier: false, closed_at: Moment.epoch(), invoices: [] }
   var state = State {}
   _ = issue(edit state, october, drafted)
   expect issue(edit state, november, drafted) fails error.Error { status: 503, .. }
@@ -95,6 +96,10 @@ test "in any order of prices and closings, only an operator's word leaves a mont
       }
     }
   })
+}
+
+test "a refusal spells a month as its path does" (month: YearMonth) {
+  expect "{spell(month)}" == "{month}"
 }
 
 test "a month that's priced while the first closing is under way isn't skipped" {

@@ -50,11 +50,19 @@ fn closing_reply(status: u16, month: YearMonth, closing: Closing) -> Response {
   http.json_of(status, ClosingView { month, closed_at, invoice_count, due_cents })
 }
 
-fn close(operator: Operator, request: Request, month: YearMonth) -> Response {
+data ClosingOptions is http.Query { skip_earlier: Bool = false }
+
+fn close(
+  operator: Operator,
+  request: Request,
+  month: YearMonth,
+  options: ClosingOptions,
+) -> Response {
   semaphore.with_permit(ClosingTurn, () => {
     (garage, now) = (calendar.garage(), Clock.now())
     drafted = database.read(request, state => {
-      if state.closings.has(month) { none } else { some(billing.draft(state, garage, month, now)) }
+      if state.closings.has(month) { return none }
+      some(billing.draft(state, garage, month, options.skip_earlier, now))
     })
 
     database.write(request, operator, (state, _) => {

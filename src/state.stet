@@ -111,7 +111,7 @@ pub fn State.prices_for(self, account: Str, month: YearMonth) -> Prices? {
 
 pub fn State.last_closed(self) -> YearMonth? { @closings.all().keys().last() }
 
-// The first closing may be of any month.
+// The first closing may be of any month, though billing.stet asks before it skips a priced one.
 pub fn State.is_next_to_close(self, month: YearMonth) -> Bool {
   last = @last_closed() else return true
   last.months_until(month) == 1
