@@ -3,12 +3,16 @@ import json
 import server/scenarios { Reply }
 import ./scenes { gate, open_account, operator, sell_permit }
 
-// Turns "10-05 08:00" into that time in 2026.
-pub fn time_of(short: Str) -> Text { "2026-{short.replace(" ", "T")}:00.000Z" }
+// Turns "10-05 08:00" or "10-05 08:00:02" into that time in 2026.
+pub fn time_of(short: Str) -> Text {
+  "2026-{short.replace(" ", "T")}{if short.count(":") == 1 { ":00" } else { "" }}.000Z"
+}
 
+// Sends a reading, from the gate if it's of a kind that gates send.
 pub fn send(kind: Str, plate: Str, at: Str) -> Reply {
+  sender = if kind is "entry" | "exit" { gate() } else { operator() }
   body = json.object().put("plate", plate).put("kind", kind).put("at", time_of(at))
-  gate().post("/readings", body.finish())
+  sender.post("/readings", body.finish())
 }
 
 pub fn report(kind: Str, plate: Str, at: Str) { expect send(kind, plate, at).status() == 201 }

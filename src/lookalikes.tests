@@ -1,0 +1,87 @@
+// What an account pays while a reading may be of either of two cars. AB1D fits both AB10 and AB1O.
+import json { Json }
+import server/scenarios
+import ./autumn { acme_with_lookalikes, park, report, send, statement, time_of, total }
+import ./scenes { operator, with_server }
+
+with scenarios
+
+data Span { minutes: Int, reason: Text? }
+data Stay { plate: Text, spans: List<Span> }
+data Statement is Json { stays: List<Stay> }
+
+// October's minutes, as in ["AB10 covered 540", "CAR1 permit_full 180"].
+fn minutes(account: Str) -> List<Text> {
+  var sums = Map<Text, Int>()
+  for stay in json.decode<Statement>(statement(account).body).stays {
+    for span in stay.spans {
+      sums.get_or_insert("{stay.plate} {span.reason else "covered"}", 0) += span.minutes
+    }
+  }
+
+  sums.map((name, sum) => "{name} {sum}").sorted()
+}
+
+// Returns the new reading's id.
+fn misread(kind: Str, text: Str, at: Str) -> Text { send(kind, text, at).text_at("id") }
+
+fn correct(id: Str, plate: Str) {
+  body = json.object().put("plate", plate).finish()
+  expect operator().put("/readings/{id}/plate", body).status() == 200
+}
+
+fn park_on_the_6th_to_the_9th(plate: Str) {
+  for day in 6..=9 { park(plate, "10-0{day} 08:00", "10-0{day} 17:00") }
+}
+
+test "a lookalike's exit that's read twice doesn't hide a missed exit" {
+  with_server(() => {
+    acme = acme_with_lookalikes()
+    report("entry", "AB1O", "10-05 08:00")
+    park_on_the_6th_to_the_9th("AB10")
+    exit = misread("exit", "AB1D", "10-09 17:00:02")
+    expect minutes(acme) == ["AB10 colleague_in_doubt 2160", "AB1O unclear_reading 6300"]
+    expect total(acme) == 10_000
+    expect statement(acme).text_at("stays.0.until") == time_of("10-09 17:00:02")
+
+    shown = operator().get("/readings/{exit}")
+    expect shown.text_at("outcome") == "approximate"
+    expect "/accounts/{shown.text_at("account")}" == acme
+  })
+}
+
+test "a car is unknown from its last sighting before such an exit, until that's corrected" {
+  with_server(() => {
+    acme = acme_with_lookalikes()
+    report("entry", "AB1O", "10-05 08:00")
+    park_on_the_6th_to_the_9th("CAR1")
+    exit = misread("exit", "AB1D", "10-10 12:00")
+    expect minutes(acme) == ["AB1O unclear_reading 7440", "CAR1 colleague_in_doubt 2160"]
+    expect total(acme) == 10_000
+
+    report("seen", "AB1O", "10-06 18:00")
+    expect minutes(acme) == [
+      "AB1O covered 2040",
+      "AB1O unclear_reading 5400",
+      "CAR1 colleague_in_doubt 1620",
+      "CAR1 permit_full 540",
+    ]
+    expect total(acme) == 12_250
+
+    correct(exit, "AB1O")
+    expect minutes(acme) == ["AB1O covered 7440", "CAR1 permit_full 2160"]
+    expect total(acme) == 19_000
+  })
+}
+
+test "a sighting that may be of its lookalike doesn't hide a missed exit either" {
+  with_server(() => {
+    acme = acme_with_lookalikes()
+    report("entry", "AB1O", "10-05 08:00")
+    park_on_the_6th_to_the_9th("CAR1")
+    report("seen", "AB1D", "10-10 12:00")
+    report("absent", "AB1O", "10-10 13:00")
+    expect minutes(acme) == ["AB1O unclear_reading 7500", "CAR1 colleague_in_doubt 2160"]
+    expect total(acme) == 10_000
+  })
+}
