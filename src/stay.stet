@@ -134,6 +134,14 @@ pub fn Tracker.follow(edit self, id: Str, reading: Reading, listings: [Listing])
       or (@ended.size > old @ended.size and continues(@ended[@ended.size - 1], was))
   }
 
+  // A car that an unclear reading fits has no sure time after it was last seen.
+  claim every was in old @inside {
+    if is_unclear(charged) and not @passed_over.has(id) and was.is_among(charged.listings()) {
+      (any stay in @inside { continues_in_doubt(stay, was) })
+        or (@ended.size > old @ended.size and continues_in_doubt(@ended[@ended.size - 1], was))
+    }
+  }
+
   // An entry that's charged always starts one.
   claim if reading.kind is :entry and charged.account() is some(account) {
     @inside.last() is some(stay) and stay.account == account and stay.since == reading.at
@@ -366,6 +374,13 @@ spec fn continues(stay: Stay, was: Stay) -> Bool {
       stay.may_have_left is some(doubt) and doubt.from <= raised.from
     })
 }
+
+spec fn continues_in_doubt(stay: Stay, was: Stay) -> Bool {
+  continues(stay, was) and stay.is_doubted_by(was.last_seen)
+}
+
+// The reading fits several cars of one account.
+spec fn is_unclear(charged: Match) -> Bool { charged is :approximate(fits) and fits.size > 1 }
 
 // `stay` starts at this reading, and is of a car and an account that the reading is charged to.
 pub spec fn begins(stay: Stay, id: Str, reading: Reading, charged: Match) -> Bool {

@@ -1,0 +1,95 @@
+// Checks that nobody pays for a minute that hangs on which listed car a reading was. It draws any
+// readings at all, so cars are read twice and go unread both ways. Then it corrects the misreads in
+// every way that it can, and whatever was charged has to be charged still. It knows no rule about
+// doubts.
+import random
+import ./history
+import ./ledger { Period }
+import ./listing { Listing }
+import ./reading { Correction, Kind, Reading }
+import ./state { State }
+
+// XD fits each of these. Y, which is Acme's too, has no lookalike.
+const lookalikes: List<Text> = ["XO", "X0", "XQ"]
+const max_misreads = 3
+const period = Period { from: Moment.epoch(), minutes: 60 }
+
+data Garage { listings: List<Listing>, sent: List<Reading>, spaces: Int, now: Moment }
+
+// One car's uncovered minute. `has_entry` is whether its stay began with one.
+data Charge { minute: Int, plate: Text, has_entry: Bool }
+
+fn pick<T: Copy>(edit rng: random.Rng, choices: [T]) -> T { choices[rng.below(choices.size)] }
+
+fn Garage.draw(edit rng: random.Rng) -> Garage {
+  plates: List<Text> = ["Y"] + lookalikes
+  listings = plates.map(plate => Listing { account: "acme", plate, from: period.from })
+  kinds: [Kind] = [:entry, :entry, :entry, :exit, :exit, :seen, :absent]
+  var sent = List<Reading>(), at = period.from
+  for i in 0..12 {
+    at += pick(edit rng, [0s, 2s, 1m, 4m])
+    kind = pick(edit rng, kinds)
+    may_misread = kind is :exit | :absent and sent.count(it => it.text == "XD") < max_misreads
+    text = if may_misread and rng.below(3) == 0 { "XD" } else { pick(edit rng, plates) }
+    sent.push(Reading { text, kind, at, source: "gate:{i}" })
+  }
+
+  Garage { listings, sent, spaces: rng.below(3), now: period.until() + pick(edit rng, [0s, 100h]) }
+}
+
+// The readings as they'd be after each way of correcting all of the misreads.
+fn Garage.answers(self) -> List<List<Reading>> {
+  var answers: List<List<Reading>> = [[]]
+  for sent in @sent {
+    choices: List<Reading> = if sent.text == "XD" {
+      lookalikes.map(plate => {
+        Reading { ..sent, correction: Correction { plate, by: "operator:olga", at: @now } }
+      })
+    } else {
+      [sent]
+    }
+
+    answers = answers.flat_map(earlier => choices.map(choice => earlier + [choice]))
+  }
+
+  answers
+}
+
+fn Garage.charges(self, readings: [Reading]) -> List<Charge> {
+  var state = State {}, charges = List<Charge>()
+  for id, listed in @listings { state.listings.put("{id}", listed) }
+  for id, reading in readings { state.readings.insert("{id}", reading) }
+  stays = history.find(state, "acme", period.from, period.until()).stays
+  for line in ledger.lines(stays, state.listings_of("acme"), @spaces, period, @now) {
+    has_entry = state.readings.get(line.stay.readings[0])?.kind == :entry
+    for span in line.spans.filter(span => span.status.verdict is :uncovered) {
+      for minute in span.from..span.until {
+        charges.push(Charge { minute, plate: line.stay.plate, has_entry })
+      }
+    }
+  }
+
+  charges
+}
+
+fn Garage.expect_no_charge_for_a_guess(self) {
+  charged = @charges(@sent)
+  for answer in @answers() {
+    owed = @charges(answer)
+    for charge in charged {
+      expect charged.count(it => it.minute == charge.minute)
+        <= owed.count(it => it.minute == charge.minute)
+
+      // It has to be owed for the same car too, since each has its own cap. A car that was only
+      // seen may have come earlier, and then it's a colleague that owes the minute.
+      if charge.has_entry {
+        expect owed.any(it => it.minute == charge.minute and it.plate == charge.plate)
+      }
+    }
+  }
+}
+
+test "a minute is only charged if it's owed whichever cars the misreads were" (seed: u64) {
+  var rng = random.new(seed)
+  for _ in 0..10 { Garage.draw(edit rng).expect_no_charge_for_a_guess() }
+}
