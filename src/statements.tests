@@ -115,7 +115,7 @@ test "nobody pays for overstaying if the entry may have been a listed lookalike'
     expect totals(home) == [60, 0, 420]
 
     _ = report("exit", "ABD123", "01 01:30")
-    expect totals(home) == [30, 0, 0]
+    expect totals(home) == [0, 0, 30]
   })
 }
 

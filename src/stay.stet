@@ -324,22 +324,17 @@ fn Tracker.overstaying(self, reading: Reading, found: Match, listings: [Listing]
   })
 }
 
-// A reading that fits several cars may be of any of them, whichever one it's taken for. An entry
-// may be the return of a car that left unread. Anything else is a guess if another of them may be
-// inside, as one that was listed only lately may be, with no stay. It's a guess too if the stay is
-// still that of the plate's last account.
+// A reading that fits several cars may be of any of them, whichever one it's taken for. So each may
+// have left unread since it was last seen. An ambiguous exit ends no stay, so it hides no such gap.
 fn Tracker.raise_doubts(edit self, id: Str, reading: Reading, fits: [Listing], is_ambiguous: Bool) {
   claim @ended == old @ended and @inside.size == old @inside.size
   claim every i, stay in @inside { continues(stay, (old @inside)[i]) }
 
-  has_rivals = @inside.count(stay => stay.is_among(fits)) > 1
   for edit stay in @inside {
     if not stay.is_among(fits) { continue }
-    is_guess = has_rivals
-      or fits.any(listed => listed.from > stay.last_seen or listed.account != stay.account)
-    if reading.kind is :entry or (is_guess and not is_ambiguous) {
+    if reading.kind is :entry or not is_ambiguous {
       stay.raise(Doubt { from: stay.last_seen, cause: :unclear_reading }, id)
-    } else if reading.kind is :exit and is_ambiguous {
+    } else if reading.kind is :exit {
       stay.raise(Doubt { from: reading.at, cause: :ambiguous_exit }, id)
     }
   }

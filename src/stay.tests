@@ -95,10 +95,11 @@ test "two wrong guesses don't join two visits into one sure stay" {
   expect stays[0].doubt(hour(22)) == Doubt { from: hour(8), cause: :unclear_reading }
 }
 
-test "a misread raises no doubt if only one of the account's lookalikes is inside" {
+test "a misread raises a doubt even if only one of the account's lookalikes is inside" {
   cars = [own("acme", "XO"), own("acme", "X0")]
   stays = track(cars, [(8, :entry, each("XO", "X0", "XD")), (9, :seen, "XD"), (10, :exit, "XD")])
-  expect stays.size == 1 and stays[0].doubt(hour(99)) is none
+  expect stays.size == 1 and stays[0].end == :exited(hour(10))
+  expect stays[0].doubt(hour(99)) == Doubt { from: hour(8), cause: :unclear_reading }
 }
 
 test "a guessed entry stays sure if the other car comes and goes with a stay of its own" {
