@@ -85,3 +85,68 @@ test "a sighting that may be of its lookalike doesn't hide a missed exit either"
     expect total(acme) == 10_000
   })
 }
+
+test "a car that's read twice at the gate doesn't pay for waiting behind itself" {
+  with_server(() => {
+    acme = acme_with_lookalikes()
+    (second_entry, text, second_exit) =
+      each(("10-05 08:00:02", "AB1D", "10-05 17:00:02"), ("10-05 08:00", "AB1Q", "10-05 17:00"))
+    report("entry", "AB1D", "10-05 08:00")
+    park("AB1O", second_entry, "10-05 17:00")
+    report("exit", text, second_exit)
+    expect minutes(acme) == ["AB10 unclear_reading 540", "AB1O colleague_in_doubt 540"]
+    expect total(acme) == 10_000
+  })
+}
+
+// The clock starts just after 09:00.
+test "a car that has just been read twice isn't shown as uncovered" {
+  with_server(() => {
+    acme = acme_with_lookalikes(["2027-03"])
+    for (text, at) in [("AB1D", "2027-03-01T08:50:00Z"), ("AB1O", "2027-03-01T08:50:02Z")] {
+      body = json.object().put("plate", text).put("kind", "entry").put("at", at)
+      expect operator().post("/readings", body.finish()).status() == 201
+    }
+
+    inside = operator().get("{acme}/inside")
+    expect inside.int_at("cars.size") == 2 and not inside.contains("uncovered")
+    expect inside.text_at("cars.0.reason") == "unclear_reading"
+    expect inside.text_at("cars.1.reason") == "colleague_in_doubt"
+  })
+}
+
+test "one car doesn't pay the day's cap twice" {
+  with_server(() => {
+    acme = acme_with_lookalikes()
+    autumn.set_prices("2026-10", cap: 1000)
+    park("CAR1", "10-05 07:00", "10-05 18:00")
+    ids = [misread("entry", "AB1D", "10-05 08:00"), misread("exit", "AB1D", "10-05 12:00")]
+    park("AB1O", "10-05 13:00", "10-05 17:00")
+    expect minutes(acme) == ["AB10 unclear_reading 240", "AB1O permit_full 240", "CAR1 covered 660"]
+    expect statement(acme).json_at("charges.days")
+      == `[{"date":"2026-10-05","plate":"AB1O","minutes":240,"cents":1000}]`
+    expect total(acme) == 11_000
+
+    for id in ids { correct(id, "AB10") }
+    expect [0, 1].all(i => statement(acme).int_at("charges.days.{i}.cents") == 1000)
+    expect total(acme) == 12_000
+  })
+}
+
+test "a stay that begins with a guess is unknown, and is billed later if that's corrected" {
+  with_server(() => {
+    acme = acme_with_lookalikes(["2026-10", "2026-11"])
+    first = misread(each("entry", "seen"), "AB1D", "10-05 08:00")
+    report("exit", "AB10", "10-05 17:00")
+    park("CARL", "10-05 09:00", "10-05 12:00")
+    expect minutes(acme) == ["AB10 unclear_reading 540", "CAR1 colleague_in_doubt 180"]
+    expect operator().post("/invoices/2026-10", "").int_at("due_cents") == 10_000
+
+    correct(first, "AB10")
+    expect minutes(acme) == ["AB10 covered 540", "CAR1 permit_full 180"]
+    expect operator().post("/invoices/2026-11", "").int_at("due_cents") == 10_750
+    expect operator().get("{acme}/invoices/2026-11").json_at("adjustments")
+      == `[{"month":"2026-10","cents":750}]`
+    expect operator().get("{acme}/invoices/2026-10").int_at("due_cents") == 10_000
+  })
+}
