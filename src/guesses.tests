@@ -28,10 +28,9 @@ fn Garage.draw(edit rng: random.Rng) -> Garage {
   var sent = List<Reading>(), at = period.from
   for i in 0..12 {
     at += pick(edit rng, [0s, 2s, 1m, 4m])
-    kind = pick(edit rng, kinds)
-    may_misread = kind is :exit | :absent and sent.count(it => it.text == "XD") < max_misreads
+    may_misread = sent.count(it => it.text == "XD") < max_misreads
     text = if may_misread and rng.below(3) == 0 { "XD" } else { pick(edit rng, plates) }
-    sent.push(Reading { text, kind, at, source: "gate:{i}" })
+    sent.push(Reading { text, kind: pick(edit rng, kinds), at, source: "gate:{i}" })
   }
 
   Garage { listings, sent, spaces: rng.below(3), now: period.until() + pick(edit rng, [0s, 100h]) }

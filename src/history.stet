@@ -16,7 +16,7 @@ pub fn find(state: State, account: Str, from: Moment, until: Moment) -> History 
   claim every i in 1..result.stays.size { result.stays[i - 1].since <= result.stays[i].since }
 
   // Each began with a saved reading that's charged to that account, or else is all in doubt and
-  // ended with one.
+  // ended with one. It's all in doubt too if its first reading fit several of the account's cars.
   claim every one in result.stays {
     is_founded(state, one, state.lookalikes(plate.shape(one.plate)))
   }

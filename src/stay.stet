@@ -378,12 +378,14 @@ spec fn continues_in_doubt(stay: Stay, was: Stay) -> Bool {
 spec fn is_unclear(charged: Match) -> Bool { charged is :approximate(fits) and fits.size > 1 }
 
 // `stay` starts at this reading, and is of a car and an account that the reading is charged to.
+// It has no sure time if the reading may be of another of that account's cars.
 pub spec fn begins(stay: Stay, id: Str, reading: Reading, charged: Match) -> Bool {
   stay.since == reading.at
     and stay.readings.size > 0
     and stay.readings[0] == id
     and charged.account() == stay.account
     and charged.plates().has(stay.plate)
+    and (if is_unclear(charged) { is_unclear_from(stay, id, reading.at) })
 }
 
 // `stay` starts at this entry, which fit several accounts, and is in doubt from the start.
