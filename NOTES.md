@@ -19,6 +19,7 @@
 13. I can open the readings that my statement cites.
 14. A reading is shown as it counts now, so it never disagrees with my statement.
 15. The first closing never skips a priced month unless an operator asks.
+16. I never pay for a minute that hangs on which listed car a reading was.
 
 ## Other rules
 - An account has one permit, which all its plates share. Changing a month's spaces changes the whole month.
@@ -43,7 +44,7 @@
 - When a reading fits several cars, nobody pays for the minutes that hang on which car it was, even if later readings make one answer likely. So an account with lookalikes has more unknown minutes until an operator corrects those readings.
 - After an ambiguous exit, the rest of the stay of each car that it fits is unknown, until an operator corrects or dismisses that reading.
 - An entry that fits several cars, on one account or more, may be the return of one that left unread. So each of them that's inside is unknown from when it was last seen, until that reading is corrected or dismissed. The same goes for a reading of any kind that fits several cars of one account, even if only one of them is inside.
-- A stay whose first reading fit several cars is unknown once one of the others leaves or is seen with no sure stay of its own, or once any of their listings ends.
+- A stay whose first reading fit several cars is unknown throughout, until that reading is corrected or dismissed.
 - A corrected reading only matches exactly.
 - A stay has the clock minute that it begins in, and not the one that it ends in. A statement lists only stays with a minute in its month, and stops at the last whole minute.
 - Readings with the same time are taken in the order entry, seen, exit, absent.

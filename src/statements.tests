@@ -98,9 +98,9 @@ test "a car that has left isn't kept inside because its entry was taken for its 
     id = report("entry", "ABD123", "01 01:00").text_at("id")
     _ = report("exit", "AB0123", "01 02:00")
     park("DAD2", "01 03:00", "01 04:00")
-    expect totals(home) == [60, 0, 420 + 60]
+    expect totals(home) == [0, 0, 480 + 60]
     expect statement(home).json_at("summary.unknown_reasons")
-      == `{"unclear_reading":420,"colleague_in_doubt":60}`
+      == `{"unclear_reading":480,"colleague_in_doubt":60}`
 
     _ = operator().put("/readings/{id}/plate", `{"plate":"AB0123"}`)
     expect totals(home) == [120, 0, 0]
@@ -112,7 +112,7 @@ test "nobody pays for overstaying if the entry may have been a listed lookalike'
     home = family()
     _ = (list_plate(home, "ABO123", until: "01 02:00"), list_plate(home, "AB0123"))
     _ = report("entry", "ABD123", "01 01:00")
-    expect totals(home) == [60, 0, 420]
+    expect totals(home) == [0, 0, 480]
 
     _ = report("exit", "ABD123", "01 01:30")
     expect totals(home) == [0, 0, 30]

@@ -21,21 +21,22 @@ pub fn End.time(self) -> Moment? {
 }
 
 // A stay belongs to the account that listed the plate when it began. `may_have_left` is the
-// earliest doubt from a reading that fit both this car and another. `may_be` has the other plates
-// that its first reading fit. `readings` are its evidence, by id.
+// earliest doubt from a reading that fit both this car and another. `readings` are its evidence,
+// by id.
 pub data Stay {
   account: Text,
   plate: Text,
   since: Moment,
   last_seen: Moment,
   may_have_left: Doubt? = none,
-  may_be: List<Text> = [],
   end: End = :open,
   readings: List<Text>,
 } where since <= last_seen <= (end.time() else last_seen)
 
 pub type DoubtCause = missed_exit | ambiguous_exit | unclear_reading | no_recent_sighting
 pub data Doubt { from: Moment, cause: DoubtCause }
+
+fn unclear_from(at: Moment) -> Doubt { Doubt { from: at, cause: :unclear_reading } }
 
 fn Stay.is_stale(self, now: Moment) -> Bool { now - @last_seen > presumed_inside_for }
 
@@ -168,7 +169,8 @@ pub fn Tracker.follow(edit self, id: Str, reading: Reading, listings: [Listing])
   found = reading.match_in(listings)
   overstaying = @overstaying(reading, found, listings)
   is_ambiguous = found is :ambiguous(_) or not overstaying.is_empty()
-  if is_ambiguous or found.listings().size > 1 {
+  is_guess = found.listings().size > 1
+  if is_ambiguous or is_guess {
     @raise_doubts(id, reading, found.listings() + overstaying, is_ambiguous)
   }
 
@@ -186,7 +188,6 @@ pub fn Tracker.follow(edit self, id: Str, reading: Reading, listings: [Listing])
   plate = @likeliest_plate(found, reading) else return
   possible = @take_possible(plate, found.account(), reading.at)
   is_repeat = reading.kind is :exit and @note_exit(plate, reading.at)
-  if reading.kind is :exit | :seen { @doubt_guesses(id, reading, plate) }
   prove every i, stay in @inside { continues(stay, (old @inside)[i]) }
   if @inside.find_where(stay => stay.plate == plate) is some(position) {
     edit evidence = @inside[position].readings
@@ -223,8 +224,7 @@ pub fn Tracker.follow(edit self, id: Str, reading: Reading, listings: [Listing])
       plate,
       since: reading.at,
       last_seen: reading.at,
-      may_have_left: doubt_at_first_end(found.listings()),
-      may_be: found.plates().filter(other => other != plate),
+      may_have_left: if is_guess { some(unclear_from(reading.at)) } else { none },
       readings: [id],
     })
   }
@@ -246,7 +246,7 @@ fn Tracker.add_possible(edit self, id: Str, at: Moment, fits: [Listing]) {
       plate: listed.plate,
       since: at,
       last_seen: at,
-      may_have_left: Doubt { from: at, cause: :unclear_reading },
+      may_have_left: unclear_from(at),
       readings: [id],
     })
   }
@@ -287,26 +287,6 @@ fn Tracker.pair_or_list(edit self, exit: UnpairedExit, possible: Stay?, is_repea
   }
 }
 
-// If a stay may be any of several cars', which it is matters once one of their listings ends.
-// That may be after the stay is over, and then the doubt has no minutes.
-fn doubt_at_first_end(fits: [Listing]) -> Doubt? {
-  if fits.size < 2 { return none }
-  Doubt { from: try fits.filter_map(listed => listed.until).min(), cause: :unclear_reading }
-}
-
-// A car that turns up with no sure stay may be the one whose entry was taken for a lookalike's.
-fn Tracker.doubt_guesses(edit self, id: Str, reading: Reading, plate: Str) {
-  claim @ended == old @ended and @inside.size == old @inside.size
-  claim every i, stay in @inside { continues(stay, (old @inside)[i]) }
-
-  if @inside.any(stay => stay.plate == plate and not stay.is_doubted_by(reading.at)) { return }
-  for edit stay in @inside {
-    if stay.may_be.has(plate) {
-      stay.raise(Doubt { from: reading.at, cause: :unclear_reading }, id)
-    }
-  }
-}
-
 // The ended listings that a misread also fits, of plates that nobody lists at the time. Matching
 // passes over those, since it doesn't know who is inside.
 pub fn ended_rivals(reading: Reading, found: Match, listings: [Listing]) -> List<Listing> {
@@ -333,14 +313,12 @@ fn Tracker.raise_doubts(edit self, id: Str, reading: Reading, fits: [Listing], i
   for edit stay in @inside {
     if not stay.is_among(fits) { continue }
     if reading.kind is :entry or not is_ambiguous {
-      stay.raise(Doubt { from: stay.last_seen, cause: :unclear_reading }, id)
+      stay.raise(unclear_from(stay.last_seen), id)
     } else if reading.kind is :exit {
       stay.raise(Doubt { from: reading.at, cause: :ambiguous_exit }, id)
     }
   }
 }
-
-fn Stay.is_doubted_by(self, at: Moment) -> Bool { @may_have_left is some(it) and it.from <= at }
 
 fn Stay.is_among(self, fits: [Listing]) -> Bool { fits.any(listed => listed.plate == @plate) }
 
@@ -371,7 +349,7 @@ spec fn continues(stay: Stay, was: Stay) -> Bool {
 }
 
 spec fn continues_in_doubt(stay: Stay, was: Stay) -> Bool {
-  continues(stay, was) and stay.is_doubted_by(was.last_seen)
+  continues(stay, was) and stay.may_have_left is some(doubt) and doubt.from <= was.last_seen
 }
 
 // The reading fits several cars of one account.

@@ -77,7 +77,7 @@ test "a reading that fits two of an account's cars goes to the one that it makes
   stays =
     track(cars, [(8, :entry, first), (9, :entry, "XD"), (10, :exit, first), (11, :exit, "XD")])
   expect stays.map(stay => "{stay.plate} {stay.readings.join(",")}")
-    == ["{first} 0,1,2", "{second} 1,2,3"]
+    == ["{first} 0,1,2", "{second} 1,3"]
 }
 
 test "an entry that fits several cars may be the return of one whose exit was missed" {
@@ -91,7 +91,7 @@ test "an entry that fits several cars may be the return of one whose exit was mi
 test "two wrong guesses don't join two visits into one sure stay" {
   cars = [own("acme", "XO"), own("acme", "X0")]
   stays = track(cars, [(8, :entry, "XD"), (9, :exit, "X0"), (20, :entry, "X0"), (21, :exit, "XD")])
-  expect stays[0].plate == "XO" and stays[0].readings == ["0", "1", "3"]
+  expect stays[0].plate == "XO" and stays[0].readings == ["0", "3"]
   expect stays[0].doubt(hour(22)) == Doubt { from: hour(8), cause: :unclear_reading }
 }
 
@@ -102,10 +102,11 @@ test "a misread raises a doubt even if only one of the account's lookalikes is i
   expect stays[0].doubt(hour(99)) == Doubt { from: hour(8), cause: :unclear_reading }
 }
 
-test "a guessed entry stays sure if the other car comes and goes with a stay of its own" {
+test "a guessed entry is in doubt even if the other car comes and goes with a stay of its own" {
   cars = [Listing { ..own("acme", "XO"), until: hour(50) }, own("acme", "X0")]
   stays = track(cars, [(8, :entry, "XD"), (9, :entry, "X0"), (10, :exit, "X0")])
-  expect stays[1].plate == "XO" and stays[1].doubt(hour(11))?.from == hour(50)
+  expect stays[1].plate == "XO" and stays[1].doubt(hour(11))?.from == hour(8)
+  expect stays[0].plate == "X0" and stays[0].doubt(hour(11)) is none
 }
 
 test "a lookalike that came in before it was listed may be the car that's leaving" {
