@@ -150,3 +150,46 @@ test "a stay that begins with a guess is unknown, and is billed later if that's 
     expect operator().get("{acme}/invoices/2026-10").int_at("due_cents") == 10_000
   })
 }
+
+test "an absence that may be another account's car puts mine in doubt" {
+  with_server(() => {
+    acme = acme_with_lookalikes()
+    autumn.list_plate(scenes.open_account("Bolt"), "CARI")
+    park("CAR1", "10-05 08:00", "10-05 17:00")
+    park("AB10", "10-05 09:00", "10-05 12:00")
+    absence = misread("absent", "CARL", "10-05 10:00")
+    expect minutes(acme) == ["AB10 colleague_in_doubt 180", "CAR1 unclear_reading 540"]
+    expect statement(acme).json_at("stays.0.readings").contains(absence)
+    expect total(acme) == 10_000
+
+    shown = operator().get("/readings/{absence}")
+    expect shown.text_at("outcome") == "ambiguous" and shown.json_at("account") == "null"
+
+    // Acme's customer can open it, and learns nothing of Bolt's car.
+    own = scenes.customer(acme, "acme").get("{acme}/readings/{absence}")
+    expect own.int_at("fits.size") == 1 and not own.contains("CARI")
+
+    correct(absence, "CARI")
+    expect minutes(acme) == ["AB10 permit_full 180", "CAR1 covered 540"]
+    expect total(acme) == 10_750
+  })
+}
+
+// Its lookalike is another account's, or the same one's, or is a rental that has ended too.
+test "so does one that may be of a rental that overstays, until that's dismissed" {
+  with_server(() => {
+    (acme, bolt) = (acme_with_lookalikes(), scenes.open_account("Bolt"))
+    autumn.list_plate(acme, "RENT1", until: "10-05 09:00")
+    (owner, until) = each((bolt, "12-01 00:00"), (acme, "12-01 00:00"), (bolt, "10-02 00:00"))
+    autumn.list_plate(owner, "RENTI", until: until)
+    park("RENT1", "10-05 08:00", "10-05 17:00")
+    report("seen", "RENT1", "10-05 10:00")
+    absence = misread("absent", "RENTL", "10-05 11:00")
+    expect minutes(acme)
+      == ["RENT1 covered 60", "RENT1 plate_expired 60", "RENT1 unclear_reading 420"]
+    expect operator().get("/readings/{absence}").text_at("outcome") == "ambiguous"
+
+    expect operator().delete("/readings/{absence}/plate").status() == 200
+    expect minutes(acme) == ["RENT1 covered 60", "RENT1 plate_expired 480"]
+  })
+}
