@@ -9,7 +9,7 @@ import ./listing { Listing }
 import ./reading { Correction, Kind, Reading }
 import ./state { State }
 
-// XD fits each of these. Y, which is Acme's too, has no lookalike.
+// XD fits each of these. Y has no lookalike.
 const lookalikes: List<Text> = ["XO", "X0", "XQ"]
 const max_misreads = 3
 const period = Period { from: Moment.epoch(), minutes: 60 }
@@ -21,9 +21,21 @@ data Charge { minute: Int, plate: Text, has_entry: Bool }
 
 fn pick<T: Copy>(edit rng: random.Rng, choices: [T]) -> T { choices[rng.below(choices.size)] }
 
+// Bolt may have two of the lookalikes, and XQ may be a rental. XD always fits at least two cars.
+fn draw_listings(edit rng: random.Rng) -> List<Listing> {
+  (from, owners) = (period.from, ["acme", "acme", "bolt"])
+  until = if rng.below(2) == 0 { some(from + 1m * (1 + rng.below(15))) } else { none }
+  [
+    Listing { account: "acme", plate: "Y", from },
+    Listing { account: "acme", plate: "XO", from },
+    Listing { account: pick(edit rng, owners), plate: "X0", from },
+    Listing { account: pick(edit rng, owners), plate: "XQ", from, until },
+  ]
+}
+
 fn Garage.draw(edit rng: random.Rng) -> Garage {
   plates: List<Text> = ["Y"] + lookalikes
-  listings = plates.map(plate => Listing { account: "acme", plate, from: period.from })
+  listings = draw_listings(edit rng)
   kinds: [Kind] = [:entry, :entry, :entry, :exit, :exit, :seen, :absent]
   var sent = List<Reading>(), at = period.from
   for i in 0..12 {
@@ -90,5 +102,5 @@ fn Garage.expect_no_charge_for_a_guess(self) {
 
 test "a minute is only charged if it's owed whichever cars the misreads were" (seed: u64) {
   var rng = random.new(seed)
-  for _ in 0..10 { Garage.draw(edit rng).expect_no_charge_for_a_guess() }
+  for _ in 0..20 { Garage.draw(edit rng).expect_no_charge_for_a_guess() }
 }

@@ -143,6 +143,16 @@ pub fn Tracker.follow(edit self, id: Str, reading: Reading, listings: [Listing])
     }
   }
 
+  // Nor has a car that an ambiguous absence fits, even if it's a rental that overstays.
+  claim if reading.kind is :absent and not (old @passed_over).has(id) {
+    every was in old @inside {
+      if (charged is :ambiguous(listed) and was.is_among(listed))
+          or (@passed_over.get(id) is some(rivals) and was.is_among(rivals)) {
+        any stay in @inside { continues_in_doubt(stay, was) }
+      }
+    }
+  }
+
   // An entry that's charged always starts one.
   claim if reading.kind is :entry and charged.account() is some(account) {
     @inside.last() is some(stay) and stay.account == account and stay.since == reading.at
