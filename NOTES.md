@@ -43,6 +43,7 @@
 - A car with no exit is presumed to be inside for 72 hours after it was last seen. Until then a colleague may show as uncovered, on a statement that's marked provisional. After that, its minutes since that sighting are unknown until there's an exit, an entry or a check.
 - When a reading fits several cars, nobody pays for the minutes that hang on which car it was, even if later readings make one answer likely. So an account with lookalikes has more unknown minutes until an operator corrects those readings.
 - After an ambiguous exit, the rest of the stay of each car that it fits is unknown, until an operator corrects or dismisses that reading.
+- An ambiguous absence makes each car that it fits unknown from when it was last seen, even a rental that's inside after its listing ended, until it's corrected or dismissed. It ends no stay.
 - An entry that fits several cars, on one account or more, may be the return of one that left unread. So each of them that's inside is unknown from when it was last seen, until that reading is corrected or dismissed. The same goes for a reading of any kind that fits several cars of one account, even if only one of them is inside.
 - A stay whose first reading fit several cars is unknown throughout, until that reading is corrected or dismissed.
 - A corrected reading only matches exactly.

@@ -315,14 +315,15 @@ fn Tracker.overstaying(self, reading: Reading, found: Match, listings: [Listing]
 }
 
 // A reading that fits several cars may be of any of them, whichever one it's taken for. So each may
-// have left unread since it was last seen. An ambiguous exit ends no stay, so it hides no such gap.
+// have left unread since it was last seen. An ambiguous exit or sighting is taken for no car, so it
+// can't hide that, and only the exit leaves the time after it in doubt.
 fn Tracker.raise_doubts(edit self, id: Str, reading: Reading, fits: [Listing], is_ambiguous: Bool) {
   claim @ended == old @ended and @inside.size == old @inside.size
   claim every i, stay in @inside { continues(stay, (old @inside)[i]) }
 
   for edit stay in @inside {
     if not stay.is_among(fits) { continue }
-    if reading.kind is :entry or not is_ambiguous {
+    if reading.kind is :entry | :absent or not is_ambiguous {
       stay.raise(unclear_from(stay.last_seen), id)
     } else if reading.kind is :exit {
       stay.raise(Doubt { from: reading.at, cause: :ambiguous_exit }, id)
