@@ -1,19 +1,22 @@
 // Checks that nobody pays for a minute that hangs on which listed car a reading was. It draws any
 // readings at all, so cars are read twice and go unread both ways. Then it corrects the misreads in
-// every way that it can, and whatever was charged has to be charged still. It knows no rule about
-// doubts.
+// every way that it can, and whatever was charged has to be charged still. That needs no rule about
+// doubts. A second test has a plain model of those rules, so that no more is unknown than they say.
 import random
 import ./history
 import ./ledger { Period }
 import ./listing { Listing }
+import ./matcher
 import ./reading { Correction, Kind, Reading }
 import ./state { State }
+import ./stay { Doubt, Stay }
 
 // XD fits each of these. Y has no lookalike.
 const lookalikes: List<Text> = ["XO", "X0", "XQ"]
 const max_misreads = 3
 const period = Period { from: Moment.epoch(), minutes: 60 }
 
+// `sent` is in the order that readings count, and each one's id is its position.
 data Garage { listings: List<Listing>, sent: List<Reading>, spaces: Int, now: Moment }
 
 // One car's uncovered minute. `has_entry` is whether its stay began with one.
@@ -45,6 +48,7 @@ fn Garage.draw(edit rng: random.Rng) -> Garage {
     sent.push(Reading { text, kind: pick(edit rng, kinds), at, source: "gate:{i}" })
   }
 
+  sent.sort_by(it => (it.at, it.kind.rank, it.text[..], it.source[..]))
   Garage { listings, sent, spaces: rng.below(3), now: period.until() + pick(edit rng, [0s, 100h]) }
 }
 
@@ -66,10 +70,16 @@ fn Garage.answers(self) -> List<List<Reading>> {
   answers
 }
 
-fn Garage.charges(self, readings: [Reading]) -> List<Charge> {
-  var state = State {}, charges = List<Charge>()
+fn Garage.state(self, readings: [Reading]) -> State {
+  var state = State {}
   for id, listed in @listings { state.listings.put("{id}", listed) }
   for id, reading in readings { state.readings.insert("{id}", reading) }
+  state
+}
+
+fn Garage.charges(self, readings: [Reading]) -> List<Charge> {
+  var charges = List<Charge>()
+  state = @state(readings)
   stays = history.find(state, "acme", period.from, period.until()).stays
   for line in ledger.lines(stays, state.listings_of("acme"), @spaces, period, @now) {
     has_entry = state.readings.get(line.stay.readings[0])?.kind == :entry
@@ -103,4 +113,36 @@ fn Garage.expect_no_charge_for_a_guess(self) {
 test "a minute is only charged if it's owed whichever cars the misreads were" (seed: u64) {
   var rng = random.new(seed)
   for _ in 0..20 { Garage.draw(edit rng).expect_no_charge_for_a_guess() }
+}
+
+// The earliest doubt that the misreads cast on a stay, from its first reading to its end.
+fn Garage.model_doubt(self, state: State, found: Stay) -> Doubt? {
+  positions = found.readings.map(id => id.to_int() else panic("an id is a position"))
+  last = if found.end is :open { @sent.size - 1 } else { positions[positions.size - 1] }
+  var seen = found.since, doubts = List<Doubt>()
+  for i in positions[0]..=last {
+    sent = @sent[i]
+    if sent.text == found.plate and sent.kind is :seen { seen = sent.at }
+    if sent.text != "XD" or found.plate == "Y" { continue }
+    match (matcher.match_one(state, "{i}", sent), sent.kind) {
+      (:ambiguous(_), :seen) => {}
+      (:ambiguous(_), :exit) => doubts.push(Doubt { from: sent.at, cause: :ambiguous_exit })
+      else => doubts.push(Doubt { from: seen, cause: :unclear_reading })
+    }
+  }
+
+  doubts.min_by(doubt => doubt.from)
+}
+
+test "each stay has just the doubt that the model gives it" (seed: u64) {
+  var rng = random.new(seed)
+  for _ in 0..20 {
+    garage = Garage.draw(edit rng)
+    state = garage.state(garage.sent)
+    for account in ["acme", "bolt"] {
+      for found in history.find(state, account, period.from, period.until()).stays {
+        expect found.may_have_left == garage.model_doubt(state, found)
+      }
+    }
+  }
 }
