@@ -199,10 +199,22 @@ pub fn Tracker.follow(edit self, id: Str, reading: Reading, listings: [Listing])
   possible = @take_possible(plate, found.account(), reading.at)
   is_repeat = reading.kind is :exit and @note_exit(plate, reading.at)
   prove every i, stay in @inside { continues(stay, (old @inside)[i]) }
+  prove every i, was in old @inside {
+    if is_unclear(charged) and was.is_among(charged.listings()) {
+      continues_in_doubt(@inside[i], was)
+    }
+  }
+
   if @inside.find_where(stay => stay.plate == plate) is some(position) {
     edit evidence = @inside[position].readings
     if evidence.last() != id { evidence.push(id) }  // It may have just raised a doubt.
     prove every i, stay in @inside { continues(stay, (old @inside)[i]) }
+    prove every i, was in old @inside {
+      if is_unclear(charged) and was.is_among(charged.listings()) {
+        continues_in_doubt(@inside[i], was)
+      }
+    }
+
     match reading.kind {
       :seen => {
         @inside[position].last_seen = reading.at
@@ -225,6 +237,13 @@ pub fn Tracker.follow(edit self, id: Str, reading: Reading, listings: [Listing])
   prove every was in old @inside {
     (any stay in @inside { continues(stay, was) })
       or (@ended.size > old @ended.size and continues(@ended[@ended.size - 1], was))
+  }
+
+  prove every was in old @inside {
+    if is_unclear(charged) and was.is_among(charged.listings()) {
+      (any stay in @inside { continues_in_doubt(stay, was) })
+        or (@ended.size > old @ended.size and continues_in_doubt(@ended[@ended.size - 1], was))
+    }
   }
 
   // A car that's seen without having entered has been inside at least since then.
@@ -320,6 +339,11 @@ fn Tracker.overstaying(self, reading: Reading, found: Match, listings: [Listing]
 fn Tracker.raise_doubts(edit self, id: Str, reading: Reading, fits: [Listing], is_ambiguous: Bool) {
   claim @ended == old @ended and @inside.size == old @inside.size
   claim every i, stay in @inside { continues(stay, (old @inside)[i]) }
+  claim if reading.kind is :entry | :absent or not is_ambiguous {
+    every i, was in old @inside {
+      if was.is_among(fits) { continues_in_doubt(@inside[i], was) }
+    }
+  }
 
   for edit stay in @inside {
     if not stay.is_among(fits) { continue }
