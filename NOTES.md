@@ -1,7 +1,7 @@
 # Notes
 
 ## Open questions
-- How much may a customer see of a reading that their statement cites, but that fits or is charged to another account? Showing it just as `GET /readings/:id` does would name that account and its plates, against rule 7. For now it opens without those, and keeps its true `outcome`, time and gate. The last of the known limits says what that still gives away.
+- Should a stay that begins with an exact sighting be sure, if an unclear reading leaves open whether that car was already inside? For now it is, since the ticket lists such a reading's effects and this isn't one. No more cars are uncovered than the readings show, but which one is may hang on that reading, and each has its own cap. Say that AB10 enters, an exit is read as AB1D, CAR1 enters, and AB10 is seen. AB10 then pays, though CAR1 would if that exit was AB1O's. If CAR1 has reached its cap that day, this costs up to one more cap, against rule 16, until the exit is corrected.
 
 ## Rules that must always hold
 1. A permit never covers more cars at once than it has spaces.
@@ -33,7 +33,7 @@
 - A plate whose listing has ended starts no stay, so its driver is an ordinary visitor. Its readings still end a stay that began earlier, and one that spells it exactly isn't charged to a lookalike.
 - While such a car is inside, a misread that also fits a lookalike is ambiguous, even within one account. An entry still starts the listed car's stay, and is shown as that car's. An exit, a sighting or an absence is shown as `ambiguous` with no account, even if no plate that it fits is listed then. Its `fits` has the listed cars and each such rental, once, under the account whose stay it is.
 - A rental that never left stays such a rival until an operator reports it `absent` or adds its exit. That costs its lookalikes unknown minutes, and never a wrong charge.
-- If a rental changes hands while it's inside, the first account pays, as `plate_expired`, until the car leaves, even if the second has a free space. That exit ends the first account's stay, so it isn't one of the second's unpaired exits. An operator can move the rest of the stay by adding an exit and then an entry.
+- If a rental changes hands while it's inside, the first account pays, as `plate_expired`, until the car leaves, even if the second has a free space. That exit ends the first account's stay, so it isn't one of the second's unpaired exits. An operator can move the rest of the stay by adding an exit and then a later entry.
 - A stay belongs to the account that listed the plate when it began. A car that entered before it was listed has no stay until it's seen, or the listing is backdated.
 - A car that's `seen` with no entry has a stay from then.
 - If a charged exit ends no stay, its car has one from the latest entry that was ambiguous between accounts and fit that account's car. The entry has to be at most 72 hours earlier, and after every other reading that was taken for the car. That stay appears once the exit is in, is all `unclear_reading`, and stands in the queue like any car in doubt, so it changes no uncovered minute. One entry may serve each car that it fit, even two of one account.
@@ -41,17 +41,15 @@
 - An unpaired exit is listed as soon as it's saved, even if its minute isn't over. One that fits several of the account's cars, with none inside, has the first-listed plate.
 - Nobody pays after a missed exit. The minutes from the last sighting to the evidence that the car had gone are unknown. So are a colleague's minutes that hang on whether the car was still there.
 - A car with no exit is presumed to be inside for 72 hours after it was last seen. Until then a colleague may show as uncovered, on a statement that's marked provisional. After that, its minutes since that sighting are unknown until there's an exit, an entry or a check.
-- When a reading fits several cars, nobody pays for the minutes that hang on which car it was, even if later readings make one answer likely. So an account with lookalikes has more unknown minutes until an operator corrects those readings.
-- After an ambiguous exit, the rest of the stay of each car that it fits is unknown, until an operator corrects or dismisses that reading.
-- An ambiguous absence makes each car that it fits unknown from when it was last seen, even a rental that's inside after its listing ended, until it's corrected or dismissed. It ends no stay.
-- An entry that fits several cars, on one account or more, may be the return of one that left unread. So each of them that's inside is unknown from when it was last seen, until that reading is corrected or dismissed. The same goes for a reading of any kind that fits several cars of one account, even if only one of them is inside.
-- A stay whose first reading fit several cars is unknown throughout, until that reading is corrected or dismissed.
+- An *unclear* reading is one of any kind that's shown as `approximate` and fits several cars. Until it's corrected or dismissed, a stay that it begins is unknown throughout, and each of those cars that's inside is unknown from when it was last seen, for the rest of its stay. That holds even if later readings make one answer likely.
+- An ambiguous entry or absence does the same to each car that it fits and that's inside, even a rental whose listing has ended. After an ambiguous exit, they're unknown only from that exit on, and an ambiguous sighting changes nothing. Those two count that way even if the listed car and the overstaying rental are one account's.
+- A stay's earliest doubt gives the reason for all of its unknown minutes. In a tie, `missed_exit` and `no_recent_sighting` come first, and then the earlier reading. A stay cites a reading that wasn't taken for its car only if that began its doubt, or moved it earlier.
 - A corrected reading only matches exactly.
 - A stay has the clock minute that it begins in, and not the one that it ends in. A statement lists only stays with a minute in its month, and stops at the last whole minute.
 - Readings with the same time are taken in the order entry, seen, exit, absent.
 - A reading with the same sender, text, kind and time as an earlier one gets 200 and that reading. One that's over five minutes in the future gets 400.
 - A reading opens under an account if, at the time of asking, it's charged to that account or is cited on its statement for any month. Any other gets the same 404 as one that doesn't exist. So a stay that has no whole minute, or none yet, opens only its charged readings.
-- A customer's copy of a reading has only their own cars in `fits`, and a null `account` if it's charged to another. An operator gets all of it, under any account where it opens.
+- A cited reading opens even if it fits or is charged to another account. A customer's copy has only their own cars in `fits`, and a null `account` if it's charged to another. An operator gets all of it, under any account where it opens.
 - Closing a month fixes its invoices, and not its statements. A late reading, a correction, or a change to a past listing, permit or price changes old statements too, even those that aren't provisional. So does changing `TIME_ZONE`. The next closing bills the difference.
 - A `PUT` replaces the whole of a month's prices or of a permit, so a cap or a `space_cents` that's left out goes back to null. Prices can't be removed.
 - An account with no permit has charges with 0 `spaces` and the garage's `space_cents`.
@@ -65,5 +63,7 @@
 - Each closing works out every closed month again, so it takes longer as they add up. One that takes over an hour is given up, and saves nothing.
 - If an exit and the same car's next entry are both missed, nothing tells that from one long stay, so it's counted as one, against rule 5. The same goes for an entry that's read too badly to match the car. An operator mends it by adding the readings.
 - A stranger's plate that's read as mine, or as a lookalike of it, is believed, against rule 5, until an operator corrects or dismisses the reading. A plate whose listing hasn't begun is a stranger's, even if it's spelled exactly. So is one whose listing has ended, if it's misread and has no stay.
+- A reading that spells a plate whose listing has ended is that plate's for good, even if it was a misread of a listed lookalike. That car's missed readings can then cost money, as above. So a mistyped listing should be erased, and not just ended.
+- An unclear exit ends a stay even if it only repeats a lookalike's exit. The rest of that visit then has no minutes, and its real exit is unpaired.
 - A visit with no entry has no minutes, against rule 4, and shows only as an unpaired exit. README.md says when that happens, and how to mend it.
 - My statement may show a trace of someone else's car in two cases, without naming the account. A reading that fits both our cars, even an ended rental that's still inside, shows as a doubt, with its id, and with its time if it's an exit or begins a stay. And if my rental leaves unread, its next driver's readings count toward that stay and end it, so I see their ids and the time of that end. I can open those readings, and so see their text, time and gate. An `exact` or `approximate` one with no `account` tells me that it's charged to someone else, but not to whom.

@@ -1,5 +1,7 @@
 # Reviews
 
+The three bugs below have since been fixed, and so has the first closing that skipped a month. The other gaps are among NOTES.md's known limits.
+
 ## 2027-01-09, again, at 00f7ff7
 
 I looked where the review below didn't, and found two more bugs. Each needs two lookalikes on one account. All of this was on the built server, and times are in UTC. Unless it says otherwise, an account has one space for October 2026, lists its plates from 1 October, and pays `{"space_cents": 10000, "hour_cents": 250}`.

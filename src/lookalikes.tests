@@ -193,3 +193,19 @@ test "so does one that may be of a rental that overstays, until that's dismissed
     expect minutes(acme) == ["RENT1 covered 60", "RENT1 plate_expired 480"]
   })
 }
+
+// This is the open question in NOTES.md.
+test "an exact sighting after an unclear exit begins a sure stay, at the back of the queue" {
+  with_server(() => {
+    acme = acme_with_lookalikes()
+    report("entry", "AB10", "10-05 08:00")
+    exit = misread("exit", "AB1D", "10-05 09:00")
+    park("CAR1", "10-05 10:00", "10-05 17:00")
+    report("seen", "AB10", "10-05 11:00")
+    report("exit", "AB10", "10-05 17:00")
+    expect minutes(acme) == ["AB10 permit_full 360", "AB10 unclear_reading 60", "CAR1 covered 420"]
+
+    correct(exit, "AB1O")
+    expect minutes(acme) == ["AB10 covered 540", "CAR1 permit_full 420"]
+  })
+}

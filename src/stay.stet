@@ -135,7 +135,8 @@ pub fn Tracker.follow(edit self, id: Str, reading: Reading, listings: [Listing])
       or (@ended.size > old @ended.size and continues(@ended[@ended.size - 1], was))
   }
 
-  // A car that an unclear reading fits has no sure time after it was last seen.
+  // A car that an unclear reading fits has no sure time after it was last seen, unless the reading
+  // is passed over as ambiguous.
   claim every was in old @inside {
     if is_unclear(charged) and not @passed_over.has(id) and was.is_among(charged.listings()) {
       (any stay in @inside { continues_in_doubt(stay, was) })
