@@ -88,6 +88,13 @@ pub fn match_reading(text: Str, at: Moment, listings: [Listing]) -> Match {
     }
   }
 
+  // A misread leaves out no listed car that it fits. The claims on doubts rest on this.
+  claim if result is :approximate(cars) | :ambiguous(cars) {
+    every listed in listings {
+      if fits(text, at, listed) { cars.has(listed) }
+    }
+  }
+
   exactly = match_exactly(text, at, listings)
   if exactly is not :unmatched { return exactly }
 
