@@ -194,7 +194,7 @@ test "so does one that may be of a rental that overstays, until that's dismissed
   })
 }
 
-// This is the open question in NOTES.md.
+// This is one of the known limits in NOTES.md.
 test "an exact sighting after an unclear exit begins a sure stay, at the back of the queue" {
   with_server(() => {
     acme = acme_with_lookalikes()
