@@ -4,6 +4,7 @@ import json { Json }
 import random
 import time
 import server/scenarios
+import ./samples { pick }
 import ./scenes { customer, open_account, operator, with_server }
 
 with scenarios
@@ -28,8 +29,6 @@ data Unpaired { reading: Text }
 data Statement is Json { stays: List<Stay>, unpaired_exits: List<Unpaired> }
 
 const steps = 16
-
-fn pick<T: Copy>(edit rng: random.Rng, choices: [T]) -> T { choices[rng.below(choices.size)] }
 
 // The times may tie, share a minute or be days apart. One of them is the start of November.
 fn draw_times(edit rng: random.Rng) -> List<Text> {

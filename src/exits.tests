@@ -4,6 +4,7 @@ import random
 import ./history
 import ./listing { Listing }
 import ./reading { Kind, Reading }
+import ./samples { pick }
 import ./state { State }
 import ./stay { Doubt, UnpairedExit }
 
@@ -161,8 +162,6 @@ fn compare_with_model(steps: [Step], handover: Pause) {
 test "each exit is accounted for as the model says" (steps: List<Step>, handover: Pause) {
   compare_with_model(steps, handover)
 }
-
-fn pick<T: Copy>(edit rng: random.Rng, choices: [T]) -> T { choices[rng.below(choices.size)] }
 
 // Drawn lists are mostly short, and the rules need several readings of one car.
 test "each exit is accounted for as the model says, on busy days" (seed: u64) {

@@ -8,6 +8,7 @@ import ./ledger { Period }
 import ./listing { Listing }
 import ./matcher
 import ./reading { Correction, Kind, Reading }
+import ./samples { pick }
 import ./state { State }
 import ./stay { Doubt, Stay }
 
@@ -21,8 +22,6 @@ data Garage { listings: List<Listing>, sent: List<Reading>, spaces: Int, now: Mo
 
 // One car's uncovered minute. `has_entry` is whether its stay began with one.
 data Charge { minute: Int, plate: Text, has_entry: Bool }
-
-fn pick<T: Copy>(edit rng: random.Rng, choices: [T]) -> T { choices[rng.below(choices.size)] }
 
 // Bolt may have two of the lookalikes, and XQ may be a rental. XD always fits at least two cars.
 fn draw_listings(edit rng: random.Rng) -> List<Listing> {

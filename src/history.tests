@@ -1,10 +1,9 @@
 import ./reading { Correction, Kind, Reading }
+import ./samples { hour }
 
 type Hour = Int where 0 <= it <= 12
 type Spelling = xo | x0 | xd | y
 data Report { at: Hour, kind: Kind, spelling: Spelling, is_corrected: Bool }
-
-fn hour(n: Int) -> Moment { Moment.from_seconds(n * 3600) }
 
 fn Report.reading(self) -> Reading {
   text = plate.normalize(@spelling.name)

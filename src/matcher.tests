@@ -1,9 +1,6 @@
 import random
 import ./reading { Correction, Kind }
-
-fn hour(n: Int) -> Moment { Moment.from_seconds(n * 3600) }
-
-fn pick<T: Copy>(edit rng: random.Rng, choices: [T]) -> T { choices[rng.below(choices.size)] }
+import ./samples { hour, pick }
 
 // Three lookalikes with up to two listings each, and readings that often share an hour.
 fn draw_garage(edit rng: random.Rng) -> State {

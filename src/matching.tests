@@ -1,6 +1,6 @@
-fn minute(n: Int) -> Moment { Moment.from_seconds(n * 60) }
+import ./samples { own }
 
-fn own(account: Str, text: Str) -> Listing { Listing { account, plate: text, from: minute(0) } }
+fn minute(n: Int) -> Moment { Moment.from_seconds(n * 60) }
 
 fn rental(account: Str, text: Str, from: Int, until: Int) -> Listing {
   Listing { account, plate: text, from: minute(from), until: minute(until) }

@@ -4,6 +4,7 @@ import json { Json }
 import random
 import server/scenarios
 import ./reading { Kind }
+import ./samples { pick }
 import ./scenes { list_plate, open_account, operator, report, with_server }
 
 with scenarios
@@ -30,8 +31,6 @@ const steps = 16
 
 // Steps are ten minutes apart, so that no exit is a repeat and every stay has minutes.
 fn time_of(step: Int) -> Text { "01 {(step / 6).zero_pad(2)}:{step % 6}0" }
-
-fn pick<T: Copy>(edit rng: random.Rng, choices: [T]) -> T { choices[rng.below(choices.size)] }
 
 // Each plate has up to two listings, and the first readings are entries, so that rentals often
 // overstay. Returns the reply to each reading, which is sent in order.

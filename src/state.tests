@@ -2,6 +2,7 @@
 // would notice if a rule were weakened.
 import ./reading { CameraText }
 import ./ledger
+import ./samples { own }
 
 const october = YearMonth { year: 2026, month: 10 }
 const november = YearMonth { year: 2026, month: 11 }
@@ -14,7 +15,7 @@ fn is_allowed(make_edit: fn(edit State)) -> Bool { is_allowed_for(access.operato
 fn is_allowed_for(role: Int, make_edit: fn(edit State)) -> Bool {
   var before = State {}
   for id in ["acme", "bolt"] { before.accounts.put(id, Account { name: id }) }
-  before.listings.put("1", listed("acme", "AB123"))
+  before.listings.put("1", own("acme", "AB123"))
   before.readings.put("1", entry_of("AB123"))
   before.prices.put(october, free)
   close(edit before, october)
@@ -34,10 +35,6 @@ fn invoice_for(name: Str) -> Invoice {
   Invoice { name, closed_at: Moment.epoch(), charges: nothing, adjustments: [], due_cents: 0 }
 }
 
-fn listed(account: Str, text: Str) -> Listing {
-  Listing { account, plate: text, from: Moment.epoch() }
-}
-
 fn entry_of(text: CameraText) -> Reading {
   Reading { text, kind: :entry, at: Moment.epoch(), source: "gate:north" }
 }
@@ -46,13 +43,13 @@ test "permits and plates belong to accounts, which are never removed" {
   march = YearMonth { year: 2027, month: 3 }
   expect is_allowed(state => state.permits.put(("acme", march), Permit { spaces: 1 }))
   expect not is_allowed(state => state.permits.put(("nobody", march), Permit { spaces: 1 }))
-  expect not is_allowed(state => state.listings.put("2", listed("nobody", "X1")))
+  expect not is_allowed(state => state.listings.put("2", own("nobody", "X1")))
   expect not is_allowed(state => state.accounts.remove("acme"))
 }
 
 test "a plate is on one account at a time, though its lookalike may be on another" {
-  expect not is_allowed(state => state.listings.put("2", listed("bolt", "AB123")))
-  expect is_allowed(state => state.listings.put("2", listed("bolt", "A8123")))
+  expect not is_allowed(state => state.listings.put("2", own("bolt", "AB123")))
+  expect is_allowed(state => state.listings.put("2", own("bolt", "A8123")))
 }
 
 test "a reading is kept as it was sent" {

@@ -1,8 +1,5 @@
 import ./reading { Kind }
-
-fn hour(n: Int) -> Moment { Moment.from_seconds(n * 3600) }
-
-fn own(account: Str, text: Str) -> Listing { Listing { account, plate: text, from: hour(0) } }
+import ./samples { hour, own }
 
 // Each reading's id is its position.
 fn track(listings: [Listing], readings: [(Int, Kind, Str)]) -> List<Stay> {

@@ -7,6 +7,7 @@ import ./coverage { Status }
 import ./ledger { Period }
 import ./listing { Listing }
 import ./reading { Correction, Kind, Reading }
+import ./samples { pick }
 import ./state { State }
 import ./history
 import ./plate
@@ -333,8 +334,6 @@ fn compare_with_truth(world: World) {
 }
 
 test "the minutes agree with what really happened" (world: World) { compare_with_truth(world) }
-
-fn pick<T: Copy>(edit rng: random.Rng, choices: [T]) -> T { choices[rng.below(choices.size)] }
 
 // Drawn worlds are mostly short, and a wrong charge takes several mishaps to the same two cars.
 test "the minutes agree with what really happened on long days" (seed: u64) {
