@@ -35,7 +35,7 @@ test "a token that's listed for both a gate and an operator is only a gate's" {
   ]
 
   scenarios.run(main.main, settings: settings, () => {
-    expect report("entry", "X1", "01 08:00").text_at("source") == "gate:north"
+    expect report("entry", "X1", "2027-03-01 08:00").text_at("source") == "gate:north"
     expect gate().post("/accounts", `{"name":"Acme"}`).status() == 403
   })
 }
@@ -46,17 +46,17 @@ test "no reply to another customer depends on my permit, my plates or where my c
   two_worlds.run(with_server, worlds => {
     (anns, bos) = (open_account("Ann"), family())
     (ann, bo) = (customer(anns, "ann"), customer(bos, "bo"))
-    _ = list_plate(bos, "RENT1", until: "01 04:00")
-    park("RENT1", "01 02:00", "01 03:00")
-    _ = report("entry", "MUM1", "01 05:00")
+    _ = list_plate(bos, "RENT1", until: "2027-03-01 04:00")
+    park("RENT1", "2027-03-01 02:00", "2027-03-01 03:00")
+    _ = report("entry", "MUM1", "2027-03-01 05:00")
     _ = worlds.secretly(owner: ann, outsiders: [bo, anonymous()], () => {
       sell_permit(anns, "2027-03", 3)
-      _ = (list_plate(anns, "MUMI"), list_plate(anns, "RENT1", from: "01 04:00"))
-      park("MUMI", "01 06:00", "01 07:00")
-      report("entry", "RENT1", "01 06:30")
+      _ = (list_plate(anns, "MUMI"), list_plate(anns, "RENT1", from: "2027-03-01 04:00"))
+      park("MUMI", "2027-03-01 06:00", "2027-03-01 07:00")
+      report("entry", "RENT1", "2027-03-01 06:30")
     })
 
-    park("DAD2", "01 07:30", "01 08:30")
+    park("DAD2", "2027-03-01 07:30", "2027-03-01 08:30")
     worlds.also_get([
       "{anns}/statements/2027-03",
       "{bos}/statements/2027-03",
@@ -72,10 +72,10 @@ fn set_up_customer(name: Str) -> Customer {
   sell_permit(account, "2027-03", 1)
   _ = operator().put("/prices/2027-03", `{"space_cents":10000,"hour_cents":250}`)
   _ = list_plate(account, "{name}1")
-  rental = list_plate(account, "{name}2", until: "01 07:30")
+  rental = list_plate(account, "{name}2", until: "2027-03-01 07:30")
   _ = operator().patch(rental, `{"until":"2027-03-01T08:30:00Z"}`)
-  park("{name}1", "01 06:00", "01 08:00")
-  id = report("entry", "{name}Z", "01 07:00").text_at("id")
+  park("{name}1", "2027-03-01 06:00", "2027-03-01 08:00")
+  id = report("entry", "{name}Z", "2027-03-01 07:00").text_at("id")
   _ = operator().put("/readings/{id}/plate", "\{\"plate\":\"{name}2\"}")
   _ = operator().get("{account}/statements/2027-03")
   _ = operator().get("{account}/readings/{id}")

@@ -1,17 +1,13 @@
 // The garage in the autumn of 2026, from which the tests of charges and invoices start.
 import json
+import time
 import server/scenarios { Reply }
-import ./scenes { gate, open_account, operator, sell_permit }
-
-// Turns "10-05 08:00" or "10-05 08:00:02" into that time in 2026.
-pub fn time_of(short: Str) -> Text {
-  "2026-{short.replace(" ", "T")}{if short.count(":") == 1 { ":00" } else { "" }}.000Z"
-}
+import ./scenes { gate, open_account, operator, sell_permit, time_of }
 
 // Sends a reading, from the gate if it's of a kind that gates send.
 pub fn send(kind: Str, plate: Str, at: Str) -> Reply {
   sender = if kind is "entry" | "exit" { gate() } else { operator() }
-  body = json.object().put("plate", plate).put("kind", kind).put("at", time_of(at))
+  body = json.object().put("plate", plate).put("kind", kind).put("at", time.format(time_of(at)))
   sender.post("/readings", body.finish())
 }
 
@@ -22,9 +18,9 @@ pub fn park(plate: Str, from: Str, until: Str) {
   report("exit", plate, until)
 }
 
-pub fn list_plate(account: Str, plate: Str, from: Str = "10-01 00:00", until: Str? = none) {
-  var body = json.object().put("plate", plate).put("from", time_of(from))
-  if until is some(end) { body = body.put("until", time_of(end)) }
+pub fn list_plate(account: Str, plate: Str, from: Str = "2026-10-01 00:00", until: Str? = none) {
+  var body = json.object().put("plate", plate).put("from", time.format(time_of(from)))
+  if until is some(end) { body = body.put("until", time.format(time_of(end))) }
   expect operator().post("{account}/plates", body.finish()).status() == 201
 }
 
@@ -45,9 +41,9 @@ pub fn acme_and_bolt(has_first_exit: Bool = true) -> (Text, Text) {
 
   for plate in ["CAR1", "CAR2"] { list_plate(acme, plate) }
   list_plate(bolt, "VAN7")
-  report("entry", "CAR1", "10-05 08:00")
-  if has_first_exit { report("exit", "CAR1", "10-05 17:00") }
-  park("CAR2", "10-05 09:00", "10-05 10:31")
+  report("entry", "CAR1", "2026-10-05 08:00")
+  if has_first_exit { report("exit", "CAR1", "2026-10-05 17:00") }
+  park("CAR2", "2026-10-05 09:00", "2026-10-05 10:31")
   (acme, bolt)
 }
 

@@ -20,7 +20,7 @@ fn sum_of_invoices(account: Str) -> Int {
 test "whatever fails, a month closes for everyone or for nobody, and only once" {
   with_server(() => {
     (acme, bolt) = acme_and_bolt()
-    autumn.park("VAN7", "10-05 22:00", "10-06 09:00")
+    autumn.park("VAN7", "2026-10-05 22:00", "2026-10-06 09:00")
     reply = simulate(() => operator().post("/invoices/2026-10", ""))
     is_closed = operator().get("/invoices/2026-10").status() == 200
     if reply.end is :status(201) { expect is_closed }
@@ -42,7 +42,7 @@ test "a reading that arrives while two months close is billed once" {
       () => tasks.all(
         () => operator().post("/invoices/2026-10", "").status(),
         () => operator().post("/invoices/2026-11", "").status(),
-        () => report("exit", "CAR1", "10-05 09:30"),
+        () => report("exit", "CAR1", "2026-10-05 09:30"),
       ),
     )
 

@@ -1,8 +1,9 @@
-// Checks which readings a customer can open, and what they're shown. The times are in 2026.
+// Checks which readings a customer can open, and what they're shown.
 import json
+import time
 import server/scenarios { Reply, TestClient, anonymous, wait }
-import ./autumn { list_plate, time_of }
-import ./scenes { customer, gate, open_account, operator, sell_permit, with_server }
+import ./autumn { list_plate }
+import ./scenes { customer, gate, open_account, operator, sell_permit, time_of, with_server }
 
 with scenarios
 
@@ -13,7 +14,7 @@ fn Garage.new() -> Garage {
   (acme, bolt) = (open_account("Acme"), open_account("Bolt"))
   sell_permit(acme, "2026-10", 1)
   for plate in ["CAR1", "CAR2"] { list_plate(acme, plate) }
-  list_plate(acme, "RENT9", until: "10-06 12:00")
+  list_plate(acme, "RENT9", until: "2026-10-06 12:00")
   list_plate(bolt, "VAN7")
   Garage { acme, bolt, ann: customer(acme, "ann") }
 }
@@ -57,20 +58,18 @@ fn only_car(account: Str, plate: Str) -> Text {
 }
 
 // Returns the new reading's id.
-fn report(kind: Str, plate: Str, at: Str) -> Text { report_at(kind, plate, time_of(at)) }
-
-fn report_at(kind: Str, plate: Str, time: Str) -> Text {
+fn report(kind: Str, plate: Str, at: Str) -> Text {
   sender = if kind is "entry" | "exit" { gate() } else { operator() }
-  body = json.object().put("plate", plate).put("kind", kind).put("at", time)
+  body = json.object().put("plate", plate).put("kind", kind).put("at", time.format(time_of(at)))
   sender.post("/readings", body.finish()).text_at("id")
 }
 
 test "a stay's entry, sighting and exit all open" {
   with_server(() => {
     garage = Garage()
-    entry = garage.open_whole(report("entry", "car-l", "10-05 08:00"))
-    _ = garage.open_whole(report("seen", "CAR1", "10-05 12:00"))
-    _ = garage.open_whole(report("exit", "CAR1", "10-05 17:00"))
+    entry = garage.open_whole(report("entry", "car-l", "2026-10-05 08:00"))
+    _ = garage.open_whole(report("seen", "CAR1", "2026-10-05 12:00"))
+    _ = garage.open_whole(report("exit", "CAR1", "2026-10-05 17:00"))
     expect entry.text_at("plate") == "car-l" and entry.text_at("source") == "gate:north"
     expect entry.json_at("correction") == "null" and entry.text_at("outcome") == "approximate"
     expect entry.text_at("account") == id_of(garage.acme)
@@ -81,7 +80,7 @@ test "a stay's entry, sighting and exit all open" {
 test "an unpaired exit opens, and so does its repeat" {
   with_server(() => {
     garage = Garage()
-    exits = [report("exit", "CAR2", "10-05 10:31"), report("exit", "CAR2", "10-05 10:33")]
+    exits = [report("exit", "CAR2", "2026-10-05 10:31"), report("exit", "CAR2", "2026-10-05 10:33")]
     statement = autumn.statement(garage.acme)
     expect statement.text_at("unpaired_exits.0.reading") == exits[0]
     expect not statement.contains(exits[1])
@@ -92,7 +91,7 @@ test "an unpaired exit opens, and so does its repeat" {
 test "a reading opens once it's corrected, and until it's dismissed" {
   with_server(() => {
     garage = Garage()
-    id = report("entry", "CAR?", "10-05 09:00")
+    id = report("entry", "CAR?", "2026-10-05 09:00")
     garage.expect_hidden(id)
 
     expect operator().put("/readings/{id}/plate", `{"plate":"CAR2"}`).status() == 200
@@ -109,7 +108,7 @@ test "a reading opens once it's corrected, and until it's dismissed" {
 test "a reading opens once its plate is listed, and until that's erased" {
   with_server(() => {
     garage = Garage()
-    id = report("entry", "NEW3", "10-05 08:00")
+    id = report("entry", "NEW3", "2026-10-05 08:00")
     garage.expect_hidden(id)
 
     body = `{"plate":"NEW3","from":"2026-10-01T00:00:00Z"}`
@@ -124,8 +123,8 @@ test "a reading opens once its plate is listed, and until that's erased" {
 test "a key opens only its own account's readings, and can't change them" {
   with_server(() => {
     garage = Garage()
-    id = report("entry", "CAR1", "10-05 08:00")
-    garage.expect_hidden(report("entry", "VAN7", "10-05 08:00"))
+    id = report("entry", "CAR1", "2026-10-05 08:00")
+    garage.expect_hidden(report("entry", "VAN7", "2026-10-05 08:00"))
 
     path = "{garage.acme}/readings/{id}"
     expect customer(garage.bolt, "bo").get(path).status() == 404
@@ -142,19 +141,19 @@ test "a key opens only its own account's readings, and can't change them" {
 test "the exit that ends a rental's stay opens, and its next visit doesn't" {
   with_server(() => {
     garage = Garage()
-    _ = report("entry", "RENT9", "10-06 10:00")
-    exit = garage.open_whole(report("exit", "RENT9", "10-06 13:00"))
+    _ = report("entry", "RENT9", "2026-10-06 10:00")
+    exit = garage.open_whole(report("exit", "RENT9", "2026-10-06 13:00"))
     expect exit.text_at("outcome") == "expired"
     expect exit.json_at("account") == "null" and exit.json_at("fits") == "[]"
-    garage.expect_hidden(report("entry", "RENT9", "10-07 10:00"))
+    garage.expect_hidden(report("entry", "RENT9", "2026-10-07 10:00"))
   })
 }
 
 test "an exit that only the month before cites opens, even once that's closed" {
   with_server(() => {
     garage = Garage()
-    _ = report("entry", "RENT9", "10-06 10:00")
-    id = report("exit", "RENT9", "11-01 00:00")
+    _ = report("entry", "RENT9", "2026-10-06 10:00")
+    id = report("exit", "RENT9", "2026-11-01 00:00")
     expect autumn.statement(garage.acme).contains(id)
     expect not autumn.statement(garage.acme, "2026-11").contains(id)
     _ = garage.open_whole(id)
@@ -168,11 +167,11 @@ test "an exit that only the month before cites opens, even once that's closed" {
 test "a late reading changes which exit a stay cites" {
   with_server(() => {
     garage = Garage()
-    id = report("exit", "RENT9", "10-06 14:00")
+    id = report("exit", "RENT9", "2026-10-06 14:00")
     garage.expect_hidden(id)
-    _ = report("entry", "RENT9", "10-06 10:00")
+    _ = report("entry", "RENT9", "2026-10-06 10:00")
     _ = garage.open_whole(id)
-    _ = garage.open_whole(report("exit", "RENT9", "10-06 13:00"))
+    _ = garage.open_whole(report("exit", "RENT9", "2026-10-06 13:00"))
     garage.expect_hidden(id)
   })
 }
@@ -182,8 +181,8 @@ test "a stay with no whole minute opens only its charged readings" {
     garage = Garage()
     body = `{"plate":"RENT7","from":"2026-10-01T00:00:00Z","until":"2026-10-06T12:00:30Z"}`
     expect operator().post("{garage.acme}/plates", body).status() == 201
-    _ = garage.open_whole(report_at("entry", "RENT7", "2026-10-06T12:00:00Z"))
-    garage.expect_hidden(report_at("exit", "RENT7", "2026-10-06T12:00:59.999Z"))
+    _ = garage.open_whole(report("entry", "RENT7", "2026-10-06 12:00"))
+    garage.expect_hidden(report("exit", "RENT7", "2026-10-06 12:00:59.999"))
     expect autumn.statement(garage.acme).int_at("stays.size") == 0
   })
 }
@@ -192,9 +191,9 @@ test "a stay with no whole minute opens only its charged readings" {
 test "a stay's uncharged reading opens when its first minute is over" {
   with_server(() => {
     garage = Garage()
-    _ = scenes.list_plate(garage.acme, "RENT7", until: "01 09:02")
-    _ = report_at("entry", "RENT7", "2027-03-01T09:01:00Z")
-    id = report_at("exit", "RENT7", "2027-03-01T09:04:00Z")
+    list_plate(garage.acme, "RENT7", from: "2027-03-01 00:00", until: "2027-03-01 09:02")
+    _ = report("entry", "RENT7", "2027-03-01 09:01")
+    id = report("exit", "RENT7", "2027-03-01 09:04")
     for is_over in [false, false, true] {
       expect autumn.statement(garage.acme, "2027-03").contains(id) == is_over
       if is_over { _ = garage.open_whole(id) } else { garage.expect_hidden(id) }
@@ -207,10 +206,10 @@ test "a reading that fits two accounts opens without the other's car" {
   with_server(() => {
     garage = Garage()
     list_plate(garage.bolt, "CARI")
-    garage.expect_hidden(report("exit", "CARL", "10-04 17:00"))
+    garage.expect_hidden(report("exit", "CARL", "2026-10-04 17:00"))
 
-    _ = report("entry", "CAR1", "10-05 08:00")
-    id = report("exit", "CARL", "10-05 17:00")
+    _ = report("entry", "CAR1", "2026-10-05 08:00")
+    id = report("exit", "CARL", "2026-10-05 17:00")
     garage.expect_without_bolt(id, "ambiguous", only_car(garage.acme, "CAR1"))
     expect not garage.open(id).contains("CARI")
 
@@ -225,25 +224,25 @@ test "a reading that fits two accounts opens without the other's car" {
 test "a rental's readings open without the account that has it next" {
   with_server(() => {
     garage = Garage()
-    list_plate(garage.bolt, "RENT9", from: "10-06 12:00")
-    _ = report("entry", "RENT9", "10-06 10:00")
-    garage.expect_without_bolt(report("seen", "RENT9", "10-06 12:30"), "exact", "[]")
-    garage.expect_without_bolt(report("exit", "RENT9", "10-06 13:00"), "exact", "[]")
-    garage.expect_hidden(report("entry", "RENT9", "10-06 14:00"))
+    list_plate(garage.bolt, "RENT9", from: "2026-10-06 12:00")
+    _ = report("entry", "RENT9", "2026-10-06 10:00")
+    garage.expect_without_bolt(report("seen", "RENT9", "2026-10-06 12:30"), "exact", "[]")
+    garage.expect_without_bolt(report("exit", "RENT9", "2026-10-06 13:00"), "exact", "[]")
+    garage.expect_hidden(report("entry", "RENT9", "2026-10-06 14:00"))
   })
 }
 
 test "a misread that also fits an overstaying rental is nobody's, unless it's an entry" {
   with_server(() => {
     garage = Garage()
-    list_plate(garage.acme, "XO", until: "10-06 12:00")
+    list_plate(garage.acme, "XO", until: "2026-10-06 12:00")
     list_plate(garage.bolt, "X0")
-    _ = report("entry", "XO", "10-06 10:00")
-    exit = report("exit", "XD", "10-06 13:00")
+    _ = report("entry", "XO", "2026-10-06 10:00")
+    exit = report("exit", "XD", "2026-10-06 13:00")
     garage.expect_without_bolt(exit, "ambiguous", only_car(garage.acme, "XO"))
     expect operator().get("{garage.bolt}/readings/{exit}").status() == 404
 
-    garage.expect_without_bolt(report("entry", "XD", "10-06 14:00"), "approximate", "[]")
+    garage.expect_without_bolt(report("entry", "XD", "2026-10-06 14:00"), "approximate", "[]")
   })
 }
 
@@ -253,8 +252,8 @@ test "an overstay pays while a space is free, until an operator extends its list
     autumn.set_prices("2026-10")
     body = `{"plate":"RENT7","from":"2026-10-01T00:00:00Z","until":"2026-10-06T12:00:00Z"}`
     listing = operator().post("{garage.acme}/plates", body).text_at("id")
-    _ = report("entry", "RENT7", "10-06 10:00")
-    id = report("exit", "RENT7", "10-06 13:00")
+    _ = report("entry", "RENT7", "2026-10-06 10:00")
+    id = report("exit", "RENT7", "2026-10-06 13:00")
     expect autumn.statement(garage.acme).int_at("summary.uncovered_reasons.plate_expired") == 60
     expect autumn.total(garage.acme) == 10_250
 

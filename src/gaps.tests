@@ -1,26 +1,22 @@
 // Visits whose entry or exit wasn't read clearly, as the running server shows them.
 import json
 import tasks
+import time
 import server/scenarios { Reply }
-import ./scenes { customer, open_account, operator, sell_permit, with_server }
+import ./scenes { customer, open_account, operator, sell_permit, time_of, with_server }
 
 with scenarios
 
-// Turns "11-05 08:00" or "11-05 08:00:01" into that time in 2026.
-fn time_of(short: Str) -> Text {
-  "2026-{short.replace(" ", "T")}{if short.count(":") == 1 { ":00" } else { "" }}.000Z"
-}
-
-fn list_plate(account: Str, plate: Str, from: Str = "11-01 00:00", until: Str? = none) {
-  var body = json.object().put("plate", plate).put("from", time_of(from))
-  if until is some(end) { body = body.put("until", time_of(end)) }
+fn list_plate(account: Str, plate: Str, from: Str = "2026-10-01 00:00", until: Str? = none) {
+  var body = json.object().put("plate", plate).put("from", time.format(time_of(from)))
+  if until is some(end) { body = body.put("until", time.format(time_of(end))) }
   expect operator().post("{account}/plates", body.finish()).status() == 201
 }
 
-// Opens an account with one space in November and December, and plates from November 1.
+// Opens an account with one space in October and November, and plates from October 1.
 fn firm(name: Str, plates: [Str]) -> Text {
   account = open_account(name)
-  for month in ["2026-11", "2026-12"] { sell_permit(account, month, 1) }
+  for month in ["2026-10", "2026-11"] { sell_permit(account, month, 1) }
   for plate in plates { list_plate(account, plate) }
   account
 }
@@ -30,7 +26,7 @@ fn acme_and_bolt() -> (Text, Text) {
 }
 
 fn send(kind: Str, plate: Str, at: Str) -> Reply {
-  body = json.object().put("plate", plate).put("kind", kind).put("at", time_of(at))
+  body = json.object().put("plate", plate).put("kind", kind).put("at", time.format(time_of(at)))
   operator().post("/readings", body.finish())
 }
 
@@ -42,36 +38,36 @@ fn correct(id: Str, plate: Str) {
   expect operator().put("/readings/{id}/plate", body).status() == 200
 }
 
-fn statement(account: Str, month: Str = "2026-11") -> Reply {
+fn statement(account: Str, month: Str = "2026-10") -> Reply {
   operator().get("{account}/statements/{month}")
 }
 
 // A statement's covered, uncovered and unknown minutes.
-fn totals(account: Str, month: Str = "2026-11") -> List<Int> {
+fn totals(account: Str, month: Str = "2026-10") -> List<Int> {
   reply = statement(account, month)
   ["covered", "uncovered", "unknown"].map(verdict => reply.int_at("summary.minutes.{verdict}"))
 }
 
-// A statement's unpaired exits, as in "CAR1 11-05 17:00:00". Both routes have to count them.
-fn unpaired(account: Str, month: Str = "2026-11") -> List<Text> {
+// A statement's unpaired exits, as in "CAR1 2026-10-05 17:00:00". Both routes have to count them.
+fn unpaired(account: Str, month: Str = "2026-10") -> List<Text> {
   reply = statement(account, month)
   count = reply.int_at("unpaired_exits.size")
   expect reply.int_at("summary.unpaired_exit_count") == count
   expect operator().get("/statements/{month}").body.contains(reply.json_at("summary"))
   List.filled_by(count, i => {
     at = reply.text_at("unpaired_exits.{i}.at")
-    "{reply.text_at("unpaired_exits.{i}.plate")} {at[5..10]} {at[11..19]}"
+    "{reply.text_at("unpaired_exits.{i}.plate")} {at[..10]} {at[11..19]}"
   })
 }
 
 test "a stay whose entry fit two accounts is unknown, once its exit is in" {
   with_server(() => {
     (acme, bolt) = acme_and_bolt()
-    entry = report("entry", "XD1", "11-05 08:00")
+    entry = report("entry", "XD1", "2026-10-05 08:00")
     expect statement(acme).int_at("stays.size") == 0
 
-    exit = report("exit", "XO1", "11-05 17:00")
-    shown = customer(acme, "acme").get("{acme}/statements/2026-11")
+    exit = report("exit", "XO1", "2026-10-05 17:00")
+    shown = customer(acme, "acme").get("{acme}/statements/2026-10")
     expect shown.int_at("stays.size") == 1 and shown.text_at("stays.0.plate") == "XO1"
     expect shown.json_at("stays.0.readings") == json.encode([entry, exit])
     expect shown.json_at("summary.unknown_reasons") == `{"unclear_reading":540}`
@@ -88,9 +84,9 @@ test "a stay whose entry fit two accounts is unknown, once its exit is in" {
 test "such a stay stands in the queue until its entry is corrected" {
   with_server(() => {
     (acme, _) = acme_and_bolt()
-    entry = report("entry", "XD1", "11-05 08:00")
-    _ = report("exit", "XO1", "11-05 17:00")
-    _ = (report("entry", "DAD2", "11-05 09:00"), report("exit", "DAD2", "11-05 11:00"))
+    entry = report("entry", "XD1", "2026-10-05 08:00")
+    _ = report("exit", "XO1", "2026-10-05 17:00")
+    _ = (report("entry", "DAD2", "2026-10-05 09:00"), report("exit", "DAD2", "2026-10-05 11:00"))
     expect totals(acme) == [0, 0, 660]
     expect statement(acme).int_at("summary.unknown_reasons.colleague_in_doubt") == 120
 
@@ -99,15 +95,15 @@ test "such a stay stands in the queue until its entry is corrected" {
     expect statement(acme).json_at("summary.uncovered_reasons") == `{"permit_full":120}`
 
     correct(entry, "X01")
-    expect totals(acme) == [120, 0, 0] and unpaired(acme) == ["XO1 11-05 17:00:00"]
+    expect totals(acme) == [120, 0, 0] and unpaired(acme) == ["XO1 2026-10-05 17:00:00"]
   })
 }
 
 test "the latest ambiguous entry serves both accounts" {
   with_server(() => {
     (acme, bolt) = acme_and_bolt()
-    _ = (report("entry", "XD1", "11-05 08:00"), report("entry", "XD1", "11-05 09:00"))
-    _ = (report("exit", "XO1", "11-05 17:00"), report("exit", "X01", "11-05 18:00"))
+    _ = (report("entry", "XD1", "2026-10-05 08:00"), report("entry", "XD1", "2026-10-05 09:00"))
+    _ = (report("exit", "XO1", "2026-10-05 17:00"), report("exit", "X01", "2026-10-05 18:00"))
     expect totals(acme) == [0, 0, 480] and totals(bolt) == [0, 0, 540]
   })
 }
@@ -115,8 +111,8 @@ test "the latest ambiguous entry serves both accounts" {
 test "an ambiguous entry serves an exit for 72 hours" {
   with_server(() => {
     (acme, _) = acme_and_bolt()
-    (at, stays, unknown) = each(("11-05 08:00", 1, 4320), ("11-05 08:00:01", 0, 0))
-    _ = (report("entry", "XD1", "11-02 08:00"), report("exit", "XO1", at))
+    (at, stays, unknown) = each(("2026-10-05 08:00", 1, 4320), ("2026-10-05 08:00:01", 0, 0))
+    _ = (report("entry", "XD1", "2026-10-02 08:00"), report("exit", "XO1", at))
     expect totals(acme) == [0, 0, unknown] and statement(acme).int_at("stays.size") == stays
     expect unpaired(acme).size == 1 - stays
   })
@@ -125,74 +121,78 @@ test "an ambiguous entry serves an exit for 72 hours" {
 test "an exit in the next month gives both months their unknown minutes" {
   with_server(() => {
     (acme, _) = acme_and_bolt()
-    _ = (report("entry", "XD1", "11-30 23:00"), report("exit", "XO1", "12-01 01:00"))
-    expect totals(acme) == [0, 0, 60] and totals(acme, "2026-12") == [0, 0, 60]
-    expect unpaired(acme).is_empty() and unpaired(acme, "2026-12").is_empty()
+    _ = (report("entry", "XD1", "2026-10-31 23:00"), report("exit", "XO1", "2026-11-01 01:00"))
+    expect totals(acme) == [0, 0, 60] and totals(acme, "2026-11") == [0, 0, 60]
+    expect unpaired(acme).is_empty() and unpaired(acme, "2026-11").is_empty()
   })
 }
 
 test "exits with no entry are listed, apart from repeats, until the entry is added" {
   with_server(() => {
     (acme, _) = acme_and_bolt()
-    for at in ["11-05 17:00", "11-05 17:05", "11-05 17:11"] { _ = report("exit", "CAR1", at) }
-    expect unpaired(acme) == ["CAR1 11-05 17:00:00", "CAR1 11-05 17:11:00"]
+    for at in ["2026-10-05 17:00", "2026-10-05 17:05", "2026-10-05 17:11"] {
+      _ = report("exit", "CAR1", at)
+    }
+
+    expect unpaired(acme) == ["CAR1 2026-10-05 17:00:00", "CAR1 2026-10-05 17:11:00"]
     expect totals(acme) == [0, 0, 0]
     expect statement(acme).json_at("summary.is_provisional") == "false"
 
-    _ = report("entry", "CAR1", "11-05 08:00")
-    expect totals(acme) == [540, 0, 0] and unpaired(acme) == ["CAR1 11-05 17:11:00"]
+    _ = report("entry", "CAR1", "2026-10-05 08:00")
+    expect totals(acme) == [540, 0, 0] and unpaired(acme) == ["CAR1 2026-10-05 17:11:00"]
   })
 }
 
 test "a car that leaves and returns at the same instant has its last exit listed" {
   with_server(() => {
     (acme, _) = acme_and_bolt()
-    _ = (report("entry", "CAR1", "11-05 08:00"), report("exit", "CAR1", "11-05 12:00"))
-    _ = (report("entry", "CAR1", "11-05 12:00"), report("exit", "CAR1", "11-05 17:00"))
+    _ = (report("entry", "CAR1", "2026-10-05 08:00"), report("exit", "CAR1", "2026-10-05 12:00"))
+    _ = (report("entry", "CAR1", "2026-10-05 12:00"), report("exit", "CAR1", "2026-10-05 17:00"))
     expect statement(acme).json_at("summary.unknown_reasons") == `{"missed_exit":240}`
-    expect totals(acme) == [0, 0, 240] and unpaired(acme) == ["CAR1 11-05 17:00:00"]
+    expect totals(acme) == [0, 0, 240] and unpaired(acme) == ["CAR1 2026-10-05 17:00:00"]
   })
 }
 
 test "unpaired exits have the listed plate and the reading's id, in order of time and plate" {
   with_server(() => {
     (acme, bolt) = acme_and_bolt()
-    id = report("exit", "d-a0z", "11-05 08:00")
-    for plate in ["XO1", "CARI", "XD1", "X01"] { _ = report("exit", plate, "11-05 09:00") }
+    id = report("exit", "d-a0z", "2026-10-05 08:00")
+    for plate in ["XO1", "CARI", "XD1", "X01"] { _ = report("exit", plate, "2026-10-05 09:00") }
     expect statement(acme).json_at("unpaired_exits.0")
       == json.object()
         .put("plate", "DAD2")
-        .put("at", time_of("11-05 08:00"))
+        .put("at", "2026-10-05T08:00:00.000Z")
         .put("reading", id)
         .finish()
-    expect unpaired(acme) == ["DAD2 11-05 08:00:00", "CAR1 11-05 09:00:00", "XO1 11-05 09:00:00"]
-    expect unpaired(bolt) == ["X01 11-05 09:00:00"]
+    expect unpaired(acme)
+      == ["DAD2 2026-10-05 08:00:00", "CAR1 2026-10-05 09:00:00", "XO1 2026-10-05 09:00:00"]
+    expect unpaired(bolt) == ["X01 2026-10-05 09:00:00"]
   })
 }
 
 test "an exit may repeat one of the month before, whatever was read in between" {
   with_server(() => {
     (acme, _) = acme_and_bolt()
-    _ = (report("exit", "CAR1", "11-30 23:55"), report("absent", "CAR1", "11-30 23:59"))
-    _ = (report("exit", "CAR1", "12-01 00:00"), report("exit", "DAD2", "12-01 00:00"))
-    expect unpaired(acme) == ["CAR1 11-30 23:55:00"]
-    expect unpaired(acme, "2026-12") == ["DAD2 12-01 00:00:00"]
+    _ = (report("exit", "CAR1", "2026-10-31 23:55"), report("absent", "CAR1", "2026-10-31 23:59"))
+    _ = (report("exit", "CAR1", "2026-11-01 00:00"), report("exit", "DAD2", "2026-11-01 00:00"))
+    expect unpaired(acme) == ["CAR1 2026-10-31 23:55:00"]
+    expect unpaired(acme, "2026-11") == ["DAD2 2026-11-01 00:00:00"]
   })
 }
 
 test "an exit is listed at once, though its minute isn't over or its gate's clock is ahead" {
   with_server(() => {
     home = scenes.family()
-    _ = scenes.report("exit", "MUM1", each("01 09:00", "01 09:04"))
+    _ = scenes.report("exit", "MUM1", each("2027-03-01 09:00", "2027-03-01 09:04"))
     expect unpaired(home, "2027-03").size == 1
   })
 }
 
-// Acme's XO1 comes in on November 2, and is still inside when its listing ends.
+// Acme's XO1 comes in on October 2, and is still inside when its listing ends.
 fn overstay() -> (Text, Text) {
   acme = firm("Acme", ["DAD2", "CAR1"])
-  list_plate(acme, "XO1", until: "11-03 00:00")
-  _ = report("entry", "XO1", "11-02 08:00")
+  list_plate(acme, "XO1", until: "2026-10-03 00:00")
+  _ = report("entry", "XO1", "2026-10-02 08:00")
   (acme, firm("Bolt", ["X01"]))
 }
 
@@ -209,23 +209,23 @@ fn matched(reading: Reply) -> Text {
 
 fn name_of(id: Str) -> Text { operator().get("/accounts/{id}").text_at("name") }
 
-// The ids of November's readings with this outcome.
+// The ids of October's readings with this outcome.
 fn search(outcome: Str) -> List<Text> {
-  reply = operator().get("/readings?month=2026-11&outcome={outcome}")
+  reply = operator().get("/readings?month=2026-10&outcome={outcome}")
   List.filled_by(reply.int_at("items.size"), i => reply.text_at("items.{i}.id"))
 }
 
 test "an exit that also fits an overstaying rental is ambiguous, until that's reported absent" {
   with_server(() => {
     (_, bolt) = overstay()
-    _ = report("entry", "X01", "11-20 08:00")
-    id = report("exit", "XD1", "11-20 17:00")
-    _ = (report("entry", "X01", "11-23 08:00"), report("exit", "X01", "11-23 17:00"))
+    _ = report("entry", "X01", "2026-10-20 08:00")
+    id = report("exit", "XD1", "2026-10-20 17:00")
+    _ = (report("entry", "X01", "2026-10-23 08:00"), report("exit", "X01", "2026-10-23 17:00"))
     expect matched(operator().get("/readings/{id}")) == "ambiguous nobody: Acme XO1, Bolt X01"
     expect search("ambiguous") == [id] and search("approximate").is_empty()
     expect totals(bolt) == [540, 0, 4320] and unpaired(bolt).is_empty()
 
-    _ = report("absent", "XO1", "11-03 12:00")
+    _ = report("absent", "XO1", "2026-10-03 12:00")
     expect matched(operator().get("/readings/{id}")) == "approximate Bolt: Bolt X01"
     expect search("ambiguous").is_empty() and search("approximate") == [id]
     expect totals(bolt) == [1080, 0, 0]
@@ -242,8 +242,11 @@ test "the sender of such a reading is told so, each time, unless it's an entry" 
       ("absent", "ambiguous nobody: Acme XO1, Bolt X01"),
     )
 
-    body =
-      json.object().put("plate", "XD1").put("kind", kind).put("at", time_of("11-20 17:00")).finish()
+    body = json.object()
+      .put("plate", "XD1")
+      .put("kind", kind)
+      .put("at", time.format(time_of("2026-10-20 17:00")))
+      .finish()
     sender = operator().with_header("idempotency-key", "the-first-try")
     replies = [
       sender.post("/readings", body),
@@ -263,7 +266,8 @@ test "the sender of such a reading is told so, each time, unless it's an entry" 
 test "such an exit that's sent three times at once is saved once, and is nobody's in each reply" {
   with_server(() => {
     _ = overstay()
-    replies = simulate(only: [], () => tasks.map_index(3, _ => send("exit", "XD1", "11-20 17:00")))
+    replies =
+      simulate(only: [], () => tasks.map_index(3, _ => send("exit", "XD1", "2026-10-20 17:00")))
     expect replies.map(reply => reply.status()).sorted() == [200, 200, 201]
     for reply in replies {
       expect matched(reply) == "ambiguous nobody: Acme XO1, Bolt X01"
@@ -275,12 +279,13 @@ test "a rental that was listed several times is shown once, under the account wh
   with_server(() => {
     (acme, _) = overstay()
     cole = firm("Cole", [])
-    list_plate(cole, "XO1", from: "11-04 00:00", until: "11-05 00:00")
-    list_plate(acme, "XO1", from: "11-06 00:00", until: "11-07 00:00")
-    expect matched(send("exit", "XD1", "11-20 17:00")) == "ambiguous nobody: Acme XO1, Bolt X01"
+    list_plate(cole, "XO1", from: "2026-10-04 00:00", until: "2026-10-05 00:00")
+    list_plate(acme, "XO1", from: "2026-10-06 00:00", until: "2026-10-07 00:00")
+    expect matched(send("exit", "XD1", "2026-10-20 17:00"))
+      == "ambiguous nobody: Acme XO1, Bolt X01"
 
     list_plate(cole, "XQ1")
-    expect matched(send("exit", "XD1", "11-20 18:00"))
+    expect matched(send("exit", "XD1", "2026-10-20 18:00"))
       == "ambiguous nobody: Acme XO1, Bolt X01, Cole XQ1"
   })
 }
@@ -288,10 +293,11 @@ test "a rental that was listed several times is shown once, under the account wh
 test "a misread is ambiguous too if the rental's lookalike is its own account's, or has ended" {
   with_server(() => {
     acme = firm("Acme", [])
-    list_plate(acme, "XO1", until: "11-03 00:00")
-    (until, fits) = each(("12-01 00:00", "Acme XO1, Acme X01"), ("11-03 00:00", "Acme XO1"))
+    list_plate(acme, "XO1", until: "2026-10-03 00:00")
+    (until, fits) =
+      each(("2026-11-01 00:00", "Acme XO1, Acme X01"), ("2026-10-03 00:00", "Acme XO1"))
     list_plate(acme, "X01", until: until)
-    _ = report("entry", "XO1", "11-02 08:00")
-    expect matched(send("exit", "XD1", "11-04 08:00")) == "ambiguous nobody: {fits}"
+    _ = report("entry", "XO1", "2026-10-02 08:00")
+    expect matched(send("exit", "XD1", "2026-10-04 08:00")) == "ambiguous nobody: {fits}"
   })
 }

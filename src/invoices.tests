@@ -1,10 +1,7 @@
 import tasks
-import time
 import server/scenarios { Reply, checkpoint, move_clock, power_loss, start }
-import ./autumn {
-  acme_and_bolt, acme_with_lookalikes, park, report, set_prices, statement, time_of, total,
-}
-import ./scenes { customer, gate, open_account, operator, sell_permit, with_server }
+import ./autumn { acme_and_bolt, acme_with_lookalikes, park, report, set_prices, statement, total }
+import ./scenes { customer, gate, open_account, operator, sell_permit, time_of, with_server }
 
 with scenarios
 
@@ -41,9 +38,7 @@ fn bill(account: Str, month: Str) -> Text {
   "{issued.int_at("charges.total_cents")}{adjustments.join("")} = {issued.int_at("due_cents")}"
 }
 
-fn set_clock(to: Str) {
-  move_clock((time.parse(to) else panic("that's a time")) - Moment.from_ms(checkpoint().at))
-}
+fn set_clock(to: Str) { move_clock(time_of(to) - Moment.from_ms(checkpoint().at)) }
 
 test "two operators close a month at once, and its invoice outlasts a move to another zone" {
   with_server(() => {
@@ -78,21 +73,21 @@ test "two operators close a month at once, and its invoice outlasts a move to an
 test "a month closes 72 hours after its end, in order, and if it has prices" {
   with_server(() => {
     _ = acme_and_bolt()
-    set_clock("2026-11-03T23:59:59Z")
+    set_clock("2026-11-03 23:59:59")
     expect refusal("2026-10") == "too_early"
     expect refusal("2026-09") == "no_prices"
     expect refusal("2027-01") == "too_early" and refusal("9999-12") == "too_early"
     expect operator().get("/invoices/2026-10").status() == 404
 
-    set_clock(time_of("11-04 00:00"))
+    set_clock("2026-11-04 00:00")
     expect close_month("2026-10") == (1, 10_379)
     expect refusal("2026-09") == "out_of_order" and refusal("2026-12") == "too_early"
 
-    set_clock("2027-01-04T00:00:00Z")
+    set_clock("2027-01-04 00:00")
     expect refusal("2026-12") == "out_of_order"
 
     // A closed month stays closed if the clock is set back.
-    set_clock(time_of("11-01 00:00"))
+    set_clock("2026-11-01 00:00")
     expect post_closing("2026-10").status() == 200
   })
 }
@@ -147,9 +142,9 @@ test "the 72 hours begin at the month's local end" {
   with_server(() => {
     _ = acme_and_bolt()
     start(["TIME_ZONE=America/New_York"])
-    set_clock("2026-11-04T03:59:59Z")
+    set_clock("2026-11-04 03:59:59")
     expect refusal("2026-10") == "too_early"
-    set_clock(time_of("11-04 04:00"))
+    set_clock("2026-11-04 04:00")
     expect close_month("2026-10") == (1, 10_379)
   })
 }
@@ -158,7 +153,7 @@ test "a permit or an uncovered minute gets an invoice even if it's free, and lis
   with_server(() => {
     (acme, bolt) = acme_and_bolt()
     (_, cove) = (open_account("Idle"), open_account("Cove"))
-    park("VAN7", "10-05 22:00", "10-05 22:01")
+    park("VAN7", "2026-10-05 22:00", "2026-10-05 22:01")
     sell_permit(cove, "2026-10", 1)
     _ = operator().put("/prices/2026-10", `{"space_cents":0,"hour_cents":0}`)
     set_prices("2026-09")
@@ -206,7 +201,7 @@ test "a late exit is refunded once, at its own month's prices" {
     (acme, _) = acme_and_bolt()
     _ = close_month("2026-10")
     october = invoice_of(acme, "2026-10").body
-    report("exit", "CAR1", "10-05 09:30")
+    report("exit", "CAR1", "2026-10-05 09:30")
     expect total(acme) == 10_125 and bill(acme, "2026-10") == "10379 = 10379"
 
     set_prices("2026-11", hour_cents: 600)
@@ -240,7 +235,7 @@ test "a provisional month closes, and is adjusted each time that it changes" {
     expect statement(acme).int_at("summary.unknown_reasons.colleague_in_doubt") == 91
     expect close_month("2026-10") == (1, 10_000)
 
-    report("exit", "CAR1", "10-05 17:00")
+    report("exit", "CAR1", "2026-10-05 17:00")
     _ = close_month("2026-11")
     expect bill(acme, "2026-11") == "10000 2026-10:379 = 10379"
 
@@ -253,7 +248,7 @@ test "a provisional month closes, and is adjusted each time that it changes" {
 test "a new time zone moves minutes between closed months, and bills none of them twice" {
   with_server(() => {
     (_, bolt) = acme_and_bolt()
-    park("VAN7", "11-01 01:00", "11-01 02:00")
+    park("VAN7", "2026-11-01 01:00", "2026-11-01 02:00")
     _ = (close_month("2026-10"), close_month("2026-11"))
     start(["TIME_ZONE=America/New_York"])
     _ = close_month("2026-12")

@@ -23,10 +23,10 @@ test "a plate is listed in one spelling, from now unless a time is given" {
 test "a rental's plate passes to another account, but is never on two at once" {
   with_server(() => {
     (acme, bolt) = (open_account("Acme"), open_account("Bolt"))
-    first = list_plate(acme, "RENT1", from: "01 00:00", until: "08 00:00")
+    first = list_plate(acme, "RENT1", from: "2027-03-01 00:00", until: "2027-03-08 00:00")
     early = `{"plate":"RENT1","from":"2027-03-07T23:59:59Z"}`
     expect operator().post("{bolt}/plates", early).text_at("error") == "plate_taken"
-    second = list_plate(bolt, "RENT1", from: "08 00:00", until: "15 00:00")
+    second = list_plate(bolt, "RENT1", from: "2027-03-08 00:00", until: "2027-03-15 00:00")
 
     extension = `{"until":"2027-03-09T00:00:00Z"}`
     expect operator().patch(first, extension).status() == 409

@@ -1,7 +1,7 @@
 // What an account pays while a reading may be of either of two cars. AB1D fits both AB10 and AB1O.
 import json { Json }
 import server/scenarios
-import ./autumn { acme_with_lookalikes, park, report, send, statement, time_of, total }
+import ./autumn { acme_with_lookalikes, park, report, send, statement, total }
 import ./scenes { operator, with_server }
 
 with scenarios
@@ -31,18 +31,18 @@ fn correct(id: Str, plate: Str) {
 }
 
 fn park_on_the_6th_to_the_9th(plate: Str) {
-  for day in 6..=9 { park(plate, "10-0{day} 08:00", "10-0{day} 17:00") }
+  for day in 6..=9 { park(plate, "2026-10-0{day} 08:00", "2026-10-0{day} 17:00") }
 }
 
 test "a lookalike's exit that's read twice doesn't hide a missed exit" {
   with_server(() => {
     acme = acme_with_lookalikes()
-    report("entry", "AB1O", "10-05 08:00")
+    report("entry", "AB1O", "2026-10-05 08:00")
     park_on_the_6th_to_the_9th("AB10")
-    exit = misread("exit", "AB1D", "10-09 17:00:02")
+    exit = misread("exit", "AB1D", "2026-10-09 17:00:02")
     expect minutes(acme) == ["AB10 colleague_in_doubt 2160", "AB1O unclear_reading 6300"]
     expect total(acme) == 10_000
-    expect statement(acme).text_at("stays.0.until") == time_of("10-09 17:00:02")
+    expect statement(acme).text_at("stays.0.until") == "2026-10-09T17:00:02.000Z"
 
     shown = operator().get("/readings/{exit}")
     expect shown.text_at("outcome") == "approximate"
@@ -53,13 +53,13 @@ test "a lookalike's exit that's read twice doesn't hide a missed exit" {
 test "a car is unknown from its last sighting before such an exit, until that's corrected" {
   with_server(() => {
     acme = acme_with_lookalikes()
-    report("entry", "AB1O", "10-05 08:00")
+    report("entry", "AB1O", "2026-10-05 08:00")
     park_on_the_6th_to_the_9th("CAR1")
-    exit = misread("exit", "AB1D", "10-10 12:00")
+    exit = misread("exit", "AB1D", "2026-10-10 12:00")
     expect minutes(acme) == ["AB1O unclear_reading 7440", "CAR1 colleague_in_doubt 2160"]
     expect total(acme) == 10_000
 
-    report("seen", "AB1O", "10-06 18:00")
+    report("seen", "AB1O", "2026-10-06 18:00")
     expect minutes(acme) == [
       "AB1O covered 2040",
       "AB1O unclear_reading 5400",
@@ -77,10 +77,10 @@ test "a car is unknown from its last sighting before such an exit, until that's 
 test "a sighting that may be of its lookalike doesn't hide a missed exit either" {
   with_server(() => {
     acme = acme_with_lookalikes()
-    report("entry", "AB1O", "10-05 08:00")
+    report("entry", "AB1O", "2026-10-05 08:00")
     park_on_the_6th_to_the_9th("CAR1")
-    report("seen", "AB1D", "10-10 12:00")
-    report("absent", "AB1O", "10-10 13:00")
+    report("seen", "AB1D", "2026-10-10 12:00")
+    report("absent", "AB1O", "2026-10-10 13:00")
     expect minutes(acme) == ["AB1O unclear_reading 7500", "CAR1 colleague_in_doubt 2160"]
     expect total(acme) == 10_000
   })
@@ -89,10 +89,12 @@ test "a sighting that may be of its lookalike doesn't hide a missed exit either"
 test "a car that's read twice at the gate doesn't pay for waiting behind itself" {
   with_server(() => {
     acme = acme_with_lookalikes()
-    (second_entry, text, second_exit) =
-      each(("10-05 08:00:02", "AB1D", "10-05 17:00:02"), ("10-05 08:00", "AB1Q", "10-05 17:00"))
-    report("entry", "AB1D", "10-05 08:00")
-    park("AB1O", second_entry, "10-05 17:00")
+    (second_entry, text, second_exit) = each(
+      ("2026-10-05 08:00:02", "AB1D", "2026-10-05 17:00:02"),
+      ("2026-10-05 08:00", "AB1Q", "2026-10-05 17:00"),
+    )
+    report("entry", "AB1D", "2026-10-05 08:00")
+    park("AB1O", second_entry, "2026-10-05 17:00")
     report("exit", text, second_exit)
     expect minutes(acme) == ["AB10 unclear_reading 540", "AB1O colleague_in_doubt 540"]
     expect total(acme) == 10_000
@@ -119,9 +121,12 @@ test "one car doesn't pay the day's cap twice" {
   with_server(() => {
     acme = acme_with_lookalikes()
     autumn.set_prices("2026-10", cap: 1000)
-    park("CAR1", "10-05 07:00", "10-05 18:00")
-    ids = [misread("entry", "AB1D", "10-05 08:00"), misread("exit", "AB1D", "10-05 12:00")]
-    park("AB1O", "10-05 13:00", "10-05 17:00")
+    park("CAR1", "2026-10-05 07:00", "2026-10-05 18:00")
+    ids = [
+      misread("entry", "AB1D", "2026-10-05 08:00"),
+      misread("exit", "AB1D", "2026-10-05 12:00"),
+    ]
+    park("AB1O", "2026-10-05 13:00", "2026-10-05 17:00")
     expect minutes(acme) == ["AB10 unclear_reading 240", "AB1O permit_full 240", "CAR1 covered 660"]
     expect statement(acme).json_at("charges.days")
       == `[{"date":"2026-10-05","plate":"AB1O","minutes":240,"cents":1000}]`
@@ -136,9 +141,9 @@ test "one car doesn't pay the day's cap twice" {
 test "a stay that begins with a guess is unknown, and is billed later if that's corrected" {
   with_server(() => {
     acme = acme_with_lookalikes(["2026-10", "2026-11"])
-    first = misread(each("entry", "seen"), "AB1D", "10-05 08:00")
-    report("exit", "AB10", "10-05 17:00")
-    park("CARL", "10-05 09:00", "10-05 12:00")
+    first = misread(each("entry", "seen"), "AB1D", "2026-10-05 08:00")
+    report("exit", "AB10", "2026-10-05 17:00")
+    park("CARL", "2026-10-05 09:00", "2026-10-05 12:00")
     expect minutes(acme) == ["AB10 unclear_reading 540", "CAR1 colleague_in_doubt 180"]
     expect operator().post("/invoices/2026-10", "").int_at("due_cents") == 10_000
 
@@ -155,9 +160,9 @@ test "an absence that may be another account's car puts mine in doubt" {
   with_server(() => {
     acme = acme_with_lookalikes()
     autumn.list_plate(scenes.open_account("Bolt"), "CARI")
-    park("CAR1", "10-05 08:00", "10-05 17:00")
-    park("AB10", "10-05 09:00", "10-05 12:00")
-    absence = misread("absent", "CARL", "10-05 10:00")
+    park("CAR1", "2026-10-05 08:00", "2026-10-05 17:00")
+    park("AB10", "2026-10-05 09:00", "2026-10-05 12:00")
+    absence = misread("absent", "CARL", "2026-10-05 10:00")
     expect minutes(acme) == ["AB10 colleague_in_doubt 180", "CAR1 unclear_reading 540"]
     expect statement(acme).json_at("stays.0.readings").contains(absence)
     expect total(acme) == 10_000
@@ -179,12 +184,13 @@ test "an absence that may be another account's car puts mine in doubt" {
 test "so does one that may be of a rental that overstays, until that's dismissed" {
   with_server(() => {
     (acme, bolt) = (acme_with_lookalikes(), scenes.open_account("Bolt"))
-    autumn.list_plate(acme, "RENT1", until: "10-05 09:00")
-    (owner, until) = each((bolt, "12-01 00:00"), (acme, "12-01 00:00"), (bolt, "10-02 00:00"))
+    autumn.list_plate(acme, "RENT1", until: "2026-10-05 09:00")
+    (owner, until) =
+      each((bolt, "2026-12-01 00:00"), (acme, "2026-12-01 00:00"), (bolt, "2026-10-02 00:00"))
     autumn.list_plate(owner, "RENTI", until: until)
-    park("RENT1", "10-05 08:00", "10-05 17:00")
-    report("seen", "RENT1", "10-05 10:00")
-    absence = misread("absent", "RENTL", "10-05 11:00")
+    park("RENT1", "2026-10-05 08:00", "2026-10-05 17:00")
+    report("seen", "RENT1", "2026-10-05 10:00")
+    absence = misread("absent", "RENTL", "2026-10-05 11:00")
     expect minutes(acme)
       == ["RENT1 covered 60", "RENT1 plate_expired 60", "RENT1 unclear_reading 420"]
     expect operator().get("/readings/{absence}").text_at("outcome") == "ambiguous"
@@ -198,11 +204,11 @@ test "so does one that may be of a rental that overstays, until that's dismissed
 test "an exact sighting after an unclear exit begins a sure stay, at the back of the queue" {
   with_server(() => {
     acme = acme_with_lookalikes()
-    report("entry", "AB10", "10-05 08:00")
-    exit = misread("exit", "AB1D", "10-05 09:00")
-    park("CAR1", "10-05 10:00", "10-05 17:00")
-    report("seen", "AB10", "10-05 11:00")
-    report("exit", "AB10", "10-05 17:00")
+    report("entry", "AB10", "2026-10-05 08:00")
+    exit = misread("exit", "AB1D", "2026-10-05 09:00")
+    park("CAR1", "2026-10-05 10:00", "2026-10-05 17:00")
+    report("seen", "AB10", "2026-10-05 11:00")
+    report("exit", "AB10", "2026-10-05 17:00")
     expect minutes(acme) == ["AB10 permit_full 360", "AB10 unclear_reading 60", "CAR1 covered 420"]
 
     correct(exit, "AB1O")

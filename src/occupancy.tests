@@ -16,7 +16,7 @@ fn inside(account: Str) -> Text {
 test "a waiting car is covered as soon as its colleague leaves" {
   with_server(() => {
     (home, _) = (family(), open_account("Nobody in"))
-    _ = (report("entry", "MUM1", "01 08:00"), report("entry", "DAD2", "01 09:00"))
+    _ = (report("entry", "MUM1", "2027-03-01 08:00"), report("entry", "DAD2", "2027-03-01 09:00"))
     expect inside(home) == "MUM1 covered, DAD2 uncovered"
 
     everyone = operator().get("/inside")
@@ -24,7 +24,7 @@ test "a waiting car is covered as soon as its colleague leaves" {
     expect everyone.text_at("items.0.cars.1.reason") == "permit_full"
     expect everyone.json_at("items.0.cars.0.reason") == "null"
 
-    _ = report("exit", "MUM1", "01 09:00")
+    _ = report("exit", "MUM1", "2027-03-01 09:00")
     expect inside(home) == "DAD2 covered"
   })
 }
@@ -32,13 +32,13 @@ test "a waiting car is covered as soon as its colleague leaves" {
 test "a car that hasn't been seen for days is unknown until someone checks" {
   with_server(() => {
     home = family()
-    _ = report("entry", "MUM1", "01 08:00")
+    _ = report("entry", "MUM1", "2027-03-01 08:00")
     move_clock(day * 4)
-    _ = report("entry", "DAD2", "05 08:00")
+    _ = report("entry", "DAD2", "2027-03-05 08:00")
     expect inside(home) == "MUM1 unknown, DAD2 unknown"
 
     (kind, expected) = each(("seen", "MUM1 covered, DAD2 uncovered"), ("absent", "DAD2 covered"))
-    _ = report(kind, "MUM1", "05 08:30")
+    _ = report(kind, "MUM1", "2027-03-05 08:30")
     expect inside(home) == expected
   })
 }
@@ -48,7 +48,10 @@ test "cars that race in at the same instant share the spaces in the order of the
     acme = open_account("Acme")
     sell_permit(acme, "2027-03", 2)
     for i in 0..3 { _ = list_plate(acme, "X{i}") }
-    _ = simulate(only: [], () => tasks.map_index(3, i => report("entry", "X{i}", "01 08:00")))
+    _ = simulate(
+      only: [],
+      () => tasks.map_index(3, i => report("entry", "X{i}", "2027-03-01 08:00")),
+    )
     expect inside(acme) == "X0 covered, X1 covered, X2 uncovered"
   })
 }

@@ -5,7 +5,7 @@ import random
 import server/scenarios
 import ./reading { Kind }
 import ./samples { pick }
-import ./scenes { list_plate, open_account, operator, report, with_server }
+import ./scenes { list_plate, open_account, operator, report, shifted, with_server }
 
 with scenarios
 
@@ -30,7 +30,7 @@ data Statement is Json { stays: List<Stay>, unpaired_exits: List<Unpaired> }
 const steps = 16
 
 // Steps are ten minutes apart, so that no exit is a repeat and every stay has minutes.
-fn time_of(step: Int) -> Text { "01 {(step / 6).zero_pad(2)}:{step % 6}0" }
+fn at_step(step: Int) -> Text { shifted("2027-03-01 00:00", 10m * step) }
 
 // Each plate has up to two listings, and the first readings are entries, so that rentals often
 // overstay. Returns the reply to each reading, which is sent in order.
@@ -39,7 +39,7 @@ fn play(edit rng: random.Rng, accounts: [Text]) -> List<Shown> {
     var from = 0
     for _ in 0..pick(edit rng, [0, 1, 1, 1, 2, 2]) {
       until = from + pick(edit rng, [2, 4, 4, 8, steps])
-      _ = list_plate(pick(edit rng, accounts), plate, time_of(from), time_of(until))
+      _ = list_plate(pick(edit rng, accounts), plate, at_step(from), at_step(until))
       from = until + rng.below(3)
     }
   }
@@ -49,7 +49,7 @@ fn play(edit rng: random.Rng, accounts: [Text]) -> List<Shown> {
   var replies = List<Shown>()
   for step in 0..steps {
     kind = if step < 3 { "entry" } else { pick(edit rng, kinds) }
-    reply = report(kind, pick(edit rng, spellings), time_of(step))
+    reply = report(kind, pick(edit rng, spellings), at_step(step))
     replies.push(json.decode<Shown>(reply.body))
   }
 

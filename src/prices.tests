@@ -68,7 +68,7 @@ test "a statement charges for the permit and for each plate's day, if its month 
     expect total(acme) == 10_379 and total(bolt) == 0
 
     // Rounding each stay by itself would give 399.
-    park("CAR2", "10-05 13:00", "10-05 13:05")
+    park("CAR2", "2026-10-05 13:00", "2026-10-05 13:05")
     expect days(acme) == ["10-05 CAR2 96 400"]
 
     expect statement(acme, "2026-09").json_at("charges") == "null"
@@ -80,7 +80,7 @@ test "a statement charges for the permit and for each plate's day, if its month 
 test "a stay is split at local midnight, and each day is capped" {
   with_server(() => {
     (_, bolt) = acme_and_bolt()
-    park("VAN7", "10-05 22:00", "10-06 09:00")
+    park("VAN7", "2026-10-05 22:00", "2026-10-06 09:00")
     expect days(bolt) == ["10-05 VAN7 120 500", "10-06 VAN7 540 1500"] and total(bolt) == 2000
 
     start(["TIME_ZONE=America/New_York"])
@@ -88,7 +88,7 @@ test "a stay is split at local midnight, and each day is capped" {
 
     // The clocks go back on 1 November.
     set_prices("2026-11", cap: none)
-    park("VAN7", "11-01 03:00", "11-02 06:00")
+    park("VAN7", "2026-11-01 03:00", "2026-11-02 06:00")
     expect days(bolt).last() == "10-31 VAN7 60 250"
     expect days(bolt, "2026-11") == ["11-01 VAN7 1500 6250", "11-02 VAN7 60 250"]
     expect statement(bolt, "2026-11").json_at("charges.day_cap_cents") == "null"
@@ -98,11 +98,11 @@ test "a stay is split at local midnight, and each day is capped" {
 test "days are in order of date and plate, with one cap for all of a plate's stays and reasons" {
   with_server(() => {
     (_, bolt) = acme_and_bolt()
-    list_plate(bolt, "RENT1", until: "10-06 12:00")
-    park("VAN7", "10-05 01:00", "10-05 05:00")
-    park("VAN7", "10-05 06:00", "10-05 10:00")
-    park("VAN7", "10-06 01:00", "10-06 01:01")
-    park("RENT1", "10-06 08:00", "10-06 16:00")
+    list_plate(bolt, "RENT1", until: "2026-10-06 12:00")
+    park("VAN7", "2026-10-05 01:00", "2026-10-05 05:00")
+    park("VAN7", "2026-10-05 06:00", "2026-10-05 10:00")
+    park("VAN7", "2026-10-06 01:00", "2026-10-06 01:01")
+    park("RENT1", "2026-10-06 08:00", "2026-10-06 16:00")
     expect days(bolt) == ["10-05 VAN7 480 1500", "10-06 RENT1 480 1500", "10-06 VAN7 1 4"]
 
     set_prices("2026-10", cap: 0)
@@ -125,7 +125,10 @@ test "a month that's running has its whole permit, and the minutes that are over
   with_server(() => {
     home = family()
     set_prices("2027-03")
-    _ = (scenes.report("entry", "MUM1", "01 06:00"), scenes.report("entry", "DAD2", "01 08:00"))
+    _ = (
+      scenes.report("entry", "MUM1", "2027-03-01 06:00"),
+      scenes.report("entry", "DAD2", "2027-03-01 08:00"),
+    )
     expect days(home, "2027-03") == ["03-01 DAD2 60 250"] and total(home, "2027-03") == 10_250
 
     set_prices("2027-04")

@@ -1,7 +1,8 @@
 import tasks
+import time
 import server/scenarios { anonymous }
 import ./scenes {
-  family, gate, list_plate, march, open_account, operator, park, report, with_server,
+  family, gate, list_plate, open_account, operator, park, report, time_of, with_server,
 }
 
 with scenarios
@@ -10,18 +11,18 @@ test "a gate is told how its reading matched" {
   with_server(() => {
     (acme, bolt) = (open_account("Acme"), open_account("Bolt"))
     _ = list_plate(acme, "ABO123")
-    near = report("entry", "a8o-123", "01 08:00")
+    near = report("entry", "a8o-123", "2027-03-01 08:00")
     expect near.status() == 201 and near.text_at("outcome") == "approximate"
     expect "/accounts/{near.text_at("account")}" == acme
     expect near.text_at("plate") == "a8o-123" and near.text_at("source") == "gate:north"
-    expect report("entry", "", "01 08:01").text_at("outcome") == "unmatched"
+    expect report("entry", "", "2027-03-01 08:01").text_at("outcome") == "unmatched"
 
     // A backdated listing changes how the earlier reading matches.
     _ = list_plate(bolt, "AB0123")
     later = operator().get("/readings/{near.text_at("id")}")
     expect later.text_at("outcome") == "ambiguous" and later.json_at("account") == "null"
     expect later.int_at("fits.size") == 2
-    expect "/accounts/{report("exit", "AB0123", "01 08:02").text_at("account")}" == bolt
+    expect "/accounts/{report("exit", "AB0123", "2027-03-01 08:02").text_at("account")}" == bolt
   })
 }
 
@@ -33,14 +34,15 @@ test "a gate reports only entries and exits, and none from the future" {
     expect operator().post("/readings", body).status() == 201
     expect gate().get("/accounts").status() == 403
 
-    expect report("entry", "X1", "01 09:04").status() == 201
-    expect report("entry", "X1", "01 09:07").text_at("field") == "at"
+    expect report("entry", "X1", "2027-03-01 09:04").status() == 201
+    expect report("entry", "X1", "2027-03-01 09:07").text_at("field") == "at"
   })
 }
 
 test "a reading that's sent three times at once is saved once" {
   with_server(() => {
-    replies = simulate(only: [], () => tasks.map_index(3, _ => report("entry", "X1", "01 08:00")))
+    replies =
+      simulate(only: [], () => tasks.map_index(3, _ => report("entry", "X1", "2027-03-01 08:00")))
     expect replies.map(reply => reply.status()).sorted() == [200, 200, 201]
     expect replies.all(reply => reply.text_at("id") == replies[0].text_at("id"))
   })
@@ -49,9 +51,10 @@ test "a reading that's sent three times at once is saved once" {
 test "a second sender's reading is kept, and the car's minutes still count once" {
   with_server(() => {
     home = family()
-    park("MUM1", "01 06:00", "01 07:00")
-    for (kind, at) in [("entry", "01 06:00"), ("exit", "01 07:00")] {
-      body = json.object().put("plate", "MUM1").put("kind", kind).put("at", march(at))
+    park("MUM1", "2027-03-01 06:00", "2027-03-01 07:00")
+    for (kind, at) in [("entry", "2027-03-01 06:00"), ("exit", "2027-03-01 07:00")] {
+      body =
+        json.object().put("plate", "MUM1").put("kind", kind).put("at", time.format(time_of(at)))
       expect operator().post("/readings", body.finish()).status() == 201
     }
 
@@ -63,9 +66,9 @@ test "a second sender's reading is kept, and the car's minutes still count once"
 // This runs many times, with a crash, a power loss or a disk fault at each write in turn.
 test "whatever fails, an acknowledged reading is kept and a retry doesn't save it twice" {
   with_server(() => {
-    replies = simulate(() => tasks.map_index(3, i => report("entry", "X{i}", "01 08:00")))
+    replies = simulate(() => tasks.map_index(3, i => report("entry", "X{i}", "2027-03-01 08:00")))
     for i, reply in replies {
-      retry = report("entry", "X{i}", "01 08:00")
+      retry = report("entry", "X{i}", "2027-03-01 08:00")
       if reply.end is :status(201) {
         expect retry.status() == 200 and retry.text_at("id") == reply.text_at("id")
       }
@@ -79,8 +82,8 @@ test "an operator finds an ambiguous reading, and says whose it was" {
   with_server(() => {
     (acme, bolt) = (open_account("Acme"), open_account("Bolt"))
     _ = (list_plate(acme, "ABO123"), list_plate(bolt, "AB0123"))
-    id = report("entry", "ABD123", "01 08:30").text_at("id")
-    _ = report("entry", "ABO123", "01 08:00")
+    id = report("entry", "ABD123", "2027-03-01 08:30").text_at("id")
+    _ = report("entry", "ABO123", "2027-03-01 08:00")
     expect operator().get("/readings?month=2027-03").text_at("items.1.id") == id
     expect operator().get("/readings?month=2027-02").int_at("items.size") == 0
 
@@ -94,14 +97,14 @@ test "an operator finds an ambiguous reading, and says whose it was" {
     expect operator().get(queue).int_at("items.size") == 0
 
     // The gate's repeat doesn't undo that.
-    expect report("entry", "ABD123", "01 08:30").body == corrected.body
+    expect report("entry", "ABD123", "2027-03-01 08:30").body == corrected.body
   })
 }
 
 test "a stranger's lookalike or a false reading can be taken off an account" {
   with_server(() => {
     _ = list_plate(open_account("Acme"), "ABO123")
-    path = "/readings/{report("entry", "AB0123", "01 08:00").text_at("id")}/plate"
+    path = "/readings/{report("entry", "AB0123", "2027-03-01 08:00").text_at("id")}/plate"
     expect operator().put(path, `{"plate":"AB0123"}`).text_at("outcome") == "unmatched"
     expect operator().delete(path).text_at("outcome") == "dismissed"
     expect operator().put(path, `{"plate":"ABO123"}`).text_at("outcome") == "exact"

@@ -1,5 +1,6 @@
 // Helpers for the tests that run the real server on a simulated network, disk and clock.
 import json
+import time
 import server/scenarios { Reply, TestClient, as_user }
 import ./main
 
@@ -32,20 +33,33 @@ pub fn sell_permit(account: Str, month: Str, spaces: Int) {
   expect operator().put("{account}/permits/{month}", sale).status() == 200
 }
 
-// Turns "02 08:30" into that time on March 2, 2027.
-pub fn march(day_and_time: Str) -> Text { "2027-03-{day_and_time.replace(" ", "T")}:00.000Z" }
+// The tests write a time as "2026-10-05 08:00", in UTC. It may go on to seconds and a fraction.
+pub fn time_of(written: Str) -> Moment {
+  seconds = if written.count(":") == 1 { ":00" } else { "" }
+  time.parse("{written.replace(" ", "T")}{seconds}Z") else panic("that's a time")
+}
+
+// Writes a time that's some way from another.
+pub fn shifted(written: Str, by: Duration) -> Text {
+  time.format(time_of(written) + by).replace("T", " ").trim_suffix("Z")
+}
 
 // Returns the new listing's path.
-pub fn list_plate(account: Str, plate: Str, from: Str = "01 00:00", until: Str? = none) -> Text {
-  var body = json.object().put("plate", plate).put("from", march(from))
-  if until is some(end) { body = body.put("until", march(end)) }
+pub fn list_plate(
+  account: Str,
+  plate: Str,
+  from: Str = "2027-03-01 00:00",
+  until: Str? = none,
+) -> Text {
+  var body = json.object().put("plate", plate).put("from", time.format(time_of(from)))
+  if until is some(end) { body = body.put("until", time.format(time_of(end))) }
   "{account}/plates/{operator().post("{account}/plates", body.finish()).text_at("id")}"
 }
 
 // Sends a reading, from the gate if it's of a kind that gates send.
 pub fn report(kind: Str, plate: Str, at: Str) -> Reply {
   sender = if kind is "entry" | "exit" { gate() } else { operator() }
-  body = json.object().put("plate", plate).put("kind", kind).put("at", march(at))
+  body = json.object().put("plate", plate).put("kind", kind).put("at", time.format(time_of(at)))
   sender.post("/readings", body.finish())
 }
 

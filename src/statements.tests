@@ -20,8 +20,8 @@ fn totals(account: Str, month: Str = "2027-03") -> List<Int> {
 test "the second car is uncovered until the first leaves" {
   with_server(() => {
     home = family()
-    park("MUM1", "01 06:00", "01 07:00")
-    park("DAD2", "01 06:30", "01 08:00")
+    park("MUM1", "2027-03-01 06:00", "2027-03-01 07:00")
+    park("DAD2", "2027-03-01 06:30", "2027-03-01 08:00")
     power_loss()
     start([])
     expect totals(home) == [120, 30, 0]
@@ -39,11 +39,11 @@ test "the second car is uncovered until the first leaves" {
 test "a missed exit is repaired by the next entry, and again by the late reading" {
   with_server(() => {
     home = family()
-    _ = report("entry", "MUM1", "01 01:00")
-    park("DAD2", "01 03:00", "01 04:00")
+    _ = report("entry", "MUM1", "2027-03-01 01:00")
+    park("DAD2", "2027-03-01 03:00", "2027-03-01 04:00")
     expect statement(home).json_at("summary.uncovered_reasons") == `{"permit_full":60}`
 
-    park("MUM1", "01 06:00", "01 07:00")
+    park("MUM1", "2027-03-01 06:00", "2027-03-01 07:00")
     expect totals(home) == [60, 0, 360]
     expect statement(home).json_at("summary.unknown_reasons")
       == `{"missed_exit":300,"colleague_in_doubt":60}`
@@ -51,7 +51,7 @@ test "a missed exit is repaired by the next entry, and again by the late reading
     expect statement(home).text_at("stays.0.exit") == "missed"
     expect statement(home).text_at("stays.0.until") == "2027-03-01T06:00:00.000Z"
 
-    _ = report("exit", "MUM1", "01 03:20")
+    _ = report("exit", "MUM1", "2027-03-01 03:20")
     expect totals(home) == [140 + 40 + 60, 20, 0]
     expect statement(home).text_at("stays.0.exit") == "read"
   })
@@ -61,8 +61,8 @@ test "an ambiguous entry is charged to neither account until it's corrected" {
   with_server(() => {
     (acme, bolt) = (open_account("Acme"), open_account("Bolt"))
     _ = (list_plate(acme, "ABO123"), list_plate(bolt, "AB0123"))
-    id = report("entry", "ABD123", "01 06:00").text_at("id")
-    _ = report("exit", "AB0123", "01 07:00")
+    id = report("entry", "ABD123", "2027-03-01 06:00").text_at("id")
+    _ = report("exit", "AB0123", "2027-03-01 07:00")
     expect totals(acme) == [0, 0, 0] and totals(bolt) == [0, 0, 60]
 
     _ = operator().put("/readings/{id}/plate", `{"plate":"AB0123"}`)
@@ -76,10 +76,10 @@ test "nobody pays for a gap that an ambiguous entry may have ended, until it's c
   with_server(() => {
     (home, bolt) = (family(), open_account("Bolt"))
     _ = (list_plate(home, "ABO123"), list_plate(bolt, "AB0123"))
-    _ = report("entry", "ABO123", "01 01:00")
-    park("DAD2", "01 03:00", "01 04:00")
-    id = report("entry", "ABD123", "01 06:00").text_at("id")
-    _ = report("exit", "ABO123", "01 07:00")
+    _ = report("entry", "ABO123", "2027-03-01 01:00")
+    park("DAD2", "2027-03-01 03:00", "2027-03-01 04:00")
+    id = report("entry", "ABD123", "2027-03-01 06:00").text_at("id")
+    _ = report("exit", "ABO123", "2027-03-01 07:00")
     expect totals(home) == [0, 0, 420]
     expect statement(home).json_at("summary.unknown_reasons")
       == `{"unclear_reading":360,"colleague_in_doubt":60}`
@@ -95,9 +95,9 @@ test "a car that has left isn't kept inside because its entry was taken for its 
   with_server(() => {
     home = family()
     _ = (list_plate(home, "ABO123"), list_plate(home, "AB0123"))
-    id = report("entry", "ABD123", "01 01:00").text_at("id")
-    _ = report("exit", "AB0123", "01 02:00")
-    park("DAD2", "01 03:00", "01 04:00")
+    id = report("entry", "ABD123", "2027-03-01 01:00").text_at("id")
+    _ = report("exit", "AB0123", "2027-03-01 02:00")
+    park("DAD2", "2027-03-01 03:00", "2027-03-01 04:00")
     expect totals(home) == [0, 0, 480 + 60]
     expect statement(home).json_at("summary.unknown_reasons")
       == `{"unclear_reading":480,"colleague_in_doubt":60}`
@@ -110,11 +110,11 @@ test "a car that has left isn't kept inside because its entry was taken for its 
 test "nobody pays for overstaying if the entry may have been a listed lookalike's" {
   with_server(() => {
     home = family()
-    _ = (list_plate(home, "ABO123", until: "01 02:00"), list_plate(home, "AB0123"))
-    _ = report("entry", "ABD123", "01 01:00")
+    _ = (list_plate(home, "ABO123", until: "2027-03-01 02:00"), list_plate(home, "AB0123"))
+    _ = report("entry", "ABD123", "2027-03-01 01:00")
     expect totals(home) == [0, 0, 480]
 
-    _ = report("exit", "ABD123", "01 01:30")
+    _ = report("exit", "ABD123", "2027-03-01 01:30")
     expect totals(home) == [0, 0, 30]
   })
 }
@@ -122,16 +122,16 @@ test "nobody pays for overstaying if the entry may have been a listed lookalike'
 test "a rental is covered while it's listed, and its next renter pays for their own stay" {
   with_server(() => {
     (home, bolt) = (family(), open_account("Bolt"))
-    _ = list_plate(home, "RENT1", until: "01 03:00")
-    _ = list_plate(bolt, "RENT1", from: "01 05:00", until: "02 00:00")
-    park("RENT1", "01 02:00", "01 03:45")
-    park("RENT1", "01 04:00", "01 04:30")
-    park("RENT1", "01 06:00", "01 06:10")
+    _ = list_plate(home, "RENT1", until: "2027-03-01 03:00")
+    _ = list_plate(bolt, "RENT1", from: "2027-03-01 05:00", until: "2027-03-02 00:00")
+    park("RENT1", "2027-03-01 02:00", "2027-03-01 03:45")
+    park("RENT1", "2027-03-01 04:00", "2027-03-01 04:30")
+    park("RENT1", "2027-03-01 06:00", "2027-03-01 06:10")
     expect totals(home) == [60, 45, 0]
     expect statement(home).json_at("summary.uncovered_reasons") == `{"plate_expired":45}`
     expect statement(bolt).json_at("summary.uncovered_reasons") == `{"no_permit":10}`
 
-    _ = list_plate(home, "RENT1", from: "01 03:00", until: "01 05:00")
+    _ = list_plate(home, "RENT1", from: "2027-03-01 03:00", until: "2027-03-01 05:00")
     expect totals(home) == [135, 0, 0]
   })
 }
@@ -139,10 +139,10 @@ test "a rental is covered while it's listed, and its next renter pays for their 
 test "a misread exit that may be an overstaying rental's is neither account's, until corrected" {
   with_server(() => {
     (home, bolt) = (family(), open_account("Bolt"))
-    _ = (list_plate(home, "ABO123", until: "01 02:00"), list_plate(bolt, "AB0123"))
-    _ = report("entry", "ABO123", "01 01:00")
-    park("AB0123", "01 03:00", "01 07:00")
-    id = report("exit", "ABD123", "01 04:00").text_at("id")
+    _ = (list_plate(home, "ABO123", until: "2027-03-01 02:00"), list_plate(bolt, "AB0123"))
+    _ = report("entry", "ABO123", "2027-03-01 01:00")
+    park("AB0123", "2027-03-01 03:00", "2027-03-01 07:00")
+    id = report("exit", "ABD123", "2027-03-01 04:00").text_at("id")
     expect totals(home) == [60, 120, 300] and totals(bolt) == [0, 60, 180]
     expect statement(bolt).json_at("summary.unknown_reasons") == `{"ambiguous_exit":180}`
     expect statement(home).text_at("stays.0.readings.1") == id
@@ -156,7 +156,7 @@ test "a stay over a month's end is split, and each part is under its own month's
   with_server(() => {
     home = family()
     move_clock(day * 32)
-    _ = report("entry", "MUM1", "31 23:00")
+    _ = report("entry", "MUM1", "2027-03-31 23:00")
     expect statement(home).json_at("summary.is_provisional") == "true"
 
     exit = `{"plate":"MUM1","kind":"exit","at":"2027-04-01T02:30:59+02:00"}`
@@ -177,10 +177,10 @@ test "a month that isn't over is provisional, and stops at the last whole minute
       expect operator().get(page).contains(`"is_provisional":true`)
     }
 
-    _ = report("entry", "MUM1", "01 08:00")
+    _ = report("entry", "MUM1", "2027-03-01 08:00")
     expect totals(home) == [60, 0, 0]
     move_clock(day * 31)
-    _ = report("exit", "MUM1", "01 10:00")
+    _ = report("exit", "MUM1", "2027-03-01 10:00")
     for page in ["{home}/statements/2027-03", "/statements/2027-03"] {
       expect operator().get(page).contains(`"is_provisional":false`)
     }
@@ -191,8 +191,11 @@ test "readings of the same instant never keep a car inside, in whatever order th
   with_server(() => {
     home = family()
     kinds = ["entry", "seen", each("exit", "absent")]
-    _ = simulate(only: [], () => tasks.map_index(3, i => report(kinds[i], "MUM1", "01 06:00")))
-    park("DAD2", "01 06:00", "01 07:00")
+    _ = simulate(
+      only: [],
+      () => tasks.map_index(3, i => report(kinds[i], "MUM1", "2027-03-01 06:00")),
+    )
+    park("DAD2", "2027-03-01 06:00", "2027-03-01 07:00")
     expect totals(home) == [60, 0, 0]
   })
 }
@@ -201,7 +204,7 @@ test "an exit that comes months later settles the first month's minutes" {
   with_server(() => {
     home = family()
     move_clock(day * 200)
-    _ = report("entry", "MUM1", "31 23:00")
+    _ = report("entry", "MUM1", "2027-03-31 23:00")
     expect totals(home) == [0, 0, 60]
 
     exit = `{"plate":"MUM1","kind":"exit","at":"2027-09-01T00:00:00Z"}`
@@ -214,8 +217,8 @@ test "an exit that comes months later settles the first month's minutes" {
 test "a car that never comes back stops counting against its colleagues" {
   with_server(() => {
     home = family()
-    _ = report("entry", "MUM1", "01 01:00")
-    park("DAD2", "01 03:00", "01 04:00")
+    _ = report("entry", "MUM1", "2027-03-01 01:00")
+    park("DAD2", "2027-03-01 03:00", "2027-03-01 04:00")
     move_clock(day * 40)
     expect totals(home) == [0, 0, 31 * 24 * 60]
     expect statement(home).text_at("stays.0.spans.0.reason") == "no_recent_sighting"
@@ -224,7 +227,7 @@ test "a car that never comes back stops counting against its colleagues" {
     expect operator().get("/statements/2027-03").json_at("items.0")
       == statement(home).json_at("summary")
 
-    _ = report("absent", "MUM1", "01 02:00")
+    _ = report("absent", "MUM1", "2027-03-01 02:00")
     expect totals(home) == [60, 0, 60]
   })
 }
