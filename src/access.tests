@@ -46,12 +46,13 @@ test "no reply to another customer depends on my permit, my plates or where my c
   two_worlds.run(with_server, worlds => {
     (anns, bos) = (open_account("Ann"), family())
     (ann, bo) = (customer(anns, "ann"), customer(bos, "bo"))
-    _ = list_plate(bos, "RENT1", until: "2027-03-01 04:00")
+    list_plate(bos, "RENT1", until: "2027-03-01 04:00")
     park("RENT1", "2027-03-01 02:00", "2027-03-01 03:00")
-    _ = report("entry", "MUM1", "2027-03-01 05:00")
+    report("entry", "MUM1", "2027-03-01 05:00")
     _ = worlds.secretly(owner: ann, outsiders: [bo, anonymous()], () => {
       sell_permit(anns, "2027-03", 3)
-      _ = (list_plate(anns, "MUMI"), list_plate(anns, "RENT1", from: "2027-03-01 04:00"))
+      list_plate(anns, "MUMI")
+      list_plate(anns, "RENT1", from: "2027-03-01 04:00")
       park("MUMI", "2027-03-01 06:00", "2027-03-01 07:00")
       report("entry", "RENT1", "2027-03-01 06:30")
     })
@@ -71,7 +72,7 @@ fn set_up_customer(name: Str) -> Customer {
   account = open_account(name)
   sell_permit(account, "2027-03", 1)
   _ = operator().put("/prices/2027-03", `{"space_cents":10000,"hour_cents":250}`)
-  _ = list_plate(account, "{name}1")
+  list_plate(account, "{name}1")
   rental = list_plate(account, "{name}2", until: "2027-03-01 07:30")
   _ = operator().patch(rental, `{"until":"2027-03-01T08:30:00Z"}`)
   park("{name}1", "2027-03-01 06:00", "2027-03-01 08:00")

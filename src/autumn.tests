@@ -1,28 +1,7 @@
 // The garage in the autumn of 2026, from which the tests of charges and invoices start.
 import json
-import time
 import server/scenarios { Reply }
-import ./scenes { gate, open_account, operator, sell_permit, time_of }
-
-// Sends a reading, from the gate if it's of a kind that gates send.
-pub fn send(kind: Str, plate: Str, at: Str) -> Reply {
-  sender = if kind is "entry" | "exit" { gate() } else { operator() }
-  body = json.object().put("plate", plate).put("kind", kind).put("at", time.format(time_of(at)))
-  sender.post("/readings", body.finish())
-}
-
-pub fn report(kind: Str, plate: Str, at: Str) { expect send(kind, plate, at).status() == 201 }
-
-pub fn park(plate: Str, from: Str, until: Str) {
-  report("entry", plate, from)
-  report("exit", plate, until)
-}
-
-pub fn list_plate(account: Str, plate: Str, from: Str = "2026-10-01 00:00", until: Str? = none) {
-  var body = json.object().put("plate", plate).put("from", time.format(time_of(from)))
-  if until is some(end) { body = body.put("until", time.format(time_of(end))) }
-  expect operator().post("{account}/plates", body.finish()).status() == 201
-}
+import ./scenes { list_plate, open_account, operator, park, report, sell_permit }
 
 pub fn set_prices(month: Str, hour_cents: Int = 250, cap: Int? = 1500) {
   var body = json.object().put("space_cents", 10_000).put("hour_cents", hour_cents)

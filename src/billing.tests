@@ -5,8 +5,8 @@ import tasks
 import time { Date, YearMonth }
 import tzdata
 import server/scenarios { start }
-import ./autumn { acme_and_bolt, report, statement, total }
-import ./scenes { operator, with_server }
+import ./autumn { acme_and_bolt, acme_with_lookalikes, set_prices, statement, total }
+import ./scenes { operator, park, report, shifted, with_server }
 
 with scenarios
 
@@ -20,7 +20,7 @@ fn sum_of_invoices(account: Str) -> Int {
 test "whatever fails, a month closes for everyone or for nobody, and only once" {
   with_server(() => {
     (acme, bolt) = acme_and_bolt()
-    autumn.park("VAN7", "2026-10-05 22:00", "2026-10-06 09:00")
+    park("VAN7", "2026-10-05 22:00", "2026-10-06 09:00")
     reply = simulate(() => operator().post("/invoices/2026-10", ""))
     is_closed = operator().get("/invoices/2026-10").status() == 200
     if reply.end is :status(201) { expect is_closed }
@@ -71,7 +71,7 @@ test "in any order of prices and closings, only an operator's word leaves a mont
     for _ in 0..10 {
       (month, option) = (rng.below(3), options[rng.below(3)])
       if rng.below(2) == 0 {
-        autumn.set_prices(month_name(month))
+        set_prices(month_name(month))
         priced.push(month)
         continue
       }
@@ -104,13 +104,13 @@ test "a refusal spells a month as its path does" (month: YearMonth) {
 
 test "a month that's priced while the first closing is under way isn't skipped" {
   with_server(() => {
-    _ = autumn.acme_with_lookalikes(["2026-11"])
+    _ = acme_with_lookalikes(["2026-11"])
     (closing, was_open_once_priced) = simulate(
       only: [],
       () => tasks.all(
         () => operator().post("/invoices/2026-11", "").status(),
         () => {
-          autumn.set_prices("2026-10")
+          set_prices("2026-10")
           operator().get("/invoices/2026-11").status() == 404
         },
       ),
@@ -148,21 +148,20 @@ data Told {
 
 fn month_name(month: Int) -> Text { "2026-{10 + month}" }
 
-fn send_at(kind: Str, car: Car, is_november: Bool, offset: Int) {
-  eve = time.parse(if is_november { "2026-11-30T00:00:00Z" } else { "2026-10-31T00:00:00Z" })
-  at = time.format((eve else panic("that's a time")) + 1m * offset)
-  body = json.object().put("plate", car.name).put("kind", kind).put("at", at)
-  expect operator().post("/readings", body.finish()).status() is 200 | 201
+fn near_month_end(is_november: Bool, offset: Int) -> Text {
+  shifted(if is_november { "2026-11-30 00:00" } else { "2026-10-31 00:00" }, 1m * offset)
 }
 
 fn Told.take_step(edit self, step: Step) {
   match step {
     :trip(car, is_november, from, minutes) => {
-      send_at("entry", car, is_november, from)
-      send_at("exit", car, is_november, from + minutes)
+      report("entry", car.name, near_month_end(is_november, from), may_repeat: true)
+      report("exit", car.name, near_month_end(is_november, from + minutes), may_repeat: true)
     }
-    :lone_reading(car, is_november, at, is_entry) =>
-      send_at(if is_entry { "entry" } else { "exit" }, car, is_november, at)
+    :lone_reading(car, is_november, at, is_entry) => {
+      kind = if is_entry { "entry" } else { "exit" }
+      report(kind, car.name, near_month_end(is_november, at), may_repeat: true)
+    }
     :permit(is_acme, month, spaces, own_price) => {
       account = if is_acme { @acme } else { @bolt }
       path = "{account}/permits/{month_name(month)}"

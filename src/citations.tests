@@ -2,10 +2,11 @@
 // lookalikes and rentals at the turn of a month. It goes by the replies alone.
 import json { Json }
 import random
-import time
 import server/scenarios
 import ./samples { pick }
-import ./scenes { customer, open_account, operator, with_server }
+import ./scenes {
+  customer, list_plate, listing_body, open_account, operator, report, shifted, with_server,
+}
 
 with scenarios
 
@@ -37,9 +38,8 @@ fn draw_times(edit rng: random.Rng) -> List<Text> {
     offsets.push(offsets[step] + pick(edit rng, [0s, 20s, 20s, 10m, 40h]))
   }
 
-  november = time.parse("2026-11-01T00:00:00Z") else panic("that's a time")
-  first = november - pick(edit rng, offsets)
-  offsets.map(offset => time.format(first + offset))
+  november = pick(edit rng, offsets)
+  offsets.map(offset => shifted("2026-11-01 00:00", offset - november))
 }
 
 // Returns the readings' ids. A listing whose times tie is refused, and so is left out.
@@ -50,9 +50,14 @@ fn play(edit rng: random.Rng, accounts: [Text]) -> List<Text> {
     var from = 0
     for _ in 0..1 + rng.below(2) {
       until = min(from + pick(edit rng, [2, 4, 8, steps]), steps)
-      body = json.object().put("plate", plate).put("from", times[from]).put("until", times[until])
-      status = operator().post("{pick(edit rng, accounts)}/plates", body.finish()).status()
-      expect status == if times[from] == times[until] { 400 } else { 201 }
+      account = pick(edit rng, accounts)
+      if times[from] == times[until] {
+        body = listing_body(plate, times[from], times[until])
+        expect operator().post("{account}/plates", body).status() == 400
+      } else {
+        list_plate(account, plate, times[from], times[until])
+      }
+
       from = min(until + rng.below(2), steps)
     }
   }
@@ -62,8 +67,7 @@ fn play(edit rng: random.Rng, accounts: [Text]) -> List<Text> {
   var ids = List<Text>()
   for step in 0..steps {
     kind = if step < 2 { "entry" } else { pick(edit rng, kinds) }
-    body = json.object().put("plate", pick(edit rng, spellings)).put("kind", kind)
-    ids.push(operator().post("/readings", body.put("at", times[step]).finish()).text_at("id"))
+    ids.push(report(kind, pick(edit rng, spellings), times[step], may_repeat: true).text_at("id"))
   }
 
   truth = json.object().put("plate", pick(edit rng, plates)).finish()

@@ -1,9 +1,10 @@
 // Checks which readings a customer can open, and what they're shown.
 import json
-import time
 import server/scenarios { Reply, TestClient, anonymous, wait }
-import ./autumn { list_plate }
-import ./scenes { customer, gate, open_account, operator, sell_permit, time_of, with_server }
+import ./autumn { set_prices, statement, total }
+import ./scenes {
+  customer, gate, list_plate, open_account, operator, report, sell_permit, with_server,
+}
 
 with scenarios
 
@@ -32,7 +33,7 @@ fn Garage.open_whole(self, id: Str) -> Reply {
 // Expects a statement to cite a reading that has to do with Bolt, and Ann to get all of it but
 // that. An operator still gets it whole.
 fn Garage.expect_without_bolt(self, id: Str, outcome: Str, fits: Str) {
-  expect autumn.statement(@acme).contains(id)
+  expect statement(@acme).contains(id)
   (shown, whole) = (@open(id), operator().get("/readings/{id}"))
   expect whole.contains(id_of(@bolt)) and whole.body == operator().get("{@acme}/readings/{id}").body
   expect not shown.contains(id_of(@bolt))
@@ -57,19 +58,12 @@ fn only_car(account: Str, plate: Str) -> Text {
   "[{json.object().put("account", id_of(account)).put("plate", plate).finish()}]"
 }
 
-// Returns the new reading's id.
-fn report(kind: Str, plate: Str, at: Str) -> Text {
-  sender = if kind is "entry" | "exit" { gate() } else { operator() }
-  body = json.object().put("plate", plate).put("kind", kind).put("at", time.format(time_of(at)))
-  sender.post("/readings", body.finish()).text_at("id")
-}
-
 test "a stay's entry, sighting and exit all open" {
   with_server(() => {
     garage = Garage()
-    entry = garage.open_whole(report("entry", "car-l", "2026-10-05 08:00"))
-    _ = garage.open_whole(report("seen", "CAR1", "2026-10-05 12:00"))
-    _ = garage.open_whole(report("exit", "CAR1", "2026-10-05 17:00"))
+    entry = garage.open_whole(report("entry", "car-l", "2026-10-05 08:00").text_at("id"))
+    _ = garage.open_whole(report("seen", "CAR1", "2026-10-05 12:00").text_at("id"))
+    _ = garage.open_whole(report("exit", "CAR1", "2026-10-05 17:00").text_at("id"))
     expect entry.text_at("plate") == "car-l" and entry.text_at("source") == "gate:north"
     expect entry.json_at("correction") == "null" and entry.text_at("outcome") == "approximate"
     expect entry.text_at("account") == id_of(garage.acme)
@@ -80,8 +74,11 @@ test "a stay's entry, sighting and exit all open" {
 test "an unpaired exit opens, and so does its repeat" {
   with_server(() => {
     garage = Garage()
-    exits = [report("exit", "CAR2", "2026-10-05 10:31"), report("exit", "CAR2", "2026-10-05 10:33")]
-    statement = autumn.statement(garage.acme)
+    exits = [
+      report("exit", "CAR2", "2026-10-05 10:31").text_at("id"),
+      report("exit", "CAR2", "2026-10-05 10:33").text_at("id"),
+    ]
+    statement = statement(garage.acme)
     expect statement.text_at("unpaired_exits.0.reading") == exits[0]
     expect not statement.contains(exits[1])
     for id in exits { expect garage.open_whole(id).text_at("outcome") == "exact" }
@@ -91,7 +88,7 @@ test "an unpaired exit opens, and so does its repeat" {
 test "a reading opens once it's corrected, and until it's dismissed" {
   with_server(() => {
     garage = Garage()
-    id = report("entry", "CAR?", "2026-10-05 09:00")
+    id = report("entry", "CAR?", "2026-10-05 09:00").text_at("id")
     garage.expect_hidden(id)
 
     expect operator().put("/readings/{id}/plate", `{"plate":"CAR2"}`).status() == 200
@@ -108,14 +105,13 @@ test "a reading opens once it's corrected, and until it's dismissed" {
 test "a reading opens once its plate is listed, and until that's erased" {
   with_server(() => {
     garage = Garage()
-    id = report("entry", "NEW3", "2026-10-05 08:00")
+    id = report("entry", "NEW3", "2026-10-05 08:00").text_at("id")
     garage.expect_hidden(id)
 
-    body = `{"plate":"NEW3","from":"2026-10-01T00:00:00Z"}`
-    listing = operator().post("{garage.acme}/plates", body).text_at("id")
+    listing = list_plate(garage.acme, "NEW3")
     expect garage.open_whole(id).text_at("outcome") == "exact"
 
-    expect operator().delete("{garage.acme}/plates/{listing}").status() == 204
+    expect operator().delete(listing).status() == 204
     garage.expect_hidden(id)
   })
 }
@@ -123,8 +119,8 @@ test "a reading opens once its plate is listed, and until that's erased" {
 test "a key opens only its own account's readings, and can't change them" {
   with_server(() => {
     garage = Garage()
-    id = report("entry", "CAR1", "2026-10-05 08:00")
-    garage.expect_hidden(report("entry", "VAN7", "2026-10-05 08:00"))
+    id = report("entry", "CAR1", "2026-10-05 08:00").text_at("id")
+    garage.expect_hidden(report("entry", "VAN7", "2026-10-05 08:00").text_at("id"))
 
     path = "{garage.acme}/readings/{id}"
     expect customer(garage.bolt, "bo").get(path).status() == 404
@@ -141,24 +137,24 @@ test "a key opens only its own account's readings, and can't change them" {
 test "the exit that ends a rental's stay opens, and its next visit doesn't" {
   with_server(() => {
     garage = Garage()
-    _ = report("entry", "RENT9", "2026-10-06 10:00")
-    exit = garage.open_whole(report("exit", "RENT9", "2026-10-06 13:00"))
+    report("entry", "RENT9", "2026-10-06 10:00")
+    exit = garage.open_whole(report("exit", "RENT9", "2026-10-06 13:00").text_at("id"))
     expect exit.text_at("outcome") == "expired"
     expect exit.json_at("account") == "null" and exit.json_at("fits") == "[]"
-    garage.expect_hidden(report("entry", "RENT9", "2026-10-07 10:00"))
+    garage.expect_hidden(report("entry", "RENT9", "2026-10-07 10:00").text_at("id"))
   })
 }
 
 test "an exit that only the month before cites opens, even once that's closed" {
   with_server(() => {
     garage = Garage()
-    _ = report("entry", "RENT9", "2026-10-06 10:00")
-    id = report("exit", "RENT9", "2026-11-01 00:00")
-    expect autumn.statement(garage.acme).contains(id)
-    expect not autumn.statement(garage.acme, "2026-11").contains(id)
+    report("entry", "RENT9", "2026-10-06 10:00")
+    id = report("exit", "RENT9", "2026-11-01 00:00").text_at("id")
+    expect statement(garage.acme).contains(id)
+    expect not statement(garage.acme, "2026-11").contains(id)
     _ = garage.open_whole(id)
 
-    autumn.set_prices("2026-10")
+    set_prices("2026-10")
     expect operator().post("/invoices/2026-10", "").status() == 201
     _ = garage.open_whole(id)
   })
@@ -167,11 +163,11 @@ test "an exit that only the month before cites opens, even once that's closed" {
 test "a late reading changes which exit a stay cites" {
   with_server(() => {
     garage = Garage()
-    id = report("exit", "RENT9", "2026-10-06 14:00")
+    id = report("exit", "RENT9", "2026-10-06 14:00").text_at("id")
     garage.expect_hidden(id)
-    _ = report("entry", "RENT9", "2026-10-06 10:00")
+    report("entry", "RENT9", "2026-10-06 10:00")
     _ = garage.open_whole(id)
-    _ = garage.open_whole(report("exit", "RENT9", "2026-10-06 13:00"))
+    _ = garage.open_whole(report("exit", "RENT9", "2026-10-06 13:00").text_at("id"))
     garage.expect_hidden(id)
   })
 }
@@ -179,11 +175,10 @@ test "a late reading changes which exit a stay cites" {
 test "a stay with no whole minute opens only its charged readings" {
   with_server(() => {
     garage = Garage()
-    body = `{"plate":"RENT7","from":"2026-10-01T00:00:00Z","until":"2026-10-06T12:00:30Z"}`
-    expect operator().post("{garage.acme}/plates", body).status() == 201
-    _ = garage.open_whole(report("entry", "RENT7", "2026-10-06 12:00"))
-    garage.expect_hidden(report("exit", "RENT7", "2026-10-06 12:00:59.999"))
-    expect autumn.statement(garage.acme).int_at("stays.size") == 0
+    list_plate(garage.acme, "RENT7", until: "2026-10-06 12:00:30")
+    _ = garage.open_whole(report("entry", "RENT7", "2026-10-06 12:00").text_at("id"))
+    garage.expect_hidden(report("exit", "RENT7", "2026-10-06 12:00:59.999").text_at("id"))
+    expect statement(garage.acme).int_at("stays.size") == 0
   })
 }
 
@@ -191,11 +186,11 @@ test "a stay with no whole minute opens only its charged readings" {
 test "a stay's uncharged reading opens when its first minute is over" {
   with_server(() => {
     garage = Garage()
-    list_plate(garage.acme, "RENT7", from: "2027-03-01 00:00", until: "2027-03-01 09:02")
-    _ = report("entry", "RENT7", "2027-03-01 09:01")
-    id = report("exit", "RENT7", "2027-03-01 09:04")
+    list_plate(garage.acme, "RENT7", until: "2027-03-01 09:02")
+    report("entry", "RENT7", "2027-03-01 09:01")
+    id = report("exit", "RENT7", "2027-03-01 09:04").text_at("id")
     for is_over in [false, false, true] {
-      expect autumn.statement(garage.acme, "2027-03").contains(id) == is_over
+      expect statement(garage.acme, "2027-03").contains(id) == is_over
       if is_over { _ = garage.open_whole(id) } else { garage.expect_hidden(id) }
       wait(1m)
     }
@@ -206,10 +201,10 @@ test "a reading that fits two accounts opens without the other's car" {
   with_server(() => {
     garage = Garage()
     list_plate(garage.bolt, "CARI")
-    garage.expect_hidden(report("exit", "CARL", "2026-10-04 17:00"))
+    garage.expect_hidden(report("exit", "CARL", "2026-10-04 17:00").text_at("id"))
 
-    _ = report("entry", "CAR1", "2026-10-05 08:00")
-    id = report("exit", "CARL", "2026-10-05 17:00")
+    report("entry", "CAR1", "2026-10-05 08:00")
+    id = report("exit", "CARL", "2026-10-05 17:00").text_at("id")
     garage.expect_without_bolt(id, "ambiguous", only_car(garage.acme, "CAR1"))
     expect not garage.open(id).contains("CARI")
 
@@ -225,10 +220,18 @@ test "a rental's readings open without the account that has it next" {
   with_server(() => {
     garage = Garage()
     list_plate(garage.bolt, "RENT9", from: "2026-10-06 12:00")
-    _ = report("entry", "RENT9", "2026-10-06 10:00")
-    garage.expect_without_bolt(report("seen", "RENT9", "2026-10-06 12:30"), "exact", "[]")
-    garage.expect_without_bolt(report("exit", "RENT9", "2026-10-06 13:00"), "exact", "[]")
-    garage.expect_hidden(report("entry", "RENT9", "2026-10-06 14:00"))
+    report("entry", "RENT9", "2026-10-06 10:00")
+    garage.expect_without_bolt(
+      report("seen", "RENT9", "2026-10-06 12:30").text_at("id"),
+      "exact",
+      "[]",
+    )
+    garage.expect_without_bolt(
+      report("exit", "RENT9", "2026-10-06 13:00").text_at("id"),
+      "exact",
+      "[]",
+    )
+    garage.expect_hidden(report("entry", "RENT9", "2026-10-06 14:00").text_at("id"))
   })
 }
 
@@ -237,29 +240,32 @@ test "a misread that also fits an overstaying rental is nobody's, unless it's an
     garage = Garage()
     list_plate(garage.acme, "XO", until: "2026-10-06 12:00")
     list_plate(garage.bolt, "X0")
-    _ = report("entry", "XO", "2026-10-06 10:00")
-    exit = report("exit", "XD", "2026-10-06 13:00")
+    report("entry", "XO", "2026-10-06 10:00")
+    exit = report("exit", "XD", "2026-10-06 13:00").text_at("id")
     garage.expect_without_bolt(exit, "ambiguous", only_car(garage.acme, "XO"))
     expect operator().get("{garage.bolt}/readings/{exit}").status() == 404
 
-    garage.expect_without_bolt(report("entry", "XD", "2026-10-06 14:00"), "approximate", "[]")
+    garage.expect_without_bolt(
+      report("entry", "XD", "2026-10-06 14:00").text_at("id"),
+      "approximate",
+      "[]",
+    )
   })
 }
 
 test "an overstay pays while a space is free, until an operator extends its listing" {
   with_server(() => {
     garage = Garage()
-    autumn.set_prices("2026-10")
-    body = `{"plate":"RENT7","from":"2026-10-01T00:00:00Z","until":"2026-10-06T12:00:00Z"}`
-    listing = operator().post("{garage.acme}/plates", body).text_at("id")
-    _ = report("entry", "RENT7", "2026-10-06 10:00")
-    id = report("exit", "RENT7", "2026-10-06 13:00")
-    expect autumn.statement(garage.acme).int_at("summary.uncovered_reasons.plate_expired") == 60
-    expect autumn.total(garage.acme) == 10_250
+    set_prices("2026-10")
+    listing = list_plate(garage.acme, "RENT7", until: "2026-10-06 12:00")
+    report("entry", "RENT7", "2026-10-06 10:00")
+    id = report("exit", "RENT7", "2026-10-06 13:00").text_at("id")
+    expect statement(garage.acme).int_at("summary.uncovered_reasons.plate_expired") == 60
+    expect total(garage.acme) == 10_250
 
     extension = `{"until":"2026-10-06T13:01:00Z"}`
-    expect operator().patch("{garage.acme}/plates/{listing}", extension).status() == 200
-    expect autumn.total(garage.acme) == 10_000
+    expect operator().patch(listing, extension).status() == 200
+    expect total(garage.acme) == 10_000
     expect garage.open_whole(id).text_at("outcome") == "exact"
   })
 }

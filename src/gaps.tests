@@ -1,17 +1,13 @@
 // Visits whose entry or exit wasn't read clearly, as the running server shows them.
 import json
 import tasks
-import time
 import server/scenarios { Reply }
-import ./scenes { customer, open_account, operator, sell_permit, time_of, with_server }
+import ./scenes {
+  customer, family, list_plate, open_account, operator, reading_body, report, sell_permit,
+  with_server,
+}
 
 with scenarios
-
-fn list_plate(account: Str, plate: Str, from: Str = "2026-10-01 00:00", until: Str? = none) {
-  var body = json.object().put("plate", plate).put("from", time.format(time_of(from)))
-  if until is some(end) { body = body.put("until", time.format(time_of(end))) }
-  expect operator().post("{account}/plates", body.finish()).status() == 201
-}
 
 // Opens an account with one space in October and November, and plates from October 1.
 fn firm(name: Str, plates: [Str]) -> Text {
@@ -24,14 +20,6 @@ fn firm(name: Str, plates: [Str]) -> Text {
 fn acme_and_bolt() -> (Text, Text) {
   (firm("Acme", ["XO1", "DAD2", "CAR1"]), firm("Bolt", ["X01"]))
 }
-
-fn send(kind: Str, plate: Str, at: Str) -> Reply {
-  body = json.object().put("plate", plate).put("kind", kind).put("at", time.format(time_of(at)))
-  operator().post("/readings", body.finish())
-}
-
-// Returns the reading's id.
-fn report(kind: Str, plate: Str, at: Str) -> Text { send(kind, plate, at).text_at("id") }
 
 fn correct(id: Str, plate: Str) {
   body = json.object().put("plate", plate).finish()
@@ -63,10 +51,10 @@ fn unpaired(account: Str, month: Str = "2026-10") -> List<Text> {
 test "a stay whose entry fit two accounts is unknown, once its exit is in" {
   with_server(() => {
     (acme, bolt) = acme_and_bolt()
-    entry = report("entry", "XD1", "2026-10-05 08:00")
+    entry = report("entry", "XD1", "2026-10-05 08:00").text_at("id")
     expect statement(acme).int_at("stays.size") == 0
 
-    exit = report("exit", "XO1", "2026-10-05 17:00")
+    exit = report("exit", "XO1", "2026-10-05 17:00").text_at("id")
     shown = customer(acme, "acme").get("{acme}/statements/2026-10")
     expect shown.int_at("stays.size") == 1 and shown.text_at("stays.0.plate") == "XO1"
     expect shown.json_at("stays.0.readings") == json.encode([entry, exit])
@@ -84,9 +72,10 @@ test "a stay whose entry fit two accounts is unknown, once its exit is in" {
 test "such a stay stands in the queue until its entry is corrected" {
   with_server(() => {
     (acme, _) = acme_and_bolt()
-    entry = report("entry", "XD1", "2026-10-05 08:00")
-    _ = report("exit", "XO1", "2026-10-05 17:00")
-    _ = (report("entry", "DAD2", "2026-10-05 09:00"), report("exit", "DAD2", "2026-10-05 11:00"))
+    entry = report("entry", "XD1", "2026-10-05 08:00").text_at("id")
+    report("exit", "XO1", "2026-10-05 17:00")
+    report("entry", "DAD2", "2026-10-05 09:00")
+    report("exit", "DAD2", "2026-10-05 11:00")
     expect totals(acme) == [0, 0, 660]
     expect statement(acme).int_at("summary.unknown_reasons.colleague_in_doubt") == 120
 
@@ -102,8 +91,10 @@ test "such a stay stands in the queue until its entry is corrected" {
 test "the latest ambiguous entry serves both accounts" {
   with_server(() => {
     (acme, bolt) = acme_and_bolt()
-    _ = (report("entry", "XD1", "2026-10-05 08:00"), report("entry", "XD1", "2026-10-05 09:00"))
-    _ = (report("exit", "XO1", "2026-10-05 17:00"), report("exit", "X01", "2026-10-05 18:00"))
+    report("entry", "XD1", "2026-10-05 08:00")
+    report("entry", "XD1", "2026-10-05 09:00")
+    report("exit", "XO1", "2026-10-05 17:00")
+    report("exit", "X01", "2026-10-05 18:00")
     expect totals(acme) == [0, 0, 480] and totals(bolt) == [0, 0, 540]
   })
 }
@@ -112,7 +103,8 @@ test "an ambiguous entry serves an exit for 72 hours" {
   with_server(() => {
     (acme, _) = acme_and_bolt()
     (at, stays, unknown) = each(("2026-10-05 08:00", 1, 4320), ("2026-10-05 08:00:01", 0, 0))
-    _ = (report("entry", "XD1", "2026-10-02 08:00"), report("exit", "XO1", at))
+    report("entry", "XD1", "2026-10-02 08:00")
+    report("exit", "XO1", at)
     expect totals(acme) == [0, 0, unknown] and statement(acme).int_at("stays.size") == stays
     expect unpaired(acme).size == 1 - stays
   })
@@ -121,7 +113,8 @@ test "an ambiguous entry serves an exit for 72 hours" {
 test "an exit in the next month gives both months their unknown minutes" {
   with_server(() => {
     (acme, _) = acme_and_bolt()
-    _ = (report("entry", "XD1", "2026-10-31 23:00"), report("exit", "XO1", "2026-11-01 01:00"))
+    report("entry", "XD1", "2026-10-31 23:00")
+    report("exit", "XO1", "2026-11-01 01:00")
     expect totals(acme) == [0, 0, 60] and totals(acme, "2026-11") == [0, 0, 60]
     expect unpaired(acme).is_empty() and unpaired(acme, "2026-11").is_empty()
   })
@@ -131,14 +124,14 @@ test "exits with no entry are listed, apart from repeats, until the entry is add
   with_server(() => {
     (acme, _) = acme_and_bolt()
     for at in ["2026-10-05 17:00", "2026-10-05 17:05", "2026-10-05 17:11"] {
-      _ = report("exit", "CAR1", at)
+      report("exit", "CAR1", at)
     }
 
     expect unpaired(acme) == ["CAR1 2026-10-05 17:00:00", "CAR1 2026-10-05 17:11:00"]
     expect totals(acme) == [0, 0, 0]
     expect statement(acme).json_at("summary.is_provisional") == "false"
 
-    _ = report("entry", "CAR1", "2026-10-05 08:00")
+    report("entry", "CAR1", "2026-10-05 08:00")
     expect totals(acme) == [540, 0, 0] and unpaired(acme) == ["CAR1 2026-10-05 17:11:00"]
   })
 }
@@ -146,8 +139,10 @@ test "exits with no entry are listed, apart from repeats, until the entry is add
 test "a car that leaves and returns at the same instant has its last exit listed" {
   with_server(() => {
     (acme, _) = acme_and_bolt()
-    _ = (report("entry", "CAR1", "2026-10-05 08:00"), report("exit", "CAR1", "2026-10-05 12:00"))
-    _ = (report("entry", "CAR1", "2026-10-05 12:00"), report("exit", "CAR1", "2026-10-05 17:00"))
+    report("entry", "CAR1", "2026-10-05 08:00")
+    report("exit", "CAR1", "2026-10-05 12:00")
+    report("entry", "CAR1", "2026-10-05 12:00")
+    report("exit", "CAR1", "2026-10-05 17:00")
     expect statement(acme).json_at("summary.unknown_reasons") == `{"missed_exit":240}`
     expect totals(acme) == [0, 0, 240] and unpaired(acme) == ["CAR1 2026-10-05 17:00:00"]
   })
@@ -156,8 +151,8 @@ test "a car that leaves and returns at the same instant has its last exit listed
 test "unpaired exits have the listed plate and the reading's id, in order of time and plate" {
   with_server(() => {
     (acme, bolt) = acme_and_bolt()
-    id = report("exit", "d-a0z", "2026-10-05 08:00")
-    for plate in ["XO1", "CARI", "XD1", "X01"] { _ = report("exit", plate, "2026-10-05 09:00") }
+    id = report("exit", "d-a0z", "2026-10-05 08:00").text_at("id")
+    for plate in ["XO1", "CARI", "XD1", "X01"] { report("exit", plate, "2026-10-05 09:00") }
     expect statement(acme).json_at("unpaired_exits.0")
       == json.object()
         .put("plate", "DAD2")
@@ -173,8 +168,10 @@ test "unpaired exits have the listed plate and the reading's id, in order of tim
 test "an exit may repeat one of the month before, whatever was read in between" {
   with_server(() => {
     (acme, _) = acme_and_bolt()
-    _ = (report("exit", "CAR1", "2026-10-31 23:55"), report("absent", "CAR1", "2026-10-31 23:59"))
-    _ = (report("exit", "CAR1", "2026-11-01 00:00"), report("exit", "DAD2", "2026-11-01 00:00"))
+    report("exit", "CAR1", "2026-10-31 23:55")
+    report("absent", "CAR1", "2026-10-31 23:59")
+    report("exit", "CAR1", "2026-11-01 00:00")
+    report("exit", "DAD2", "2026-11-01 00:00")
     expect unpaired(acme) == ["CAR1 2026-10-31 23:55:00"]
     expect unpaired(acme, "2026-11") == ["DAD2 2026-11-01 00:00:00"]
   })
@@ -182,8 +179,8 @@ test "an exit may repeat one of the month before, whatever was read in between" 
 
 test "an exit is listed at once, though its minute isn't over or its gate's clock is ahead" {
   with_server(() => {
-    home = scenes.family()
-    _ = scenes.report("exit", "MUM1", each("2027-03-01 09:00", "2027-03-01 09:04"))
+    home = family()
+    report("exit", "MUM1", each("2027-03-01 09:00", "2027-03-01 09:04"))
     expect unpaired(home, "2027-03").size == 1
   })
 }
@@ -192,7 +189,7 @@ test "an exit is listed at once, though its minute isn't over or its gate's cloc
 fn overstay() -> (Text, Text) {
   acme = firm("Acme", ["DAD2", "CAR1"])
   list_plate(acme, "XO1", until: "2026-10-03 00:00")
-  _ = report("entry", "XO1", "2026-10-02 08:00")
+  report("entry", "XO1", "2026-10-02 08:00")
   (acme, firm("Bolt", ["X01"]))
 }
 
@@ -218,14 +215,15 @@ fn search(outcome: Str) -> List<Text> {
 test "an exit that also fits an overstaying rental is ambiguous, until that's reported absent" {
   with_server(() => {
     (_, bolt) = overstay()
-    _ = report("entry", "X01", "2026-10-20 08:00")
-    id = report("exit", "XD1", "2026-10-20 17:00")
-    _ = (report("entry", "X01", "2026-10-23 08:00"), report("exit", "X01", "2026-10-23 17:00"))
+    report("entry", "X01", "2026-10-20 08:00")
+    id = report("exit", "XD1", "2026-10-20 17:00").text_at("id")
+    report("entry", "X01", "2026-10-23 08:00")
+    report("exit", "X01", "2026-10-23 17:00")
     expect matched(operator().get("/readings/{id}")) == "ambiguous nobody: Acme XO1, Bolt X01"
     expect search("ambiguous") == [id] and search("approximate").is_empty()
     expect totals(bolt) == [540, 0, 4320] and unpaired(bolt).is_empty()
 
-    _ = report("absent", "XO1", "2026-10-03 12:00")
+    report("absent", "XO1", "2026-10-03 12:00")
     expect matched(operator().get("/readings/{id}")) == "approximate Bolt: Bolt X01"
     expect search("ambiguous").is_empty() and search("approximate") == [id]
     expect totals(bolt) == [1080, 0, 0]
@@ -242,11 +240,7 @@ test "the sender of such a reading is told so, each time, unless it's an entry" 
       ("absent", "ambiguous nobody: Acme XO1, Bolt X01"),
     )
 
-    body = json.object()
-      .put("plate", "XD1")
-      .put("kind", kind)
-      .put("at", time.format(time_of("2026-10-20 17:00")))
-      .finish()
+    body = reading_body(kind, "XD1", "2026-10-20 17:00")
     sender = operator().with_header("idempotency-key", "the-first-try")
     replies = [
       sender.post("/readings", body),
@@ -266,8 +260,10 @@ test "the sender of such a reading is told so, each time, unless it's an entry" 
 test "such an exit that's sent three times at once is saved once, and is nobody's in each reply" {
   with_server(() => {
     _ = overstay()
-    replies =
-      simulate(only: [], () => tasks.map_index(3, _ => send("exit", "XD1", "2026-10-20 17:00")))
+    replies = simulate(
+      only: [],
+      () => tasks.map_index(3, _ => report("exit", "XD1", "2026-10-20 17:00", may_repeat: true)),
+    )
     expect replies.map(reply => reply.status()).sorted() == [200, 200, 201]
     for reply in replies {
       expect matched(reply) == "ambiguous nobody: Acme XO1, Bolt X01"
@@ -281,11 +277,11 @@ test "a rental that was listed several times is shown once, under the account wh
     cole = firm("Cole", [])
     list_plate(cole, "XO1", from: "2026-10-04 00:00", until: "2026-10-05 00:00")
     list_plate(acme, "XO1", from: "2026-10-06 00:00", until: "2026-10-07 00:00")
-    expect matched(send("exit", "XD1", "2026-10-20 17:00"))
+    expect matched(report("exit", "XD1", "2026-10-20 17:00"))
       == "ambiguous nobody: Acme XO1, Bolt X01"
 
     list_plate(cole, "XQ1")
-    expect matched(send("exit", "XD1", "2026-10-20 18:00"))
+    expect matched(report("exit", "XD1", "2026-10-20 18:00"))
       == "ambiguous nobody: Acme XO1, Bolt X01, Cole XQ1"
   })
 }
@@ -297,7 +293,7 @@ test "a misread is ambiguous too if the rental's lookalike is its own account's,
     (until, fits) =
       each(("2026-11-01 00:00", "Acme XO1, Acme X01"), ("2026-10-03 00:00", "Acme XO1"))
     list_plate(acme, "X01", until: until)
-    _ = report("entry", "XO1", "2026-10-02 08:00")
-    expect matched(send("exit", "XD1", "2026-10-04 08:00")) == "ambiguous nobody: {fits}"
+    report("entry", "XO1", "2026-10-02 08:00")
+    expect matched(report("exit", "XD1", "2026-10-04 08:00")) == "ambiguous nobody: {fits}"
   })
 }

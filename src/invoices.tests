@@ -1,7 +1,10 @@
 import tasks
 import server/scenarios { Reply, checkpoint, move_clock, power_loss, start }
-import ./autumn { acme_and_bolt, acme_with_lookalikes, park, report, set_prices, statement, total }
-import ./scenes { customer, gate, open_account, operator, sell_permit, time_of, with_server }
+import ./autumn { acme_and_bolt, acme_with_lookalikes, set_prices, statement, total }
+import ./scenes {
+  customer, gate, open_account, operator, park, report, sell_permit, time_of, with_server,
+  with_token,
+}
 
 with scenarios
 
@@ -44,7 +47,7 @@ test "two operators close a month at once, and its invoice outlasts a move to an
   with_server(() => {
     (acme, bolt) = acme_and_bolt()
     start(["OPERATOR_TOKENS=olga:olga-0123456789abcdef,otto:otto-0123456789abcdef"])
-    operators = [operator(), scenes.with_token("otto", "otto-0123456789abcdef")]
+    operators = [operator(), with_token("otto", "otto-0123456789abcdef")]
     replies = simulate(only: [], () => tasks.map(operators, it => it.post("/invoices/2026-10", "")))
     expect replies.map(reply => reply.status()).sorted() == [200, 201]
     closed_at = replies[0].json_at("closed_at")

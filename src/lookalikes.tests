@@ -1,8 +1,8 @@
 // What an account pays while a reading may be of either of two cars. AB1D fits both AB10 and AB1O.
 import json { Json }
 import server/scenarios
-import ./autumn { acme_with_lookalikes, park, report, send, statement, total }
-import ./scenes { operator, with_server }
+import ./autumn { acme_with_lookalikes, set_prices, statement, total }
+import ./scenes { customer, list_plate, open_account, operator, park, report, with_server }
 
 with scenarios
 
@@ -22,9 +22,6 @@ fn minutes(account: Str) -> List<Text> {
   sums.map((name, sum) => "{name} {sum}").sorted()
 }
 
-// Returns the new reading's id.
-fn misread(kind: Str, text: Str, at: Str) -> Text { send(kind, text, at).text_at("id") }
-
 fn correct(id: Str, plate: Str) {
   body = json.object().put("plate", plate).finish()
   expect operator().put("/readings/{id}/plate", body).status() == 200
@@ -39,7 +36,7 @@ test "a lookalike's exit that's read twice doesn't hide a missed exit" {
     acme = acme_with_lookalikes()
     report("entry", "AB1O", "2026-10-05 08:00")
     park_on_the_6th_to_the_9th("AB10")
-    exit = misread("exit", "AB1D", "2026-10-09 17:00:02")
+    exit = report("exit", "AB1D", "2026-10-09 17:00:02").text_at("id")
     expect minutes(acme) == ["AB10 colleague_in_doubt 2160", "AB1O unclear_reading 6300"]
     expect total(acme) == 10_000
     expect statement(acme).text_at("stays.0.until") == "2026-10-09T17:00:02.000Z"
@@ -55,7 +52,7 @@ test "a car is unknown from its last sighting before such an exit, until that's 
     acme = acme_with_lookalikes()
     report("entry", "AB1O", "2026-10-05 08:00")
     park_on_the_6th_to_the_9th("CAR1")
-    exit = misread("exit", "AB1D", "2026-10-10 12:00")
+    exit = report("exit", "AB1D", "2026-10-10 12:00").text_at("id")
     expect minutes(acme) == ["AB1O unclear_reading 7440", "CAR1 colleague_in_doubt 2160"]
     expect total(acme) == 10_000
 
@@ -105,11 +102,8 @@ test "a car that's read twice at the gate doesn't pay for waiting behind itself"
 test "a car that has just been read twice isn't shown as uncovered" {
   with_server(() => {
     acme = acme_with_lookalikes(["2027-03"])
-    for (text, at) in [("AB1D", "2027-03-01T08:50:00Z"), ("AB1O", "2027-03-01T08:50:02Z")] {
-      body = json.object().put("plate", text).put("kind", "entry").put("at", at)
-      expect operator().post("/readings", body.finish()).status() == 201
-    }
-
+    report("entry", "AB1D", "2027-03-01 08:50")
+    report("entry", "AB1O", "2027-03-01 08:50:02")
     inside = operator().get("{acme}/inside")
     expect inside.int_at("cars.size") == 2 and not inside.contains("uncovered")
     expect inside.text_at("cars.0.reason") == "unclear_reading"
@@ -120,11 +114,11 @@ test "a car that has just been read twice isn't shown as uncovered" {
 test "one car doesn't pay the day's cap twice" {
   with_server(() => {
     acme = acme_with_lookalikes()
-    autumn.set_prices("2026-10", cap: 1000)
+    set_prices("2026-10", cap: 1000)
     park("CAR1", "2026-10-05 07:00", "2026-10-05 18:00")
     ids = [
-      misread("entry", "AB1D", "2026-10-05 08:00"),
-      misread("exit", "AB1D", "2026-10-05 12:00"),
+      report("entry", "AB1D", "2026-10-05 08:00").text_at("id"),
+      report("exit", "AB1D", "2026-10-05 12:00").text_at("id"),
     ]
     park("AB1O", "2026-10-05 13:00", "2026-10-05 17:00")
     expect minutes(acme) == ["AB10 unclear_reading 240", "AB1O permit_full 240", "CAR1 covered 660"]
@@ -141,7 +135,7 @@ test "one car doesn't pay the day's cap twice" {
 test "a stay that begins with a guess is unknown, and is billed later if that's corrected" {
   with_server(() => {
     acme = acme_with_lookalikes(["2026-10", "2026-11"])
-    first = misread(each("entry", "seen"), "AB1D", "2026-10-05 08:00")
+    first = report(each("entry", "seen"), "AB1D", "2026-10-05 08:00").text_at("id")
     report("exit", "AB10", "2026-10-05 17:00")
     park("CARL", "2026-10-05 09:00", "2026-10-05 12:00")
     expect minutes(acme) == ["AB10 unclear_reading 540", "CAR1 colleague_in_doubt 180"]
@@ -159,10 +153,10 @@ test "a stay that begins with a guess is unknown, and is billed later if that's 
 test "an absence that may be another account's car puts mine in doubt" {
   with_server(() => {
     acme = acme_with_lookalikes()
-    autumn.list_plate(scenes.open_account("Bolt"), "CARI")
+    list_plate(open_account("Bolt"), "CARI")
     park("CAR1", "2026-10-05 08:00", "2026-10-05 17:00")
     park("AB10", "2026-10-05 09:00", "2026-10-05 12:00")
-    absence = misread("absent", "CARL", "2026-10-05 10:00")
+    absence = report("absent", "CARL", "2026-10-05 10:00").text_at("id")
     expect minutes(acme) == ["AB10 colleague_in_doubt 180", "CAR1 unclear_reading 540"]
     expect statement(acme).json_at("stays.0.readings").contains(absence)
     expect total(acme) == 10_000
@@ -171,7 +165,7 @@ test "an absence that may be another account's car puts mine in doubt" {
     expect shown.text_at("outcome") == "ambiguous" and shown.json_at("account") == "null"
 
     // Acme's customer can open it, and learns nothing of Bolt's car.
-    own = scenes.customer(acme, "acme").get("{acme}/readings/{absence}")
+    own = customer(acme, "acme").get("{acme}/readings/{absence}")
     expect own.int_at("fits.size") == 1 and not own.contains("CARI")
 
     correct(absence, "CARI")
@@ -183,14 +177,14 @@ test "an absence that may be another account's car puts mine in doubt" {
 // Its lookalike is another account's, or the same one's, or is a rental that has ended too.
 test "so does one that may be of a rental that overstays, until that's dismissed" {
   with_server(() => {
-    (acme, bolt) = (acme_with_lookalikes(), scenes.open_account("Bolt"))
-    autumn.list_plate(acme, "RENT1", until: "2026-10-05 09:00")
+    (acme, bolt) = (acme_with_lookalikes(), open_account("Bolt"))
+    list_plate(acme, "RENT1", until: "2026-10-05 09:00")
     (owner, until) =
       each((bolt, "2026-12-01 00:00"), (acme, "2026-12-01 00:00"), (bolt, "2026-10-02 00:00"))
-    autumn.list_plate(owner, "RENTI", until: until)
+    list_plate(owner, "RENTI", until: until)
     park("RENT1", "2026-10-05 08:00", "2026-10-05 17:00")
     report("seen", "RENT1", "2026-10-05 10:00")
-    absence = misread("absent", "RENTL", "2026-10-05 11:00")
+    absence = report("absent", "RENTL", "2026-10-05 11:00").text_at("id")
     expect minutes(acme)
       == ["RENT1 covered 60", "RENT1 plate_expired 60", "RENT1 unclear_reading 420"]
     expect operator().get("/readings/{absence}").text_at("outcome") == "ambiguous"
@@ -205,7 +199,7 @@ test "an exact sighting after an unclear exit begins a sure stay, at the back of
   with_server(() => {
     acme = acme_with_lookalikes()
     report("entry", "AB10", "2026-10-05 08:00")
-    exit = misread("exit", "AB1D", "2026-10-05 09:00")
+    exit = report("exit", "AB1D", "2026-10-05 09:00").text_at("id")
     park("CAR1", "2026-10-05 10:00", "2026-10-05 17:00")
     report("seen", "AB10", "2026-10-05 11:00")
     report("exit", "AB10", "2026-10-05 17:00")

@@ -16,7 +16,8 @@ fn inside(account: Str) -> Text {
 test "a waiting car is covered as soon as its colleague leaves" {
   with_server(() => {
     (home, _) = (family(), open_account("Nobody in"))
-    _ = (report("entry", "MUM1", "2027-03-01 08:00"), report("entry", "DAD2", "2027-03-01 09:00"))
+    report("entry", "MUM1", "2027-03-01 08:00")
+    report("entry", "DAD2", "2027-03-01 09:00")
     expect inside(home) == "MUM1 covered, DAD2 uncovered"
 
     everyone = operator().get("/inside")
@@ -24,7 +25,7 @@ test "a waiting car is covered as soon as its colleague leaves" {
     expect everyone.text_at("items.0.cars.1.reason") == "permit_full"
     expect everyone.json_at("items.0.cars.0.reason") == "null"
 
-    _ = report("exit", "MUM1", "2027-03-01 09:00")
+    report("exit", "MUM1", "2027-03-01 09:00")
     expect inside(home) == "DAD2 covered"
   })
 }
@@ -32,13 +33,13 @@ test "a waiting car is covered as soon as its colleague leaves" {
 test "a car that hasn't been seen for days is unknown until someone checks" {
   with_server(() => {
     home = family()
-    _ = report("entry", "MUM1", "2027-03-01 08:00")
+    report("entry", "MUM1", "2027-03-01 08:00")
     move_clock(day * 4)
-    _ = report("entry", "DAD2", "2027-03-05 08:00")
+    report("entry", "DAD2", "2027-03-05 08:00")
     expect inside(home) == "MUM1 unknown, DAD2 unknown"
 
     (kind, expected) = each(("seen", "MUM1 covered, DAD2 uncovered"), ("absent", "DAD2 covered"))
-    _ = report(kind, "MUM1", "2027-03-05 08:30")
+    report(kind, "MUM1", "2027-03-05 08:30")
     expect inside(home) == expected
   })
 }
@@ -47,7 +48,7 @@ test "cars that race in at the same instant share the spaces in the order of the
   with_server(() => {
     acme = open_account("Acme")
     sell_permit(acme, "2027-03", 2)
-    for i in 0..3 { _ = list_plate(acme, "X{i}") }
+    for i in 0..3 { list_plate(acme, "X{i}") }
     _ = simulate(
       only: [],
       () => tasks.map_index(3, i => report("entry", "X{i}", "2027-03-01 08:00")),

@@ -39,7 +39,7 @@ fn play(edit rng: random.Rng, accounts: [Text]) -> List<Shown> {
     var from = 0
     for _ in 0..pick(edit rng, [0, 1, 1, 1, 2, 2]) {
       until = from + pick(edit rng, [2, 4, 4, 8, steps])
-      _ = list_plate(pick(edit rng, accounts), plate, at_step(from), at_step(until))
+      list_plate(pick(edit rng, accounts), plate, at_step(from), at_step(until))
       from = until + rng.below(3)
     }
   }

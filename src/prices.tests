@@ -1,7 +1,9 @@
 import json
 import server/scenarios { start }
-import ./autumn { acme_and_bolt, list_plate, park, set_prices, statement, total }
-import ./scenes { customer, family, gate, operator, sell_permit, with_server }
+import ./autumn { acme_and_bolt, set_prices, statement, total }
+import ./scenes {
+  customer, family, gate, list_plate, operator, park, report, sell_permit, with_server,
+}
 
 with scenarios
 
@@ -125,10 +127,8 @@ test "a month that's running has its whole permit, and the minutes that are over
   with_server(() => {
     home = family()
     set_prices("2027-03")
-    _ = (
-      scenes.report("entry", "MUM1", "2027-03-01 06:00"),
-      scenes.report("entry", "DAD2", "2027-03-01 08:00"),
-    )
+    report("entry", "MUM1", "2027-03-01 06:00")
+    report("entry", "DAD2", "2027-03-01 08:00")
     expect days(home, "2027-03") == ["03-01 DAD2 60 250"] and total(home, "2027-03") == 10_250
 
     set_prices("2027-04")

@@ -1,8 +1,8 @@
 import tasks
-import time
 import server/scenarios { anonymous }
 import ./scenes {
-  family, gate, list_plate, open_account, operator, park, report, time_of, with_server,
+  family, gate, list_plate, open_account, operator, park, reading_body, report, time_of,
+  with_server,
 }
 
 with scenarios
@@ -10,7 +10,7 @@ with scenarios
 test "a gate is told how its reading matched" {
   with_server(() => {
     (acme, bolt) = (open_account("Acme"), open_account("Bolt"))
-    _ = list_plate(acme, "ABO123")
+    list_plate(acme, "ABO123")
     near = report("entry", "a8o-123", "2027-03-01 08:00")
     expect near.status() == 201 and near.text_at("outcome") == "approximate"
     expect "/accounts/{near.text_at("account")}" == acme
@@ -18,7 +18,7 @@ test "a gate is told how its reading matched" {
     expect report("entry", "", "2027-03-01 08:01").text_at("outcome") == "unmatched"
 
     // A backdated listing changes how the earlier reading matches.
-    _ = list_plate(bolt, "AB0123")
+    list_plate(bolt, "AB0123")
     later = operator().get("/readings/{near.text_at("id")}")
     expect later.text_at("outcome") == "ambiguous" and later.json_at("account") == "null"
     expect later.int_at("fits.size") == 2
@@ -28,21 +28,24 @@ test "a gate is told how its reading matched" {
 
 test "a gate reports only entries and exits, and none from the future" {
   with_server(() => {
-    body = `{"plate":"X1","kind":"absent","at":"2027-03-01T08:00:00Z"}`
+    body = reading_body("absent", "X1", "2027-03-01 08:00")
     expect anonymous().post("/readings", body).status() == 401
     expect gate().post("/readings", body).status() == 403
     expect operator().post("/readings", body).status() == 201
     expect gate().get("/accounts").status() == 403
 
     expect report("entry", "X1", "2027-03-01 09:04").status() == 201
-    expect report("entry", "X1", "2027-03-01 09:07").text_at("field") == "at"
+    early = reading_body("entry", "X1", "2027-03-01 09:07")
+    expect gate().post("/readings", early).text_at("field") == "at"
   })
 }
 
 test "a reading that's sent three times at once is saved once" {
   with_server(() => {
-    replies =
-      simulate(only: [], () => tasks.map_index(3, _ => report("entry", "X1", "2027-03-01 08:00")))
+    replies = simulate(
+      only: [],
+      () => tasks.map_index(3, _ => report("entry", "X1", "2027-03-01 08:00", may_repeat: true)),
+    )
     expect replies.map(reply => reply.status()).sorted() == [200, 200, 201]
     expect replies.all(reply => reply.text_at("id") == replies[0].text_at("id"))
   })
@@ -66,9 +69,10 @@ test "a second sender's reading is kept, and the car's minutes still count once"
 // This runs many times, with a crash, a power loss or a disk fault at each write in turn.
 test "whatever fails, an acknowledged reading is kept and a retry doesn't save it twice" {
   with_server(() => {
-    replies = simulate(() => tasks.map_index(3, i => report("entry", "X{i}", "2027-03-01 08:00")))
+    bodies = List.filled_by(3, i => reading_body("entry", "X{i}", "2027-03-01 08:00"))
+    replies = simulate(() => tasks.map(bodies, body => gate().post("/readings", body)))
     for i, reply in replies {
-      retry = report("entry", "X{i}", "2027-03-01 08:00")
+      retry = gate().post("/readings", bodies[i])
       if reply.end is :status(201) {
         expect retry.status() == 200 and retry.text_at("id") == reply.text_at("id")
       }
@@ -81,9 +85,10 @@ test "whatever fails, an acknowledged reading is kept and a retry doesn't save i
 test "an operator finds an ambiguous reading, and says whose it was" {
   with_server(() => {
     (acme, bolt) = (open_account("Acme"), open_account("Bolt"))
-    _ = (list_plate(acme, "ABO123"), list_plate(bolt, "AB0123"))
+    list_plate(acme, "ABO123")
+    list_plate(bolt, "AB0123")
     id = report("entry", "ABD123", "2027-03-01 08:30").text_at("id")
-    _ = report("entry", "ABO123", "2027-03-01 08:00")
+    report("entry", "ABO123", "2027-03-01 08:00")
     expect operator().get("/readings?month=2027-03").text_at("items.1.id") == id
     expect operator().get("/readings?month=2027-02").int_at("items.size") == 0
 
@@ -97,13 +102,13 @@ test "an operator finds an ambiguous reading, and says whose it was" {
     expect operator().get(queue).int_at("items.size") == 0
 
     // The gate's repeat doesn't undo that.
-    expect report("entry", "ABD123", "2027-03-01 08:30").body == corrected.body
+    expect report("entry", "ABD123", "2027-03-01 08:30", may_repeat: true).body == corrected.body
   })
 }
 
 test "a stranger's lookalike or a false reading can be taken off an account" {
   with_server(() => {
-    _ = list_plate(open_account("Acme"), "ABO123")
+    list_plate(open_account("Acme"), "ABO123")
     path = "/readings/{report("entry", "AB0123", "2027-03-01 08:00").text_at("id")}/plate"
     expect operator().put(path, `{"plate":"AB0123"}`).text_at("outcome") == "unmatched"
     expect operator().delete(path).text_at("outcome") == "dismissed"

@@ -44,35 +44,49 @@ pub fn shifted(written: Str, by: Duration) -> Text {
   time.format(time_of(written) + by).replace("T", " ").trim_suffix("Z")
 }
 
+// What `list_plate` sends, for a test that expects a refusal.
+pub fn listing_body(plate: Str, from: Str, until: Str?) -> Text {
+  var body = json.object().put("plate", plate).put("from", time.format(time_of(from)))
+  if until is some(end) { body = body.put("until", time.format(time_of(end))) }
+  body.finish()
+}
+
 // Returns the new listing's path.
 pub fn list_plate(
   account: Str,
   plate: Str,
-  from: Str = "2027-03-01 00:00",
+  from: Str = "2026-10-01 00:00",
   until: Str? = none,
-) -> Text {
-  var body = json.object().put("plate", plate).put("from", time.format(time_of(from)))
-  if until is some(end) { body = body.put("until", time.format(time_of(end))) }
-  "{account}/plates/{operator().post("{account}/plates", body.finish()).text_at("id")}"
+) -> ignorable Text {
+  listed = operator().post("{account}/plates", listing_body(plate, from, until))
+  expect listed.status() == 201
+  "{account}/plates/{listed.text_at("id")}"
 }
 
-// Sends a reading, from the gate if it's of a kind that gates send.
-pub fn report(kind: Str, plate: Str, at: Str) -> Reply {
+// What `report` sends, for a test that needs another sender or may get no 2xx.
+pub fn reading_body(kind: Str, plate: Str, at: Str) -> Text {
+  json.object().put("plate", plate).put("kind", kind).put("at", time.format(time_of(at))).finish()
+}
+
+// Sends a reading, from the gate if it's of a kind that gates send, and expects it to be saved.
+pub fn report(kind: Str, plate: Str, at: Str, may_repeat: Bool = false) -> ignorable Reply {
   sender = if kind is "entry" | "exit" { gate() } else { operator() }
-  body = json.object().put("plate", plate).put("kind", kind).put("at", time.format(time_of(at)))
-  sender.post("/readings", body.finish())
+  reply = sender.post("/readings", reading_body(kind, plate, at))
+  expect reply.status() == 201 or (may_repeat and reply.status() == 200)
+  reply
 }
 
 pub fn park(plate: Str, from: Str, until: Str) {
-  expect report("entry", plate, from).status() == 201
-  expect report("exit", plate, until).status() == 201
+  report("entry", plate, from)
+  report("exit", plate, until)
 }
 
 // Opens an account with two cars, MUM1 and DAD2, and one space in March.
 pub fn family() -> Text {
   account = open_account("The Parks")
   sell_permit(account, "2027-03", 1)
-  _ = (list_plate(account, "MUM1"), list_plate(account, "DAD2"))
+  list_plate(account, "MUM1")
+  list_plate(account, "DAD2")
   account
 }
 

@@ -39,7 +39,7 @@ test "the second car is uncovered until the first leaves" {
 test "a missed exit is repaired by the next entry, and again by the late reading" {
   with_server(() => {
     home = family()
-    _ = report("entry", "MUM1", "2027-03-01 01:00")
+    report("entry", "MUM1", "2027-03-01 01:00")
     park("DAD2", "2027-03-01 03:00", "2027-03-01 04:00")
     expect statement(home).json_at("summary.uncovered_reasons") == `{"permit_full":60}`
 
@@ -51,7 +51,7 @@ test "a missed exit is repaired by the next entry, and again by the late reading
     expect statement(home).text_at("stays.0.exit") == "missed"
     expect statement(home).text_at("stays.0.until") == "2027-03-01T06:00:00.000Z"
 
-    _ = report("exit", "MUM1", "2027-03-01 03:20")
+    report("exit", "MUM1", "2027-03-01 03:20")
     expect totals(home) == [140 + 40 + 60, 20, 0]
     expect statement(home).text_at("stays.0.exit") == "read"
   })
@@ -60,9 +60,10 @@ test "a missed exit is repaired by the next entry, and again by the late reading
 test "an ambiguous entry is charged to neither account until it's corrected" {
   with_server(() => {
     (acme, bolt) = (open_account("Acme"), open_account("Bolt"))
-    _ = (list_plate(acme, "ABO123"), list_plate(bolt, "AB0123"))
+    list_plate(acme, "ABO123")
+    list_plate(bolt, "AB0123")
     id = report("entry", "ABD123", "2027-03-01 06:00").text_at("id")
-    _ = report("exit", "AB0123", "2027-03-01 07:00")
+    report("exit", "AB0123", "2027-03-01 07:00")
     expect totals(acme) == [0, 0, 0] and totals(bolt) == [0, 0, 60]
 
     _ = operator().put("/readings/{id}/plate", `{"plate":"AB0123"}`)
@@ -75,11 +76,12 @@ test "an ambiguous entry is charged to neither account until it's corrected" {
 test "nobody pays for a gap that an ambiguous entry may have ended, until it's corrected" {
   with_server(() => {
     (home, bolt) = (family(), open_account("Bolt"))
-    _ = (list_plate(home, "ABO123"), list_plate(bolt, "AB0123"))
-    _ = report("entry", "ABO123", "2027-03-01 01:00")
+    list_plate(home, "ABO123")
+    list_plate(bolt, "AB0123")
+    report("entry", "ABO123", "2027-03-01 01:00")
     park("DAD2", "2027-03-01 03:00", "2027-03-01 04:00")
     id = report("entry", "ABD123", "2027-03-01 06:00").text_at("id")
-    _ = report("exit", "ABO123", "2027-03-01 07:00")
+    report("exit", "ABO123", "2027-03-01 07:00")
     expect totals(home) == [0, 0, 420]
     expect statement(home).json_at("summary.unknown_reasons")
       == `{"unclear_reading":360,"colleague_in_doubt":60}`
@@ -94,9 +96,10 @@ test "nobody pays for a gap that an ambiguous entry may have ended, until it's c
 test "a car that has left isn't kept inside because its entry was taken for its lookalike's" {
   with_server(() => {
     home = family()
-    _ = (list_plate(home, "ABO123"), list_plate(home, "AB0123"))
+    list_plate(home, "ABO123")
+    list_plate(home, "AB0123")
     id = report("entry", "ABD123", "2027-03-01 01:00").text_at("id")
-    _ = report("exit", "AB0123", "2027-03-01 02:00")
+    report("exit", "AB0123", "2027-03-01 02:00")
     park("DAD2", "2027-03-01 03:00", "2027-03-01 04:00")
     expect totals(home) == [0, 0, 480 + 60]
     expect statement(home).json_at("summary.unknown_reasons")
@@ -110,11 +113,12 @@ test "a car that has left isn't kept inside because its entry was taken for its 
 test "nobody pays for overstaying if the entry may have been a listed lookalike's" {
   with_server(() => {
     home = family()
-    _ = (list_plate(home, "ABO123", until: "2027-03-01 02:00"), list_plate(home, "AB0123"))
-    _ = report("entry", "ABD123", "2027-03-01 01:00")
+    list_plate(home, "ABO123", until: "2027-03-01 02:00")
+    list_plate(home, "AB0123")
+    report("entry", "ABD123", "2027-03-01 01:00")
     expect totals(home) == [0, 0, 480]
 
-    _ = report("exit", "ABD123", "2027-03-01 01:30")
+    report("exit", "ABD123", "2027-03-01 01:30")
     expect totals(home) == [0, 0, 30]
   })
 }
@@ -122,8 +126,8 @@ test "nobody pays for overstaying if the entry may have been a listed lookalike'
 test "a rental is covered while it's listed, and its next renter pays for their own stay" {
   with_server(() => {
     (home, bolt) = (family(), open_account("Bolt"))
-    _ = list_plate(home, "RENT1", until: "2027-03-01 03:00")
-    _ = list_plate(bolt, "RENT1", from: "2027-03-01 05:00", until: "2027-03-02 00:00")
+    list_plate(home, "RENT1", until: "2027-03-01 03:00")
+    list_plate(bolt, "RENT1", from: "2027-03-01 05:00", until: "2027-03-02 00:00")
     park("RENT1", "2027-03-01 02:00", "2027-03-01 03:45")
     park("RENT1", "2027-03-01 04:00", "2027-03-01 04:30")
     park("RENT1", "2027-03-01 06:00", "2027-03-01 06:10")
@@ -131,7 +135,7 @@ test "a rental is covered while it's listed, and its next renter pays for their 
     expect statement(home).json_at("summary.uncovered_reasons") == `{"plate_expired":45}`
     expect statement(bolt).json_at("summary.uncovered_reasons") == `{"no_permit":10}`
 
-    _ = list_plate(home, "RENT1", from: "2027-03-01 03:00", until: "2027-03-01 05:00")
+    list_plate(home, "RENT1", from: "2027-03-01 03:00", until: "2027-03-01 05:00")
     expect totals(home) == [135, 0, 0]
   })
 }
@@ -139,8 +143,9 @@ test "a rental is covered while it's listed, and its next renter pays for their 
 test "a misread exit that may be an overstaying rental's is neither account's, until corrected" {
   with_server(() => {
     (home, bolt) = (family(), open_account("Bolt"))
-    _ = (list_plate(home, "ABO123", until: "2027-03-01 02:00"), list_plate(bolt, "AB0123"))
-    _ = report("entry", "ABO123", "2027-03-01 01:00")
+    list_plate(home, "ABO123", until: "2027-03-01 02:00")
+    list_plate(bolt, "AB0123")
+    report("entry", "ABO123", "2027-03-01 01:00")
     park("AB0123", "2027-03-01 03:00", "2027-03-01 07:00")
     id = report("exit", "ABD123", "2027-03-01 04:00").text_at("id")
     expect totals(home) == [60, 120, 300] and totals(bolt) == [0, 60, 180]
@@ -156,7 +161,7 @@ test "a stay over a month's end is split, and each part is under its own month's
   with_server(() => {
     home = family()
     move_clock(day * 32)
-    _ = report("entry", "MUM1", "2027-03-31 23:00")
+    report("entry", "MUM1", "2027-03-31 23:00")
     expect statement(home).json_at("summary.is_provisional") == "true"
 
     exit = `{"plate":"MUM1","kind":"exit","at":"2027-04-01T02:30:59+02:00"}`
@@ -177,10 +182,10 @@ test "a month that isn't over is provisional, and stops at the last whole minute
       expect operator().get(page).contains(`"is_provisional":true`)
     }
 
-    _ = report("entry", "MUM1", "2027-03-01 08:00")
+    report("entry", "MUM1", "2027-03-01 08:00")
     expect totals(home) == [60, 0, 0]
     move_clock(day * 31)
-    _ = report("exit", "MUM1", "2027-03-01 10:00")
+    report("exit", "MUM1", "2027-03-01 10:00")
     for page in ["{home}/statements/2027-03", "/statements/2027-03"] {
       expect operator().get(page).contains(`"is_provisional":false`)
     }
@@ -204,11 +209,10 @@ test "an exit that comes months later settles the first month's minutes" {
   with_server(() => {
     home = family()
     move_clock(day * 200)
-    _ = report("entry", "MUM1", "2027-03-31 23:00")
+    report("entry", "MUM1", "2027-03-31 23:00")
     expect totals(home) == [0, 0, 60]
 
-    exit = `{"plate":"MUM1","kind":"exit","at":"2027-09-01T00:00:00Z"}`
-    _ = operator().post("/readings", exit)
+    report("exit", "MUM1", "2027-09-01 00:00")
     expect totals(home) == [60, 0, 0]
     expect statement(home).json_at("summary.is_provisional") == "false"
   })
@@ -217,7 +221,7 @@ test "an exit that comes months later settles the first month's minutes" {
 test "a car that never comes back stops counting against its colleagues" {
   with_server(() => {
     home = family()
-    _ = report("entry", "MUM1", "2027-03-01 01:00")
+    report("entry", "MUM1", "2027-03-01 01:00")
     park("DAD2", "2027-03-01 03:00", "2027-03-01 04:00")
     move_clock(day * 40)
     expect totals(home) == [0, 0, 31 * 24 * 60]
@@ -227,7 +231,7 @@ test "a car that never comes back stops counting against its colleagues" {
     expect operator().get("/statements/2027-03").json_at("items.0")
       == statement(home).json_at("summary")
 
-    _ = report("absent", "MUM1", "2027-03-01 02:00")
+    report("absent", "MUM1", "2027-03-01 02:00")
     expect totals(home) == [60, 0, 60]
   })
 }
