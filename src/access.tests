@@ -2,9 +2,10 @@ import server/access_test { Customer }
 import server/request_search
 import server/scenarios { anonymous }
 import server/two_worlds
+import ./garages { family }
 import ./main
 import ./scenes {
-  customer, family, gate, list_plate, open_account, operator, park, report, sell_permit,
+  correct, customer, gate, list_plate, open_account, operator, park, report, sell_permit, statement,
   with_server,
 }
 
@@ -77,8 +78,8 @@ fn set_up_customer(name: Str) -> Customer {
   _ = operator().patch(rental, `{"until":"2027-03-01T08:30:00Z"}`)
   park("{name}1", "2027-03-01 06:00", "2027-03-01 08:00")
   id = report("entry", "{name}Z", "2027-03-01 07:00").text_at("id")
-  _ = operator().put("/readings/{id}/plate", "\{\"plate\":\"{name}2\"}")
-  _ = operator().get("{account}/statements/2027-03")
+  correct(id, "{name}2")
+  _ = statement(account, "2027-03")
   _ = operator().get("{account}/readings/{id}")
 
   // A month closes only once, so each customer's invoice is for the next one. The month after that

@@ -5,8 +5,8 @@ import tasks
 import time { Date, YearMonth }
 import tzdata
 import server/scenarios { start }
-import ./autumn { acme_and_bolt, acme_with_lookalikes, set_prices, statement, total }
-import ./scenes { operator, park, report, shifted, with_server }
+import ./garages { acme_and_bolt, acme_with_lookalikes }
+import ./scenes { operator, park, report, set_prices, shifted, statement, total_cents, with_server }
 
 with scenarios
 
@@ -227,7 +227,7 @@ test "after each closing, an account's invoices add up to what a plain model say
 
       for account in [acme, bolt] {
         costs = List.filled_by(month + 1, closed => told.cost(account, closed))
-        expect total(account, month_name(month)) == costs[month]
+        expect total_cents(account, month_name(month)) == costs[month]
         expect sum_of_invoices(account) == costs.sum()
       }
     }

@@ -5,7 +5,8 @@ import random
 import server/scenarios
 import ./samples { pick }
 import ./scenes {
-  customer, list_plate, listing_body, open_account, operator, report, shifted, with_server,
+  correct, customer, dismiss, id_of, list_plate, listing_body, open_account, operator, report,
+  shifted, statement, with_server,
 }
 
 with scenarios
@@ -70,16 +71,16 @@ fn play(edit rng: random.Rng, accounts: [Text]) -> List<Text> {
     ids.push(report(kind, pick(edit rng, spellings), times[step], may_repeat: true).text_at("id"))
   }
 
-  truth = json.object().put("plate", pick(edit rng, plates)).finish()
-  expect operator().put("/readings/{pick(edit rng, ids)}/plate", truth).status() == 200
-  expect operator().delete("/readings/{pick(edit rng, ids)}/plate").status() == 200
+  truth = pick(edit rng, plates)
+  correct(pick(edit rng, ids), truth)
+  dismiss(pick(edit rng, ids))
   ids
 }
 
 fn cited_by(account: Str) -> List<Text> {
   ["2026-10", "2026-11", "2026-12"].flat_map(month => {
-    statement = json.decode<Statement>(operator().get("{account}/statements/{month}").body)
-    statement.stays.flat_map(it => it.readings) + statement.unpaired_exits.map(it => it.reading)
+    shown = json.decode<Statement>(statement(account, month).body)
+    shown.stays.flat_map(it => it.readings) + shown.unpaired_exits.map(it => it.reading)
   })
 }
 
@@ -91,7 +92,7 @@ fn compare_with_statements(seed: u64) {
       .map(id => { json.decode<Shown>(operator().get("/readings/{id}").body) })
 
     for i, account in accounts {
-      (own, other) = (account.trim_prefix("/accounts/"), accounts[1 - i].trim_prefix("/accounts/"))
+      (own, other) = (id_of(account), id_of(accounts[1 - i]))
       (key, cited) = (customer(account, "customer{i}"), cited_by(account))
       own_plates = key.get("{account}/plates")
       for whole in readings {

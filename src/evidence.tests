@@ -1,9 +1,9 @@
 // Checks which readings a customer can open, and what they're shown.
 import json
 import server/scenarios { Reply, TestClient, anonymous, wait }
-import ./autumn { set_prices, statement, total }
 import ./scenes {
-  customer, gate, list_plate, open_account, operator, report, sell_permit, with_server,
+  correct, customer, dismiss, gate, id_of, list_plate, open_account, operator, report, sell_permit,
+  set_prices, statement, total_cents, with_server,
 }
 
 with scenarios
@@ -52,8 +52,6 @@ fn Garage.expect_hidden(self, id: Str) {
   }
 }
 
-fn id_of(account: Str) -> Text { account.trim_prefix("/accounts/") }
-
 fn only_car(account: Str, plate: Str) -> Text {
   "[{json.object().put("account", id_of(account)).put("plate", plate).finish()}]"
 }
@@ -78,9 +76,9 @@ test "an unpaired exit opens, and so does its repeat" {
       report("exit", "CAR2", "2026-10-05 10:31").text_at("id"),
       report("exit", "CAR2", "2026-10-05 10:33").text_at("id"),
     ]
-    statement = statement(garage.acme)
-    expect statement.text_at("unpaired_exits.0.reading") == exits[0]
-    expect not statement.contains(exits[1])
+    shown = statement(garage.acme)
+    expect shown.text_at("unpaired_exits.0.reading") == exits[0]
+    expect not shown.contains(exits[1])
     for id in exits { expect garage.open_whole(id).text_at("outcome") == "exact" }
   })
 }
@@ -91,13 +89,13 @@ test "a reading opens once it's corrected, and until it's dismissed" {
     id = report("entry", "CAR?", "2026-10-05 09:00").text_at("id")
     garage.expect_hidden(id)
 
-    expect operator().put("/readings/{id}/plate", `{"plate":"CAR2"}`).status() == 200
+    correct(id, "CAR2")
     shown = garage.open_whole(id)
     expect shown.text_at("plate") == "CAR?" and shown.text_at("outcome") == "exact"
     expect shown.text_at("correction.plate") == "CAR2"
     expect shown.text_at("correction.by") == "operator:olga"
 
-    expect operator().delete("/readings/{id}/plate").status() == 200
+    dismiss(id)
     garage.expect_hidden(id)
   })
 }
@@ -211,7 +209,7 @@ test "a reading that fits two accounts opens without the other's car" {
     // Bolt's car wasn't inside, so its statement doesn't cite the reading.
     expect customer(garage.bolt, "bo").get("{garage.bolt}/readings/{id}").status() == 404
 
-    expect operator().put("/readings/{id}/plate", `{"plate":"CARI"}`).status() == 200
+    correct(id, "CARI")
     garage.expect_hidden(id)
   })
 }
@@ -261,11 +259,11 @@ test "an overstay pays while a space is free, until an operator extends its list
     report("entry", "RENT7", "2026-10-06 10:00")
     id = report("exit", "RENT7", "2026-10-06 13:00").text_at("id")
     expect statement(garage.acme).int_at("summary.uncovered_reasons.plate_expired") == 60
-    expect total(garage.acme) == 10_250
+    expect total_cents(garage.acme) == 10_250
 
     extension = `{"until":"2026-10-06T13:01:00Z"}`
     expect operator().patch(listing, extension).status() == 200
-    expect total(garage.acme) == 10_000
+    expect total_cents(garage.acme) == 10_000
     expect garage.open_whole(id).text_at("outcome") == "exact"
   })
 }

@@ -2,38 +2,17 @@
 import json
 import tasks
 import server/scenarios { Reply }
+import ./garages { family, firm }
 import ./scenes {
-  customer, family, list_plate, open_account, operator, reading_body, report, sell_permit,
+  correct, customer, dismiss, id_of, list_plate, operator, reading_body, report, statement, totals,
   with_server,
 }
 
 with scenarios
 
-// Opens an account with one space in October and November, and plates from October 1.
-fn firm(name: Str, plates: [Str]) -> Text {
-  account = open_account(name)
-  for month in ["2026-10", "2026-11"] { sell_permit(account, month, 1) }
-  for plate in plates { list_plate(account, plate) }
-  account
-}
-
-fn acme_and_bolt() -> (Text, Text) {
+// XD1 fits both Acme's XO1 and Bolt's X01.
+fn firms_with_lookalikes() -> (Text, Text) {
   (firm("Acme", ["XO1", "DAD2", "CAR1"]), firm("Bolt", ["X01"]))
-}
-
-fn correct(id: Str, plate: Str) {
-  body = json.object().put("plate", plate).finish()
-  expect operator().put("/readings/{id}/plate", body).status() == 200
-}
-
-fn statement(account: Str, month: Str = "2026-10") -> Reply {
-  operator().get("{account}/statements/{month}")
-}
-
-// A statement's covered, uncovered and unknown minutes.
-fn totals(account: Str, month: Str = "2026-10") -> List<Int> {
-  reply = statement(account, month)
-  ["covered", "uncovered", "unknown"].map(verdict => reply.int_at("summary.minutes.{verdict}"))
 }
 
 // A statement's unpaired exits, as in "CAR1 2026-10-05 17:00:00". Both routes have to count them.
@@ -50,7 +29,7 @@ fn unpaired(account: Str, month: Str = "2026-10") -> List<Text> {
 
 test "a stay whose entry fit two accounts is unknown, once its exit is in" {
   with_server(() => {
-    (acme, bolt) = acme_and_bolt()
+    (acme, bolt) = firms_with_lookalikes()
     entry = report("entry", "XD1", "2026-10-05 08:00").text_at("id")
     expect statement(acme).int_at("stays.size") == 0
 
@@ -59,19 +38,19 @@ test "a stay whose entry fit two accounts is unknown, once its exit is in" {
     expect shown.int_at("stays.size") == 1 and shown.text_at("stays.0.plate") == "XO1"
     expect shown.json_at("stays.0.readings") == json.encode([entry, exit])
     expect shown.json_at("summary.unknown_reasons") == `{"unclear_reading":540}`
-    expect not shown.contains("X01") and not shown.contains(bolt.trim_prefix("/accounts/"))
+    expect not shown.contains("X01") and not shown.contains(id_of(bolt))
     expect totals(acme) == [0, 0, 540] and statement(bolt).int_at("stays.size") == 0
     expect unpaired(acme).is_empty() and unpaired(bolt).is_empty()
     expect operator().get("/readings/{entry}").text_at("outcome") == "ambiguous"
 
-    _ = operator().delete("/readings/{each(entry, exit)}/plate")
+    dismiss(each(entry, exit))
     expect statement(acme).int_at("stays.size") == 0
   })
 }
 
 test "such a stay stands in the queue until its entry is corrected" {
   with_server(() => {
-    (acme, _) = acme_and_bolt()
+    (acme, _) = firms_with_lookalikes()
     entry = report("entry", "XD1", "2026-10-05 08:00").text_at("id")
     report("exit", "XO1", "2026-10-05 17:00")
     report("entry", "DAD2", "2026-10-05 09:00")
@@ -90,7 +69,7 @@ test "such a stay stands in the queue until its entry is corrected" {
 
 test "the latest ambiguous entry serves both accounts" {
   with_server(() => {
-    (acme, bolt) = acme_and_bolt()
+    (acme, bolt) = firms_with_lookalikes()
     report("entry", "XD1", "2026-10-05 08:00")
     report("entry", "XD1", "2026-10-05 09:00")
     report("exit", "XO1", "2026-10-05 17:00")
@@ -101,7 +80,7 @@ test "the latest ambiguous entry serves both accounts" {
 
 test "an ambiguous entry serves an exit for 72 hours" {
   with_server(() => {
-    (acme, _) = acme_and_bolt()
+    (acme, _) = firms_with_lookalikes()
     (at, stays, unknown) = each(("2026-10-05 08:00", 1, 4320), ("2026-10-05 08:00:01", 0, 0))
     report("entry", "XD1", "2026-10-02 08:00")
     report("exit", "XO1", at)
@@ -112,7 +91,7 @@ test "an ambiguous entry serves an exit for 72 hours" {
 
 test "an exit in the next month gives both months their unknown minutes" {
   with_server(() => {
-    (acme, _) = acme_and_bolt()
+    (acme, _) = firms_with_lookalikes()
     report("entry", "XD1", "2026-10-31 23:00")
     report("exit", "XO1", "2026-11-01 01:00")
     expect totals(acme) == [0, 0, 60] and totals(acme, "2026-11") == [0, 0, 60]
@@ -122,7 +101,7 @@ test "an exit in the next month gives both months their unknown minutes" {
 
 test "exits with no entry are listed, apart from repeats, until the entry is added" {
   with_server(() => {
-    (acme, _) = acme_and_bolt()
+    (acme, _) = firms_with_lookalikes()
     for at in ["2026-10-05 17:00", "2026-10-05 17:05", "2026-10-05 17:11"] {
       report("exit", "CAR1", at)
     }
@@ -138,7 +117,7 @@ test "exits with no entry are listed, apart from repeats, until the entry is add
 
 test "a car that leaves and returns at the same instant has its last exit listed" {
   with_server(() => {
-    (acme, _) = acme_and_bolt()
+    (acme, _) = firms_with_lookalikes()
     report("entry", "CAR1", "2026-10-05 08:00")
     report("exit", "CAR1", "2026-10-05 12:00")
     report("entry", "CAR1", "2026-10-05 12:00")
@@ -150,7 +129,7 @@ test "a car that leaves and returns at the same instant has its last exit listed
 
 test "unpaired exits have the listed plate and the reading's id, in order of time and plate" {
   with_server(() => {
-    (acme, bolt) = acme_and_bolt()
+    (acme, bolt) = firms_with_lookalikes()
     id = report("exit", "d-a0z", "2026-10-05 08:00").text_at("id")
     for plate in ["XO1", "CARI", "XD1", "X01"] { report("exit", plate, "2026-10-05 09:00") }
     expect statement(acme).json_at("unpaired_exits.0")
@@ -167,7 +146,7 @@ test "unpaired exits have the listed plate and the reading's id, in order of tim
 
 test "an exit may repeat one of the month before, whatever was read in between" {
   with_server(() => {
-    (acme, _) = acme_and_bolt()
+    (acme, _) = firms_with_lookalikes()
     report("exit", "CAR1", "2026-10-31 23:55")
     report("absent", "CAR1", "2026-10-31 23:59")
     report("exit", "CAR1", "2026-11-01 00:00")
@@ -252,8 +231,7 @@ test "the sender of such a reading is told so, each time, unless it's an entry" 
     expect replies.all(reply => reply.body == replies[0].body)
     expect matched(replies[0]) == expected
 
-    corrected = operator().put("/readings/{replies[0].text_at("id")}/plate", `{"plate":"X01"}`)
-    expect matched(corrected) == "exact Bolt: Bolt X01"
+    expect matched(correct(replies[0].text_at("id"), "X01")) == "exact Bolt: Bolt X01"
   })
 }
 

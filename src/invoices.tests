@@ -1,9 +1,9 @@
 import tasks
 import server/scenarios { Reply, checkpoint, move_clock, power_loss, start }
-import ./autumn { acme_and_bolt, acme_with_lookalikes, set_prices, statement, total }
+import ./garages { acme_and_bolt, acme_with_lookalikes }
 import ./scenes {
-  customer, gate, open_account, operator, park, report, sell_permit, time_of, with_server,
-  with_token,
+  customer, gate, id_of, open_account, operator, park, report, sell_permit, set_prices, statement,
+  time_of, total_cents, with_server, with_token,
 }
 
 with scenarios
@@ -56,7 +56,7 @@ test "two operators close a month at once, and its invoice outlasts a move to an
     expect replies.all(reply => reply.body == closing)
 
     expected = `{"account":"`
-      + acme.trim_prefix("/accounts/")
+      + id_of(acme)
       + `","name":"Acme","month":"2026-10",`
       + `"closed_at":`
       + closed_at
@@ -205,7 +205,7 @@ test "a late exit is refunded once, at its own month's prices" {
     _ = close_month("2026-10")
     october = invoice_of(acme, "2026-10").body
     report("exit", "CAR1", "2026-10-05 09:30")
-    expect total(acme) == 10_125 and bill(acme, "2026-10") == "10379 = 10379"
+    expect total_cents(acme) == 10_125 and bill(acme, "2026-10") == "10379 = 10379"
 
     set_prices("2026-11", hour_cents: 600)
     expect close_month("2026-11") == (1, 9746)

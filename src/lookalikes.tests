@@ -1,8 +1,11 @@
 // What an account pays while a reading may be of either of two cars. AB1D fits both AB10 and AB1O.
 import json { Json }
 import server/scenarios
-import ./autumn { acme_with_lookalikes, set_prices, statement, total }
-import ./scenes { customer, list_plate, open_account, operator, park, report, with_server }
+import ./garages { acme_with_lookalikes }
+import ./scenes {
+  correct, customer, dismiss, list_plate, open_account, operator, park, report, set_prices,
+  statement, total_cents, with_server,
+}
 
 with scenarios
 
@@ -22,11 +25,6 @@ fn minutes(account: Str) -> List<Text> {
   sums.map((name, sum) => "{name} {sum}").sorted()
 }
 
-fn correct(id: Str, plate: Str) {
-  body = json.object().put("plate", plate).finish()
-  expect operator().put("/readings/{id}/plate", body).status() == 200
-}
-
 fn park_on_the_6th_to_the_9th(plate: Str) {
   for day in 6..=9 { park(plate, "2026-10-0{day} 08:00", "2026-10-0{day} 17:00") }
 }
@@ -38,7 +36,7 @@ test "a lookalike's exit that's read twice doesn't hide a missed exit" {
     park_on_the_6th_to_the_9th("AB10")
     exit = report("exit", "AB1D", "2026-10-09 17:00:02").text_at("id")
     expect minutes(acme) == ["AB10 colleague_in_doubt 2160", "AB1O unclear_reading 6300"]
-    expect total(acme) == 10_000
+    expect total_cents(acme) == 10_000
     expect statement(acme).text_at("stays.0.until") == "2026-10-09T17:00:02.000Z"
 
     shown = operator().get("/readings/{exit}")
@@ -54,7 +52,7 @@ test "a car is unknown from its last sighting before such an exit, until that's 
     park_on_the_6th_to_the_9th("CAR1")
     exit = report("exit", "AB1D", "2026-10-10 12:00").text_at("id")
     expect minutes(acme) == ["AB1O unclear_reading 7440", "CAR1 colleague_in_doubt 2160"]
-    expect total(acme) == 10_000
+    expect total_cents(acme) == 10_000
 
     report("seen", "AB1O", "2026-10-06 18:00")
     expect minutes(acme) == [
@@ -63,11 +61,11 @@ test "a car is unknown from its last sighting before such an exit, until that's 
       "CAR1 colleague_in_doubt 1620",
       "CAR1 permit_full 540",
     ]
-    expect total(acme) == 12_250
+    expect total_cents(acme) == 12_250
 
     correct(exit, "AB1O")
     expect minutes(acme) == ["AB1O covered 7440", "CAR1 permit_full 2160"]
-    expect total(acme) == 19_000
+    expect total_cents(acme) == 19_000
   })
 }
 
@@ -79,7 +77,7 @@ test "a sighting that may be of its lookalike doesn't hide a missed exit either"
     report("seen", "AB1D", "2026-10-10 12:00")
     report("absent", "AB1O", "2026-10-10 13:00")
     expect minutes(acme) == ["AB1O unclear_reading 7500", "CAR1 colleague_in_doubt 2160"]
-    expect total(acme) == 10_000
+    expect total_cents(acme) == 10_000
   })
 }
 
@@ -94,7 +92,7 @@ test "a car that's read twice at the gate doesn't pay for waiting behind itself"
     park("AB1O", second_entry, "2026-10-05 17:00")
     report("exit", text, second_exit)
     expect minutes(acme) == ["AB10 unclear_reading 540", "AB1O colleague_in_doubt 540"]
-    expect total(acme) == 10_000
+    expect total_cents(acme) == 10_000
   })
 }
 
@@ -124,11 +122,11 @@ test "one car doesn't pay the day's cap twice" {
     expect minutes(acme) == ["AB10 unclear_reading 240", "AB1O permit_full 240", "CAR1 covered 660"]
     expect statement(acme).json_at("charges.days")
       == `[{"date":"2026-10-05","plate":"AB1O","minutes":240,"cents":1000}]`
-    expect total(acme) == 11_000
+    expect total_cents(acme) == 11_000
 
     for id in ids { correct(id, "AB10") }
     expect [0, 1].all(i => statement(acme).int_at("charges.days.{i}.cents") == 1000)
-    expect total(acme) == 12_000
+    expect total_cents(acme) == 12_000
   })
 }
 
@@ -159,7 +157,7 @@ test "an absence that may be another account's car puts mine in doubt" {
     absence = report("absent", "CARL", "2026-10-05 10:00").text_at("id")
     expect minutes(acme) == ["AB10 colleague_in_doubt 180", "CAR1 unclear_reading 540"]
     expect statement(acme).json_at("stays.0.readings").contains(absence)
-    expect total(acme) == 10_000
+    expect total_cents(acme) == 10_000
 
     shown = operator().get("/readings/{absence}")
     expect shown.text_at("outcome") == "ambiguous" and shown.json_at("account") == "null"
@@ -170,7 +168,7 @@ test "an absence that may be another account's car puts mine in doubt" {
 
     correct(absence, "CARI")
     expect minutes(acme) == ["AB10 permit_full 180", "CAR1 covered 540"]
-    expect total(acme) == 10_750
+    expect total_cents(acme) == 10_750
   })
 }
 
@@ -189,7 +187,7 @@ test "so does one that may be of a rental that overstays, until that's dismissed
       == ["RENT1 covered 60", "RENT1 plate_expired 60", "RENT1 unclear_reading 420"]
     expect operator().get("/readings/{absence}").text_at("outcome") == "ambiguous"
 
-    expect operator().delete("/readings/{absence}/plate").status() == 200
+    dismiss(absence)
     expect minutes(acme) == ["RENT1 covered 60", "RENT1 plate_expired 480"]
   })
 }

@@ -1,6 +1,7 @@
 import tasks
 import server/scenarios { day, move_clock }
-import ./scenes { family, list_plate, open_account, operator, report, sell_permit, with_server }
+import ./garages { family }
+import ./scenes { list_plate, open_account, operator, report, sell_permit, with_server }
 
 with scenarios
 

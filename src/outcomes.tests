@@ -5,7 +5,7 @@ import random
 import server/scenarios
 import ./reading { Kind }
 import ./samples { pick }
-import ./scenes { list_plate, open_account, operator, report, shifted, with_server }
+import ./scenes { list_plate, open_account, operator, report, shifted, statement, with_server }
 
 with scenarios
 
@@ -99,9 +99,8 @@ fn compare_with_statements(seed: u64) {
     expect search("") == replies
     expect search("&outcome=ambiguous") == replies.filter(it => it.outcome == "ambiguous")
 
-    statements = accounts.map(account => {
-      json.decode<Statement>(operator().get("{account}/statements/2027-03").body)
-    })
+    statements =
+      accounts.map(account => { json.decode<Statement>(statement(account, "2027-03").body) })
 
     stays = statements.flat_map(it => it.stays)
     unpaired = statements.flat_map(it => it.unpaired_exits)

@@ -1,8 +1,9 @@
 import json
 import server/scenarios { start }
-import ./autumn { acme_and_bolt, set_prices, statement, total }
+import ./garages { acme_and_bolt, family }
 import ./scenes {
-  customer, family, gate, list_plate, operator, park, report, sell_permit, with_server,
+  customer, gate, list_plate, operator, park, report, sell_permit, set_prices, statement,
+  total_cents, with_server,
 }
 
 with scenarios
@@ -67,7 +68,7 @@ test "a statement charges for the permit and for each plate's day, if its month 
         + `"permit_cents":10000,`
         + `"days":[{"date":"2026-10-05","plate":"CAR2","minutes":91,"cents":379}],`
         + `"total_cents":10379}`
-    expect total(acme) == 10_379 and total(bolt) == 0
+    expect total_cents(acme) == 10_379 and total_cents(bolt) == 0
 
     // Rounding each stay by itself would give 399.
     park("CAR2", "2026-10-05 13:00", "2026-10-05 13:05")
@@ -83,10 +84,11 @@ test "a stay is split at local midnight, and each day is capped" {
   with_server(() => {
     (_, bolt) = acme_and_bolt()
     park("VAN7", "2026-10-05 22:00", "2026-10-06 09:00")
-    expect days(bolt) == ["10-05 VAN7 120 500", "10-06 VAN7 540 1500"] and total(bolt) == 2000
+    expect days(bolt) == ["10-05 VAN7 120 500", "10-06 VAN7 540 1500"] and total_cents(bolt) == 2000
 
     start(["TIME_ZONE=America/New_York"])
-    expect days(bolt) == ["10-05 VAN7 360 1500", "10-06 VAN7 300 1250"] and total(bolt) == 2750
+    expect days(bolt) == ["10-05 VAN7 360 1500", "10-06 VAN7 300 1250"]
+      and total_cents(bolt) == 2750
 
     // The clocks go back on 1 November.
     set_prices("2026-11", cap: none)
@@ -118,7 +120,7 @@ test "a permit's own price replaces the garage's, even if it's 0" {
     own = each(0, 8000)
     sale = json.object().put("spaces", 2).put("space_cents", own).finish()
     for month in ["2026-09", "2026-10"] { _ = operator().put("{bolt}/permits/{month}", sale) }
-    expect statement(bolt).int_at("charges.space_cents") == own and total(bolt) == 2 * own
+    expect statement(bolt).int_at("charges.space_cents") == own and total_cents(bolt) == 2 * own
     expect statement(bolt, "2026-09").json_at("charges") == "null"
   })
 }
@@ -129,10 +131,10 @@ test "a month that's running has its whole permit, and the minutes that are over
     set_prices("2027-03")
     report("entry", "MUM1", "2027-03-01 06:00")
     report("entry", "DAD2", "2027-03-01 08:00")
-    expect days(home, "2027-03") == ["03-01 DAD2 60 250"] and total(home, "2027-03") == 10_250
+    expect days(home, "2027-03") == ["03-01 DAD2 60 250"] and total_cents(home, "2027-03") == 10_250
 
     set_prices("2027-04")
     sell_permit(home, "2027-04", 3)
-    expect total(home, "2027-04") == 30_000
+    expect total_cents(home, "2027-04") == 30_000
   })
 }

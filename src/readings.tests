@@ -1,8 +1,8 @@
 import tasks
 import server/scenarios { anonymous }
+import ./garages { family }
 import ./scenes {
-  family, gate, list_plate, open_account, operator, park, reading_body, report, time_of,
-  with_server,
+  gate, list_plate, open_account, operator, park, reading_body, report, statement, with_server,
 }
 
 with scenarios
@@ -56,12 +56,10 @@ test "a second sender's reading is kept, and the car's minutes still count once"
     home = family()
     park("MUM1", "2027-03-01 06:00", "2027-03-01 07:00")
     for (kind, at) in [("entry", "2027-03-01 06:00"), ("exit", "2027-03-01 07:00")] {
-      body =
-        json.object().put("plate", "MUM1").put("kind", kind).put("at", time.format(time_of(at)))
-      expect operator().post("/readings", body.finish()).status() == 201
+      expect operator().post("/readings", reading_body(kind, "MUM1", at)).status() == 201
     }
 
-    expect operator().get("{home}/statements/2027-03").json_at("summary.minutes")
+    expect statement(home, "2027-03").json_at("summary.minutes")
       == `{"covered":60,"uncovered":0,"unknown":0}`
   })
 }

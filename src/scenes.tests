@@ -22,11 +22,18 @@ pub fn operator() -> TestClient { with_token("olga", "olga-0123456789abcdef") }
 
 pub fn gate() -> TestClient { with_token("north", "north-0123456789abcdef") }
 
+// Issues the account a key, and returns a client who sends it.
+pub fn customer(account: Str, name: Str) -> TestClient {
+  with_token(name, operator().post("{account}/key", "").text_at("key"))
+}
+
 // Returns the new account's path.
 pub fn open_account(name: Str) -> Text {
   id = operator().post("/accounts", json.object().put("name", name).finish()).text_at("id")
   "/accounts/{id}"
 }
+
+pub fn id_of(account: Str) -> Text { account.trim_prefix("/accounts/") }
 
 pub fn sell_permit(account: Str, month: Str, spaces: Int) {
   sale = json.object().put("spaces", spaces).finish()
@@ -42,6 +49,12 @@ pub fn time_of(written: Str) -> Moment {
 // Writes a time that's some way from another.
 pub fn shifted(written: Str, by: Duration) -> Text {
   time.format(time_of(written) + by).replace("T", " ").trim_suffix("Z")
+}
+
+pub fn set_prices(month: Str, hour_cents: Int = 250, cap: Int? = 1500) {
+  var body = json.object().put("space_cents", 10_000).put("hour_cents", hour_cents)
+  if cap is some(cents) { body = body.put("day_cap_cents", cents) }
+  expect operator().put("/prices/{month}", body.finish()).status() == 200
 }
 
 // What `list_plate` sends, for a test that expects a refusal.
@@ -81,16 +94,31 @@ pub fn park(plate: Str, from: Str, until: Str) {
   report("exit", plate, until)
 }
 
-// Opens an account with two cars, MUM1 and DAD2, and one space in March.
-pub fn family() -> Text {
-  account = open_account("The Parks")
-  sell_permit(account, "2027-03", 1)
-  list_plate(account, "MUM1")
-  list_plate(account, "DAD2")
-  account
+pub fn correct(id: Str, plate: Str) -> ignorable Reply {
+  body = json.object().put("plate", plate).finish()
+  reply = operator().put("/readings/{id}/plate", body)
+  expect reply.status() == 200
+  reply
 }
 
-// Issues the account a key, and returns a client who sends it.
-pub fn customer(account: Str, name: Str) -> TestClient {
-  with_token(name, operator().post("{account}/key", "").text_at("key"))
+pub fn dismiss(id: Str) {
+  expect operator().delete("/readings/{id}/plate").status() == 200
+}
+
+pub fn statement(account: Str, month: Str = "2026-10") -> Reply {
+  operator().get("{account}/statements/{month}")
+}
+
+// A statement's covered, uncovered and unknown minutes.
+pub fn totals(account: Str, month: Str = "2026-10") -> List<Int> {
+  reply = statement(account, month)
+  ["covered", "uncovered", "unknown"].map(verdict => reply.int_at("summary.minutes.{verdict}"))
+}
+
+// A statement's total, which its charges, its summary and the garage's list all have to show.
+pub fn total_cents(account: Str, month: Str = "2026-10") -> Int {
+  shown = statement(account, month)
+  expect shown.json_at("summary.total_cents") == shown.json_at("charges.total_cents")
+  expect operator().get("/statements/{month}").body.contains(shown.json_at("summary"))
+  shown.int_at("summary.total_cents")
 }

@@ -1,21 +1,15 @@
-import json
 import tasks
-import server/scenarios { Reply, day, move_clock, power_loss, start }
+import server/scenarios { day, move_clock, power_loss, start }
+import ./garages { family }
 import ./scenes {
-  family, list_plate, open_account, operator, park, report, sell_permit, with_server,
+  correct, dismiss, list_plate, open_account, operator, park, report, sell_permit, statement,
+  totals, with_server,
 }
 
 with scenarios
 
-fn statement(account: Str, month: Str = "2027-03") -> Reply {
-  operator().get("{account}/statements/{month}")
-}
-
-// A statement's covered, uncovered and unknown minutes.
-fn totals(account: Str, month: Str = "2027-03") -> List<Int> {
-  reply = statement(account, month)
-  ["covered", "uncovered", "unknown"].map(verdict => reply.int_at("summary.minutes.{verdict}"))
-}
+// The month that is running when the server starts.
+const march = "2027-03"
 
 test "the second car is uncovered until the first leaves" {
   with_server(() => {
@@ -24,15 +18,15 @@ test "the second car is uncovered until the first leaves" {
     park("DAD2", "2027-03-01 06:30", "2027-03-01 08:00")
     power_loss()
     start([])
-    expect totals(home) == [120, 30, 0]
+    expect totals(home, march) == [120, 30, 0]
 
-    shown = statement(home)
+    shown = statement(home, march)
     expect shown.json_at("summary.uncovered_reasons") == `{"permit_full":30}`
     expect shown.text_at("stays.1.spans.0.reason") == "permit_full"
     expect shown.json_at("stays.1.spans.1.reason") == "null"
     expect shown.text_at("stays.1.spans.1.from") == "2027-03-01T07:00:00.000Z"
     expect operator().get("/statements/2027-03").json_at("items.0") == shown.json_at("summary")
-    expect statement("/accounts/nobody").status() == 404
+    expect statement("/accounts/nobody", march).status() == 404
   })
 }
 
@@ -41,19 +35,19 @@ test "a missed exit is repaired by the next entry, and again by the late reading
     home = family()
     report("entry", "MUM1", "2027-03-01 01:00")
     park("DAD2", "2027-03-01 03:00", "2027-03-01 04:00")
-    expect statement(home).json_at("summary.uncovered_reasons") == `{"permit_full":60}`
+    expect statement(home, march).json_at("summary.uncovered_reasons") == `{"permit_full":60}`
 
     park("MUM1", "2027-03-01 06:00", "2027-03-01 07:00")
-    expect totals(home) == [60, 0, 360]
-    expect statement(home).json_at("summary.unknown_reasons")
+    expect totals(home, march) == [60, 0, 360]
+    expect statement(home, march).json_at("summary.unknown_reasons")
       == `{"missed_exit":300,"colleague_in_doubt":60}`
 
-    expect statement(home).text_at("stays.0.exit") == "missed"
-    expect statement(home).text_at("stays.0.until") == "2027-03-01T06:00:00.000Z"
+    expect statement(home, march).text_at("stays.0.exit") == "missed"
+    expect statement(home, march).text_at("stays.0.until") == "2027-03-01T06:00:00.000Z"
 
     report("exit", "MUM1", "2027-03-01 03:20")
-    expect totals(home) == [140 + 40 + 60, 20, 0]
-    expect statement(home).text_at("stays.0.exit") == "read"
+    expect totals(home, march) == [140 + 40 + 60, 20, 0]
+    expect statement(home, march).text_at("stays.0.exit") == "read"
   })
 }
 
@@ -64,12 +58,12 @@ test "an ambiguous entry is charged to neither account until it's corrected" {
     list_plate(bolt, "AB0123")
     id = report("entry", "ABD123", "2027-03-01 06:00").text_at("id")
     report("exit", "AB0123", "2027-03-01 07:00")
-    expect totals(acme) == [0, 0, 0] and totals(bolt) == [0, 0, 60]
+    expect totals(acme, march) == [0, 0, 0] and totals(bolt, march) == [0, 0, 60]
 
-    _ = operator().put("/readings/{id}/plate", `{"plate":"AB0123"}`)
-    expect totals(acme) == [0, 0, 0] and totals(bolt) == [0, 60, 0]
-    _ = operator().delete("/readings/{id}/plate")
-    expect totals(bolt) == [0, 0, 0]
+    correct(id, "AB0123")
+    expect totals(acme, march) == [0, 0, 0] and totals(bolt, march) == [0, 60, 0]
+    dismiss(id)
+    expect totals(bolt, march) == [0, 0, 0]
   })
 }
 
@@ -82,14 +76,14 @@ test "nobody pays for a gap that an ambiguous entry may have ended, until it's c
     park("DAD2", "2027-03-01 03:00", "2027-03-01 04:00")
     id = report("entry", "ABD123", "2027-03-01 06:00").text_at("id")
     report("exit", "ABO123", "2027-03-01 07:00")
-    expect totals(home) == [0, 0, 420]
-    expect statement(home).json_at("summary.unknown_reasons")
+    expect totals(home, march) == [0, 0, 420]
+    expect statement(home, march).json_at("summary.unknown_reasons")
       == `{"unclear_reading":360,"colleague_in_doubt":60}`
-    expect statement(home).text_at("stays.0.readings.1") == id
+    expect statement(home, march).text_at("stays.0.readings.1") == id
 
     (plate, expected) = each(("ABO123", [60, 0, 360]), ("AB0123", [360, 60, 0]))
-    _ = operator().put("/readings/{id}/plate", json.object().put("plate", plate).finish())
-    expect totals(home) == expected
+    correct(id, plate)
+    expect totals(home, march) == expected
   })
 }
 
@@ -101,12 +95,12 @@ test "a car that has left isn't kept inside because its entry was taken for its 
     id = report("entry", "ABD123", "2027-03-01 01:00").text_at("id")
     report("exit", "AB0123", "2027-03-01 02:00")
     park("DAD2", "2027-03-01 03:00", "2027-03-01 04:00")
-    expect totals(home) == [0, 0, 480 + 60]
-    expect statement(home).json_at("summary.unknown_reasons")
+    expect totals(home, march) == [0, 0, 480 + 60]
+    expect statement(home, march).json_at("summary.unknown_reasons")
       == `{"unclear_reading":480,"colleague_in_doubt":60}`
 
-    _ = operator().put("/readings/{id}/plate", `{"plate":"AB0123"}`)
-    expect totals(home) == [120, 0, 0]
+    correct(id, "AB0123")
+    expect totals(home, march) == [120, 0, 0]
   })
 }
 
@@ -116,10 +110,10 @@ test "nobody pays for overstaying if the entry may have been a listed lookalike'
     list_plate(home, "ABO123", until: "2027-03-01 02:00")
     list_plate(home, "AB0123")
     report("entry", "ABD123", "2027-03-01 01:00")
-    expect totals(home) == [0, 0, 480]
+    expect totals(home, march) == [0, 0, 480]
 
     report("exit", "ABD123", "2027-03-01 01:30")
-    expect totals(home) == [0, 0, 30]
+    expect totals(home, march) == [0, 0, 30]
   })
 }
 
@@ -131,12 +125,12 @@ test "a rental is covered while it's listed, and its next renter pays for their 
     park("RENT1", "2027-03-01 02:00", "2027-03-01 03:45")
     park("RENT1", "2027-03-01 04:00", "2027-03-01 04:30")
     park("RENT1", "2027-03-01 06:00", "2027-03-01 06:10")
-    expect totals(home) == [60, 45, 0]
-    expect statement(home).json_at("summary.uncovered_reasons") == `{"plate_expired":45}`
-    expect statement(bolt).json_at("summary.uncovered_reasons") == `{"no_permit":10}`
+    expect totals(home, march) == [60, 45, 0]
+    expect statement(home, march).json_at("summary.uncovered_reasons") == `{"plate_expired":45}`
+    expect statement(bolt, march).json_at("summary.uncovered_reasons") == `{"no_permit":10}`
 
     list_plate(home, "RENT1", from: "2027-03-01 03:00", until: "2027-03-01 05:00")
-    expect totals(home) == [135, 0, 0]
+    expect totals(home, march) == [135, 0, 0]
   })
 }
 
@@ -148,12 +142,12 @@ test "a misread exit that may be an overstaying rental's is neither account's, u
     report("entry", "ABO123", "2027-03-01 01:00")
     park("AB0123", "2027-03-01 03:00", "2027-03-01 07:00")
     id = report("exit", "ABD123", "2027-03-01 04:00").text_at("id")
-    expect totals(home) == [60, 120, 300] and totals(bolt) == [0, 60, 180]
-    expect statement(bolt).json_at("summary.unknown_reasons") == `{"ambiguous_exit":180}`
-    expect statement(home).text_at("stays.0.readings.1") == id
+    expect totals(home, march) == [60, 120, 300] and totals(bolt, march) == [0, 60, 180]
+    expect statement(bolt, march).json_at("summary.unknown_reasons") == `{"ambiguous_exit":180}`
+    expect statement(home, march).text_at("stays.0.readings.1") == id
 
-    _ = operator().put("/readings/{id}/plate", `{"plate":"ABO123"}`)
-    expect totals(home) == [60, 120, 0] and totals(bolt) == [0, 240, 0]
+    correct(id, "ABO123")
+    expect totals(home, march) == [60, 120, 0] and totals(bolt, march) == [0, 240, 0]
   })
 }
 
@@ -162,12 +156,12 @@ test "a stay over a month's end is split, and each part is under its own month's
     home = family()
     move_clock(day * 32)
     report("entry", "MUM1", "2027-03-31 23:00")
-    expect statement(home).json_at("summary.is_provisional") == "true"
+    expect statement(home, march).json_at("summary.is_provisional") == "true"
 
     exit = `{"plate":"MUM1","kind":"exit","at":"2027-04-01T02:30:59+02:00"}`
     _ = operator().post("/readings", exit)
-    expect totals(home) == [60, 0, 0] and totals(home, "2027-04") == [0, 30, 0]
-    expect statement(home).json_at("summary.is_provisional") == "false"
+    expect totals(home, march) == [60, 0, 0] and totals(home, "2027-04") == [0, 30, 0]
+    expect statement(home, march).json_at("summary.is_provisional") == "false"
 
     sell_permit(home, "2027-04", 1)
     expect totals(home, "2027-04") == [30, 0, 0]
@@ -183,7 +177,7 @@ test "a month that isn't over is provisional, and stops at the last whole minute
     }
 
     report("entry", "MUM1", "2027-03-01 08:00")
-    expect totals(home) == [60, 0, 0]
+    expect totals(home, march) == [60, 0, 0]
     move_clock(day * 31)
     report("exit", "MUM1", "2027-03-01 10:00")
     for page in ["{home}/statements/2027-03", "/statements/2027-03"] {
@@ -201,7 +195,7 @@ test "readings of the same instant never keep a car inside, in whatever order th
       () => tasks.map_index(3, i => report(kinds[i], "MUM1", "2027-03-01 06:00")),
     )
     park("DAD2", "2027-03-01 06:00", "2027-03-01 07:00")
-    expect totals(home) == [60, 0, 0]
+    expect totals(home, march) == [60, 0, 0]
   })
 }
 
@@ -210,11 +204,11 @@ test "an exit that comes months later settles the first month's minutes" {
     home = family()
     move_clock(day * 200)
     report("entry", "MUM1", "2027-03-31 23:00")
-    expect totals(home) == [0, 0, 60]
+    expect totals(home, march) == [0, 0, 60]
 
     report("exit", "MUM1", "2027-09-01 00:00")
-    expect totals(home) == [60, 0, 0]
-    expect statement(home).json_at("summary.is_provisional") == "false"
+    expect totals(home, march) == [60, 0, 0]
+    expect statement(home, march).json_at("summary.is_provisional") == "false"
   })
 }
 
@@ -224,14 +218,14 @@ test "a car that never comes back stops counting against its colleagues" {
     report("entry", "MUM1", "2027-03-01 01:00")
     park("DAD2", "2027-03-01 03:00", "2027-03-01 04:00")
     move_clock(day * 40)
-    expect totals(home) == [0, 0, 31 * 24 * 60]
-    expect statement(home).text_at("stays.0.spans.0.reason") == "no_recent_sighting"
-    expect statement(home).json_at("stays.0.until") == "null"
-    expect statement(home).text_at("stays.0.exit") == "not_yet"
+    expect totals(home, march) == [0, 0, 31 * 24 * 60]
+    expect statement(home, march).text_at("stays.0.spans.0.reason") == "no_recent_sighting"
+    expect statement(home, march).json_at("stays.0.until") == "null"
+    expect statement(home, march).text_at("stays.0.exit") == "not_yet"
     expect operator().get("/statements/2027-03").json_at("items.0")
-      == statement(home).json_at("summary")
+      == statement(home, march).json_at("summary")
 
     report("absent", "MUM1", "2027-03-01 02:00")
-    expect totals(home) == [60, 0, 60]
+    expect totals(home, march) == [60, 0, 60]
   })
 }

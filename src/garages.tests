@@ -1,12 +1,13 @@
-// The garage in the autumn of 2026, from which the tests of charges and invoices start.
-import json
-import server/scenarios { Reply }
-import ./scenes { list_plate, open_account, operator, park, report, sell_permit }
+// The accounts, permits and plates that tests of the running server start from.
+import ./scenes { list_plate, open_account, park, report, sell_permit, set_prices }
 
-pub fn set_prices(month: Str, hour_cents: Int = 250, cap: Int? = 1500) {
-  var body = json.object().put("space_cents", 10_000).put("hour_cents", hour_cents)
-  if cap is some(cents) { body = body.put("day_cap_cents", cents) }
-  expect operator().put("/prices/{month}", body.finish()).status() == 200
+// Opens an account with two cars, MUM1 and DAD2, and one space in the current month, March 2027.
+pub fn family() -> Text {
+  account = open_account("The Parks")
+  sell_permit(account, "2027-03", 1)
+  list_plate(account, "MUM1")
+  list_plate(account, "DAD2")
+  account
 }
 
 // Returns the paths of Acme, which has two cars and one space, and Bolt, which has a van and no
@@ -26,18 +27,6 @@ pub fn acme_and_bolt(has_first_exit: Bool = true) -> (Text, Text) {
   (acme, bolt)
 }
 
-pub fn statement(account: Str, month: Str = "2026-10") -> Reply {
-  operator().get("{account}/statements/{month}")
-}
-
-// A statement's total, which its charges, its summary and the garage's list all have to show.
-pub fn total(account: Str, month: Str = "2026-10") -> Int {
-  shown = statement(account, month)
-  expect shown.json_at("summary.total_cents") == shown.json_at("charges.total_cents")
-  expect operator().get("/statements/{month}").body.contains(shown.json_at("summary"))
-  shown.int_at("summary.total_cents")
-}
-
 // Returns the path of Acme, which has one space in these months. They have prices with no cap. Of
 // its three cars, the first two look alike.
 pub fn acme_with_lookalikes(months: [Str] = ["2026-10"]) -> Text {
@@ -49,4 +38,12 @@ pub fn acme_with_lookalikes(months: [Str] = ["2026-10"]) -> Text {
 
   for plate in ["AB10", "AB1O", "CAR1"] { list_plate(acme, plate) }
   acme
+}
+
+// Opens an account with one space in October and November, and plates from October 1.
+pub fn firm(name: Str, plates: [Str]) -> Text {
+  account = open_account(name)
+  for month in ["2026-10", "2026-11"] { sell_permit(account, month, 1) }
+  for plate in plates { list_plate(account, plate) }
+  account
 }
