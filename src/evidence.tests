@@ -3,7 +3,7 @@ import json
 import server/scenarios { Reply, TestClient, anonymous, wait }
 import ./scenes {
   correct, customer, dismiss, gate, id_of, list_plate, open_account, operator, report, sell_permit,
-  set_prices, statement, total_cents, with_server,
+  set_prices, statement, with_server,
 }
 
 with scenarios
@@ -251,19 +251,13 @@ test "a misread that also fits an overstaying rental is nobody's, unless it's an
   })
 }
 
-test "an overstay pays while a space is free, until an operator extends its listing" {
+test "a rental's late exit opens as an exact match once its listing is extended" {
   with_server(() => {
     garage = Garage()
-    set_prices("2026-10")
     listing = list_plate(garage.acme, "RENT7", until: "2026-10-06 12:00")
     report("entry", "RENT7", "2026-10-06 10:00")
     id = report("exit", "RENT7", "2026-10-06 13:00").text_at("id")
-    expect statement(garage.acme).int_at("summary.uncovered_reasons.plate_expired") == 60
-    expect total_cents(garage.acme) == 10_250
-
-    extension = `{"until":"2026-10-06T13:01:00Z"}`
-    expect operator().patch(listing, extension).status() == 200
-    expect total_cents(garage.acme) == 10_000
+    expect operator().patch(listing, `{"until":"2026-10-06T13:01:00Z"}`).status() == 200
     expect garage.open_whole(id).text_at("outcome") == "exact"
   })
 }

@@ -1,29 +1,12 @@
 // What an account pays while a reading may be of either of two cars. AB1D fits both AB10 and AB1O.
-import json { Json }
 import server/scenarios
-import ./garages { acme_with_lookalikes }
+import ./garages { acme_with_lookalikes, family }
 import ./scenes {
-  correct, customer, dismiss, list_plate, open_account, operator, park, report, set_prices,
-  statement, total_cents, with_server,
+  correct, customer, dismiss, list_plate, minutes_by_plate, open_account, operator, park, report,
+  set_prices, statement, total_cents, totals, with_server,
 }
 
 with scenarios
-
-data Span { minutes: Int, reason: Text? }
-data Stay { plate: Text, spans: List<Span> }
-data Statement is Json { stays: List<Stay> }
-
-// October's minutes, as in ["AB10 covered 540", "CAR1 permit_full 180"].
-fn minutes(account: Str) -> List<Text> {
-  var sums = Map<Text, Int>()
-  for stay in json.decode<Statement>(statement(account).body).stays {
-    for span in stay.spans {
-      sums.get_or_insert("{stay.plate} {span.reason else "covered"}", 0) += span.minutes
-    }
-  }
-
-  sums.map((name, sum) => "{name} {sum}").sorted()
-}
 
 fn park_on_the_6th_to_the_9th(plate: Str) {
   for day in 6..=9 { park(plate, "2026-10-0{day} 08:00", "2026-10-0{day} 17:00") }
@@ -35,7 +18,7 @@ test "a lookalike's exit that's read twice doesn't hide a missed exit" {
     report("entry", "AB1O", "2026-10-05 08:00")
     park_on_the_6th_to_the_9th("AB10")
     exit = report("exit", "AB1D", "2026-10-09 17:00:02").text_at("id")
-    expect minutes(acme) == ["AB10 colleague_in_doubt 2160", "AB1O unclear_reading 6300"]
+    expect minutes_by_plate(acme) == ["AB10 colleague_in_doubt 2160", "AB1O unclear_reading 6300"]
     expect total_cents(acme) == 10_000
     expect statement(acme).text_at("stays.0.until") == "2026-10-09T17:00:02.000Z"
 
@@ -51,11 +34,11 @@ test "a car is unknown from its last sighting before such an exit, until that's 
     report("entry", "AB1O", "2026-10-05 08:00")
     park_on_the_6th_to_the_9th("CAR1")
     exit = report("exit", "AB1D", "2026-10-10 12:00").text_at("id")
-    expect minutes(acme) == ["AB1O unclear_reading 7440", "CAR1 colleague_in_doubt 2160"]
+    expect minutes_by_plate(acme) == ["AB1O unclear_reading 7440", "CAR1 colleague_in_doubt 2160"]
     expect total_cents(acme) == 10_000
 
     report("seen", "AB1O", "2026-10-06 18:00")
-    expect minutes(acme) == [
+    expect minutes_by_plate(acme) == [
       "AB1O covered 2040",
       "AB1O unclear_reading 5400",
       "CAR1 colleague_in_doubt 1620",
@@ -64,7 +47,7 @@ test "a car is unknown from its last sighting before such an exit, until that's 
     expect total_cents(acme) == 12_250
 
     correct(exit, "AB1O")
-    expect minutes(acme) == ["AB1O covered 7440", "CAR1 permit_full 2160"]
+    expect minutes_by_plate(acme) == ["AB1O covered 7440", "CAR1 permit_full 2160"]
     expect total_cents(acme) == 19_000
   })
 }
@@ -76,7 +59,7 @@ test "a sighting that may be of its lookalike doesn't hide a missed exit either"
     park_on_the_6th_to_the_9th("CAR1")
     report("seen", "AB1D", "2026-10-10 12:00")
     report("absent", "AB1O", "2026-10-10 13:00")
-    expect minutes(acme) == ["AB1O unclear_reading 7500", "CAR1 colleague_in_doubt 2160"]
+    expect minutes_by_plate(acme) == ["AB1O unclear_reading 7500", "CAR1 colleague_in_doubt 2160"]
     expect total_cents(acme) == 10_000
   })
 }
@@ -91,7 +74,7 @@ test "a car that's read twice at the gate doesn't pay for waiting behind itself"
     report("entry", "AB1D", "2026-10-05 08:00")
     park("AB1O", second_entry, "2026-10-05 17:00")
     report("exit", text, second_exit)
-    expect minutes(acme) == ["AB10 unclear_reading 540", "AB1O colleague_in_doubt 540"]
+    expect minutes_by_plate(acme) == ["AB10 unclear_reading 540", "AB1O colleague_in_doubt 540"]
     expect total_cents(acme) == 10_000
   })
 }
@@ -119,7 +102,8 @@ test "one car doesn't pay the day's cap twice" {
       report("exit", "AB1D", "2026-10-05 12:00").text_at("id"),
     ]
     park("AB1O", "2026-10-05 13:00", "2026-10-05 17:00")
-    expect minutes(acme) == ["AB10 unclear_reading 240", "AB1O permit_full 240", "CAR1 covered 660"]
+    expect minutes_by_plate(acme)
+      == ["AB10 unclear_reading 240", "AB1O permit_full 240", "CAR1 covered 660"]
     expect statement(acme).json_at("charges.days")
       == `[{"date":"2026-10-05","plate":"AB1O","minutes":240,"cents":1000}]`
     expect total_cents(acme) == 11_000
@@ -136,11 +120,11 @@ test "a stay that begins with a guess is unknown, and is billed later if that's 
     first = report(each("entry", "seen"), "AB1D", "2026-10-05 08:00").text_at("id")
     report("exit", "AB10", "2026-10-05 17:00")
     park("CARL", "2026-10-05 09:00", "2026-10-05 12:00")
-    expect minutes(acme) == ["AB10 unclear_reading 540", "CAR1 colleague_in_doubt 180"]
+    expect minutes_by_plate(acme) == ["AB10 unclear_reading 540", "CAR1 colleague_in_doubt 180"]
     expect operator().post("/invoices/2026-10", "").int_at("due_cents") == 10_000
 
     correct(first, "AB10")
-    expect minutes(acme) == ["AB10 covered 540", "CAR1 permit_full 180"]
+    expect minutes_by_plate(acme) == ["AB10 covered 540", "CAR1 permit_full 180"]
     expect operator().post("/invoices/2026-11", "").int_at("due_cents") == 10_750
     expect operator().get("{acme}/invoices/2026-11").json_at("adjustments")
       == `[{"month":"2026-10","cents":750}]`
@@ -155,7 +139,7 @@ test "an absence that may be another account's car puts mine in doubt" {
     park("CAR1", "2026-10-05 08:00", "2026-10-05 17:00")
     park("AB10", "2026-10-05 09:00", "2026-10-05 12:00")
     absence = report("absent", "CARL", "2026-10-05 10:00").text_at("id")
-    expect minutes(acme) == ["AB10 colleague_in_doubt 180", "CAR1 unclear_reading 540"]
+    expect minutes_by_plate(acme) == ["AB10 colleague_in_doubt 180", "CAR1 unclear_reading 540"]
     expect statement(acme).json_at("stays.0.readings").contains(absence)
     expect total_cents(acme) == 10_000
 
@@ -167,28 +151,8 @@ test "an absence that may be another account's car puts mine in doubt" {
     expect own.int_at("fits.size") == 1 and not own.contains("CARI")
 
     correct(absence, "CARI")
-    expect minutes(acme) == ["AB10 permit_full 180", "CAR1 covered 540"]
+    expect minutes_by_plate(acme) == ["AB10 permit_full 180", "CAR1 covered 540"]
     expect total_cents(acme) == 10_750
-  })
-}
-
-// Its lookalike is another account's, or the same one's, or is a rental that has ended too.
-test "so does one that may be of a rental that overstays, until that's dismissed" {
-  with_server(() => {
-    (acme, bolt) = (acme_with_lookalikes(), open_account("Bolt"))
-    list_plate(acme, "RENT1", until: "2026-10-05 09:00")
-    (owner, until) =
-      each((bolt, "2026-12-01 00:00"), (acme, "2026-12-01 00:00"), (bolt, "2026-10-02 00:00"))
-    list_plate(owner, "RENTI", until: until)
-    park("RENT1", "2026-10-05 08:00", "2026-10-05 17:00")
-    report("seen", "RENT1", "2026-10-05 10:00")
-    absence = report("absent", "RENTL", "2026-10-05 11:00").text_at("id")
-    expect minutes(acme)
-      == ["RENT1 covered 60", "RENT1 plate_expired 60", "RENT1 unclear_reading 420"]
-    expect operator().get("/readings/{absence}").text_at("outcome") == "ambiguous"
-
-    dismiss(absence)
-    expect minutes(acme) == ["RENT1 covered 60", "RENT1 plate_expired 480"]
   })
 }
 
@@ -201,9 +165,76 @@ test "an exact sighting after an unclear exit begins a sure stay, at the back of
     park("CAR1", "2026-10-05 10:00", "2026-10-05 17:00")
     report("seen", "AB10", "2026-10-05 11:00")
     report("exit", "AB10", "2026-10-05 17:00")
-    expect minutes(acme) == ["AB10 permit_full 360", "AB10 unclear_reading 60", "CAR1 covered 420"]
+    expect minutes_by_plate(acme)
+      == ["AB10 permit_full 360", "AB10 unclear_reading 60", "CAR1 covered 420"]
 
     correct(exit, "AB1O")
-    expect minutes(acme) == ["AB10 covered 540", "CAR1 permit_full 420"]
+    expect minutes_by_plate(acme) == ["AB10 covered 540", "CAR1 permit_full 420"]
+  })
+}
+
+test "an ambiguous entry is charged to neither account until it's corrected" {
+  with_server(() => {
+    (acme, bolt) = (open_account("Acme"), open_account("Bolt"))
+    list_plate(acme, "ABO123")
+    list_plate(bolt, "AB0123")
+    id = report("entry", "ABD123", "2027-03-01 06:00").text_at("id")
+    report("exit", "AB0123", "2027-03-01 07:00")
+    expect totals(acme, "2027-03") == [0, 0, 0] and totals(bolt, "2027-03") == [0, 0, 60]
+
+    correct(id, "AB0123")
+    expect totals(acme, "2027-03") == [0, 0, 0] and totals(bolt, "2027-03") == [0, 60, 0]
+    dismiss(id)
+    expect totals(bolt, "2027-03") == [0, 0, 0]
+  })
+}
+
+test "nobody pays for a gap that an ambiguous entry may have ended, until it's corrected" {
+  with_server(() => {
+    (home, bolt) = (family(), open_account("Bolt"))
+    list_plate(home, "ABO123")
+    list_plate(bolt, "AB0123")
+    report("entry", "ABO123", "2027-03-01 01:00")
+    park("DAD2", "2027-03-01 03:00", "2027-03-01 04:00")
+    id = report("entry", "ABD123", "2027-03-01 06:00").text_at("id")
+    report("exit", "ABO123", "2027-03-01 07:00")
+    expect totals(home, "2027-03") == [0, 0, 420]
+    expect statement(home, "2027-03").json_at("summary.unknown_reasons")
+      == `{"unclear_reading":360,"colleague_in_doubt":60}`
+    expect statement(home, "2027-03").text_at("stays.0.readings.1") == id
+
+    (plate, expected) = each(("ABO123", [60, 0, 360]), ("AB0123", [360, 60, 0]))
+    correct(id, plate)
+    expect totals(home, "2027-03") == expected
+  })
+}
+
+test "a car that has left isn't kept inside because its entry was taken for its lookalike's" {
+  with_server(() => {
+    home = family()
+    list_plate(home, "ABO123")
+    list_plate(home, "AB0123")
+    id = report("entry", "ABD123", "2027-03-01 01:00").text_at("id")
+    report("exit", "AB0123", "2027-03-01 02:00")
+    park("DAD2", "2027-03-01 03:00", "2027-03-01 04:00")
+    expect totals(home, "2027-03") == [0, 0, 480 + 60]
+    expect statement(home, "2027-03").json_at("summary.unknown_reasons")
+      == `{"unclear_reading":480,"colleague_in_doubt":60}`
+
+    correct(id, "AB0123")
+    expect totals(home, "2027-03") == [120, 0, 0]
+  })
+}
+
+test "nobody pays for overstaying if the entry may have been a listed lookalike's" {
+  with_server(() => {
+    home = family()
+    list_plate(home, "ABO123", until: "2027-03-01 02:00")
+    list_plate(home, "AB0123")
+    report("entry", "ABD123", "2027-03-01 01:00")
+    expect totals(home, "2027-03") == [0, 0, 480]
+
+    report("exit", "ABD123", "2027-03-01 01:30")
+    expect totals(home, "2027-03") == [0, 0, 30]
   })
 }

@@ -1,5 +1,5 @@
 // Helpers for the tests that run the real server on a simulated network, disk and clock.
-import json
+import json { Json }
 import time
 import server/scenarios { Reply, TestClient, as_user }
 import ./main
@@ -121,4 +121,32 @@ pub fn total_cents(account: Str, month: Str = "2026-10") -> Int {
   expect shown.json_at("summary.total_cents") == shown.json_at("charges.total_cents")
   expect operator().get("/statements/{month}").body.contains(shown.json_at("summary"))
   shown.int_at("summary.total_cents")
+}
+
+// A statement's unpaired exits, as in "CAR1 2026-10-05 17:00:00". Both routes have to count them.
+pub fn unpaired(account: Str, month: Str = "2026-10") -> List<Text> {
+  reply = statement(account, month)
+  count = reply.int_at("unpaired_exits.size")
+  expect reply.int_at("summary.unpaired_exit_count") == count
+  expect operator().get("/statements/{month}").body.contains(reply.json_at("summary"))
+  List.filled_by(count, i => {
+    at = reply.text_at("unpaired_exits.{i}.at")
+    "{reply.text_at("unpaired_exits.{i}.plate")} {at[..10]} {at[11..19]}"
+  })
+}
+
+data Span { minutes: Int, reason: Text? }
+data Stay { plate: Text, spans: List<Span> }
+data Statement is Json { stays: List<Stay> }
+
+// October's minutes, as in ["AB10 covered 540", "CAR1 permit_full 180"].
+pub fn minutes_by_plate(account: Str) -> List<Text> {
+  var sums = Map<Text, Int>()
+  for stay in json.decode<Statement>(statement(account).body).stays {
+    for span in stay.spans {
+      sums.get_or_insert("{stay.plate} {span.reason else "covered"}", 0) += span.minutes
+    }
+  }
+
+  sums.map((name, sum) => "{name} {sum}").sorted()
 }

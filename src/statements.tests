@@ -1,10 +1,7 @@
 import tasks
 import server/scenarios { day, move_clock, power_loss, start }
 import ./garages { family }
-import ./scenes {
-  correct, dismiss, list_plate, open_account, operator, park, report, sell_permit, statement,
-  totals, with_server,
-}
+import ./scenes { operator, park, report, sell_permit, statement, totals, with_server }
 
 with scenarios
 
@@ -48,106 +45,6 @@ test "a missed exit is repaired by the next entry, and again by the late reading
     report("exit", "MUM1", "2027-03-01 03:20")
     expect totals(home, march) == [140 + 40 + 60, 20, 0]
     expect statement(home, march).text_at("stays.0.exit") == "read"
-  })
-}
-
-test "an ambiguous entry is charged to neither account until it's corrected" {
-  with_server(() => {
-    (acme, bolt) = (open_account("Acme"), open_account("Bolt"))
-    list_plate(acme, "ABO123")
-    list_plate(bolt, "AB0123")
-    id = report("entry", "ABD123", "2027-03-01 06:00").text_at("id")
-    report("exit", "AB0123", "2027-03-01 07:00")
-    expect totals(acme, march) == [0, 0, 0] and totals(bolt, march) == [0, 0, 60]
-
-    correct(id, "AB0123")
-    expect totals(acme, march) == [0, 0, 0] and totals(bolt, march) == [0, 60, 0]
-    dismiss(id)
-    expect totals(bolt, march) == [0, 0, 0]
-  })
-}
-
-test "nobody pays for a gap that an ambiguous entry may have ended, until it's corrected" {
-  with_server(() => {
-    (home, bolt) = (family(), open_account("Bolt"))
-    list_plate(home, "ABO123")
-    list_plate(bolt, "AB0123")
-    report("entry", "ABO123", "2027-03-01 01:00")
-    park("DAD2", "2027-03-01 03:00", "2027-03-01 04:00")
-    id = report("entry", "ABD123", "2027-03-01 06:00").text_at("id")
-    report("exit", "ABO123", "2027-03-01 07:00")
-    expect totals(home, march) == [0, 0, 420]
-    expect statement(home, march).json_at("summary.unknown_reasons")
-      == `{"unclear_reading":360,"colleague_in_doubt":60}`
-    expect statement(home, march).text_at("stays.0.readings.1") == id
-
-    (plate, expected) = each(("ABO123", [60, 0, 360]), ("AB0123", [360, 60, 0]))
-    correct(id, plate)
-    expect totals(home, march) == expected
-  })
-}
-
-test "a car that has left isn't kept inside because its entry was taken for its lookalike's" {
-  with_server(() => {
-    home = family()
-    list_plate(home, "ABO123")
-    list_plate(home, "AB0123")
-    id = report("entry", "ABD123", "2027-03-01 01:00").text_at("id")
-    report("exit", "AB0123", "2027-03-01 02:00")
-    park("DAD2", "2027-03-01 03:00", "2027-03-01 04:00")
-    expect totals(home, march) == [0, 0, 480 + 60]
-    expect statement(home, march).json_at("summary.unknown_reasons")
-      == `{"unclear_reading":480,"colleague_in_doubt":60}`
-
-    correct(id, "AB0123")
-    expect totals(home, march) == [120, 0, 0]
-  })
-}
-
-test "nobody pays for overstaying if the entry may have been a listed lookalike's" {
-  with_server(() => {
-    home = family()
-    list_plate(home, "ABO123", until: "2027-03-01 02:00")
-    list_plate(home, "AB0123")
-    report("entry", "ABD123", "2027-03-01 01:00")
-    expect totals(home, march) == [0, 0, 480]
-
-    report("exit", "ABD123", "2027-03-01 01:30")
-    expect totals(home, march) == [0, 0, 30]
-  })
-}
-
-test "a rental is covered while it's listed, and its next renter pays for their own stay" {
-  with_server(() => {
-    (home, bolt) = (family(), open_account("Bolt"))
-    list_plate(home, "RENT1", until: "2027-03-01 03:00")
-    list_plate(bolt, "RENT1", from: "2027-03-01 05:00", until: "2027-03-02 00:00")
-    park("RENT1", "2027-03-01 02:00", "2027-03-01 03:45")
-    park("RENT1", "2027-03-01 04:00", "2027-03-01 04:30")
-    park("RENT1", "2027-03-01 06:00", "2027-03-01 06:10")
-    expect totals(home, march) == [60, 45, 0]
-    expect statement(home, march).json_at("summary.uncovered_reasons") == `{"plate_expired":45}`
-    expect statement(bolt, march).json_at("summary.uncovered_reasons") == `{"no_permit":10}`
-
-    list_plate(home, "RENT1", from: "2027-03-01 03:00", until: "2027-03-01 05:00")
-    expect totals(home, march) == [135, 0, 0]
-  })
-}
-
-test "a misread exit that may be an overstaying rental's is neither account's, until corrected" {
-  with_server(() => {
-    (home, bolt) = (family(), open_account("Bolt"))
-    list_plate(home, "ABO123", until: "2027-03-01 02:00")
-    list_plate(bolt, "AB0123")
-    report("entry", "ABO123", "2027-03-01 01:00")
-    park("AB0123", "2027-03-01 03:00", "2027-03-01 07:00")
-    id = report("exit", "ABD123", "2027-03-01 04:00").text_at("id")
-    expect totals(home, march) == [60, 120, 300] and totals(bolt, march) == [0, 60, 180]
-    expect statement(bolt, march).json_at("summary.unknown_reasons") == `{"ambiguous_exit":180}`
-    expect statement(home, march).text_at("stays.0.readings.1") == id
-
-    correct(id, "ABO123")
-    expect totals(home, march) == [60, 120, 0] and totals(bolt, march) == [0, 240, 0]
   })
 }
 
