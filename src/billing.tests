@@ -98,7 +98,7 @@ test "in any order of prices and closings, only an operator's word leaves a mont
   })
 }
 
-test "a refusal spells a month as its path does" (month: YearMonth) {
+test "a refused closing spells a month as its path does" (month: YearMonth) {
   expect "{spell(month)}" == "{month}"
 }
 

@@ -104,7 +104,7 @@ test "the first closing is refused while an earlier month has prices" {
   })
 }
 
-test "that refusal comes after too_early, and before no_prices" {
+test "a refusal to skip a priced month comes after too_early, and before no_prices" {
   with_server(() => {
     sell_permit(acme_with_lookalikes(["2026-10"]), "2026-11", 1)
     expect_october_first("2026-11")
@@ -141,7 +141,7 @@ test "once a month is closed, skip_earlier skips nothing" {
   })
 }
 
-test "the 72 hours begin at the month's local end" {
+test "the 72 hours before a month can close begin at its local end" {
   with_server(() => {
     _ = acme_and_bolt()
     start(["TIME_ZONE=America/New_York"])

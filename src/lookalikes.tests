@@ -1,4 +1,5 @@
-// What an account pays while a reading may be of either of two cars. AB1D fits both AB10 and AB1O.
+// What an account pays while a reading may be of either of two cars. AB1D fits both AB10 and AB1O,
+// and ABD123 fits both ABO123 and AB0123.
 import server/scenarios
 import ./garages { acme_with_lookalikes, family }
 import ./scenes {
@@ -28,7 +29,7 @@ test "a lookalike's exit that's read twice doesn't hide a missed exit" {
   })
 }
 
-test "a car is unknown from its last sighting before such an exit, until that's corrected" {
+test "a car is unknown from its last sighting before an unclear exit, until that's corrected" {
   with_server(() => {
     acme = acme_with_lookalikes()
     report("entry", "AB1O", "2026-10-05 08:00")
@@ -52,7 +53,7 @@ test "a car is unknown from its last sighting before such an exit, until that's 
   })
 }
 
-test "a sighting that may be of its lookalike doesn't hide a missed exit either" {
+test "an unclear sighting doesn't hide a missed exit" {
   with_server(() => {
     acme = acme_with_lookalikes()
     report("entry", "AB1O", "2026-10-05 08:00")
@@ -92,7 +93,7 @@ test "a car that has just been read twice isn't shown as uncovered" {
   })
 }
 
-test "one car doesn't pay the day's cap twice" {
+test "a car that's once taken for its lookalike doesn't pay the day's cap twice" {
   with_server(() => {
     acme = acme_with_lookalikes()
     set_prices("2026-10", cap: 1000)
@@ -114,7 +115,7 @@ test "one car doesn't pay the day's cap twice" {
   })
 }
 
-test "a stay that begins with a guess is unknown, and is billed later if that's corrected" {
+test "a stay that an unclear reading begins is unknown, and is billed later if that's corrected" {
   with_server(() => {
     acme = acme_with_lookalikes(["2026-10", "2026-11"])
     first = report(each("entry", "seen"), "AB1D", "2026-10-05 08:00").text_at("id")

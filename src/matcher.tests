@@ -31,7 +31,9 @@ fn draw_garage(edit rng: random.Rng) -> State {
   state
 }
 
-test "skipping a replay, or sharing one, gives the matches of a whole replay" (seed: u64) {
+test "skipping a replay, or sharing one, passes over the same readings as a whole replay" (
+  seed: u64,
+) {
   var rng = random.new(seed)
   for _ in 0..10 {
     state = draw_garage(edit rng)

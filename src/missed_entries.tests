@@ -34,7 +34,7 @@ test "a stay whose entry fit two accounts is unknown, once its exit is in" {
   })
 }
 
-test "such a stay stands in the queue until its entry is corrected" {
+test "a stay whose entry fit two accounts stands in the queue until that's corrected" {
   with_server(() => {
     (acme, _) = firms_with_lookalikes()
     entry = report("entry", "XD1", "2026-10-05 08:00").text_at("id")
@@ -75,7 +75,7 @@ test "an ambiguous entry serves an exit for 72 hours" {
   })
 }
 
-test "an exit in the next month gives both months their unknown minutes" {
+test "an ambiguous entry whose exit is in the next month gives both months unknown minutes" {
   with_server(() => {
     (acme, _) = firms_with_lookalikes()
     report("entry", "XD1", "2026-10-31 23:00")
@@ -142,7 +142,7 @@ test "an exit may repeat one of the month before, whatever was read in between" 
   })
 }
 
-test "an exit is listed at once, though its minute isn't over or its gate's clock is ahead" {
+test "an unpaired exit is listed at once, though its minute isn't over or its gate's clock is ahead" {
   with_server(() => {
     home = family()
     report("exit", "MUM1", each("2027-03-01 09:00", "2027-03-01 09:04"))

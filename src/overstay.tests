@@ -54,7 +54,7 @@ test "an exit that also fits an overstaying rental is ambiguous, until that's re
   })
 }
 
-test "the sender of such a reading is told so, each time, unless it's an entry" {
+test "a misread that fits an overstaying rental is ambiguous in each reply, unless it's an entry" {
   with_server(() => {
     _ = acme_overstays()
     (kind, expected) = each(
@@ -80,7 +80,7 @@ test "the sender of such a reading is told so, each time, unless it's an entry" 
   })
 }
 
-test "such an exit that's sent three times at once is saved once, and is nobody's in each reply" {
+test "a passed-over exit that's sent three times at once is saved once, and is nobody's each time" {
   with_server(() => {
     _ = acme_overstays()
     replies = simulate(
@@ -94,7 +94,7 @@ test "such an exit that's sent three times at once is saved once, and is nobody'
   })
 }
 
-test "a rental that was listed several times is shown once, under the account whose stay it is" {
+test "an overstaying rental that was listed several times is shown once, under its stay's account" {
   with_server(() => {
     (acme, _) = acme_overstays()
     cole = firm("Cole", [])
@@ -109,7 +109,7 @@ test "a rental that was listed several times is shown once, under the account wh
   })
 }
 
-test "a misread is ambiguous too if the rental's lookalike is its own account's, or has ended" {
+test "a misread is passed over even if the rental's lookalike is its own account's, or has ended" {
   with_server(() => {
     acme = firm("Acme", [])
     list_plate(acme, "XO1", until: "2026-10-03 00:00")

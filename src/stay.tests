@@ -113,7 +113,7 @@ test "a lookalike that came in before it was listed may be the car that's leavin
 }
 
 // XO passes from Acme to Bolt while it's inside.
-test "a misread of two of Bolt's plates doesn't surely end a stay that's still Acme's" {
+test "a misread of two of one account's plates doesn't surely end a stay that's still another's" {
   cars = [
     Listing { ..own("acme", "XO"), until: hour(10) },
     Listing { ..own("bolt", "XO"), from: hour(10) },

@@ -133,7 +133,7 @@ fn Garage.model_doubt(self, state: State, found: Stay) -> Doubt? {
   doubts.min_by(doubt => doubt.from)
 }
 
-test "each stay has just the doubt that the model gives it" (seed: u64) {
+test "each stay has just the doubt that a plain model of misreads gives it" (seed: u64) {
   var rng = random.new(seed)
   for _ in 0..20 {
     garage = Garage.draw(edit rng)
