@@ -1,3 +1,4 @@
+import json
 import server/scenarios { anonymous, kill, start }
 import ./scenes { open_account, operator, with_server }
 
@@ -26,5 +27,13 @@ test "accounts are listed in pages, oldest first" {
     expect first.int_at("items.size") == 2
     last = operator().get("/accounts?limit=2&cursor={first.text_at("next")}")
     expect last.text_at("items.0.name") == "C" and last.json_at("next") == "null"
+  })
+}
+
+test "an account's name has at most 200 characters, however many bytes they take" {
+  with_server(() => {
+    (length, status) = each((200, 201), (201, 400))
+    body = json.object().put("name", "Ü".repeat(length)).finish()
+    expect operator().post("/accounts", body).status() == status
   })
 }

@@ -1,10 +1,10 @@
 // What an account pays while a reading may be of either of two cars. AB1D fits both AB10 and AB1O,
 // and ABD123 fits both ABO123 and AB0123.
 import server/scenarios
-import ./garages { acme_with_lookalikes, family }
+import ./garages { acme_with_lookalikes, family, firm }
 import ./scenes {
-  correct, customer, dismiss, list_plate, minutes_by_plate, open_account, operator, park, report,
-  set_prices, statement, total_cents, totals, with_server,
+  charged_days, correct, customer, dismiss, list_plate, minutes_by_plate, open_account, operator,
+  park, report, set_prices, statement, total_cents, totals, unpaired, with_server,
 }
 
 with scenarios
@@ -157,23 +157,6 @@ test "an absence that may be another account's car puts mine in doubt" {
   })
 }
 
-// This is one of the known limits in NOTES.md.
-test "an exact sighting after an unclear exit begins a sure stay, at the back of the queue" {
-  with_server(() => {
-    acme = acme_with_lookalikes()
-    report("entry", "AB10", "2026-10-05 08:00")
-    exit = report("exit", "AB1D", "2026-10-05 09:00").text_at("id")
-    park("CAR1", "2026-10-05 10:00", "2026-10-05 17:00")
-    report("seen", "AB10", "2026-10-05 11:00")
-    report("exit", "AB10", "2026-10-05 17:00")
-    expect minutes_by_plate(acme)
-      == ["AB10 permit_full 360", "AB10 unclear_reading 60", "CAR1 covered 420"]
-
-    correct(exit, "AB1O")
-    expect minutes_by_plate(acme) == ["AB10 covered 540", "CAR1 permit_full 420"]
-  })
-}
-
 test "an ambiguous entry is charged to neither account until it's corrected" {
   with_server(() => {
     (acme, bolt) = (open_account("Acme"), open_account("Bolt"))
@@ -237,5 +220,99 @@ test "nobody pays for overstaying if the entry may have been a listed lookalike'
 
     report("exit", "ABD123", "2027-03-01 01:30")
     expect totals(home, "2027-03") == [0, 0, 30]
+  })
+}
+
+// The rest of these show the known limits in NOTES.md, and how an operator mends each.
+
+test "an exact sighting after an unclear exit begins a sure stay, at the back of the queue" {
+  with_server(() => {
+    acme = acme_with_lookalikes()
+    report("entry", "AB10", "2026-10-05 08:00")
+    exit = report("exit", "AB1D", "2026-10-05 09:00").text_at("id")
+    park("CAR1", "2026-10-05 10:00", "2026-10-05 17:00")
+    report("seen", "AB10", "2026-10-05 11:00")
+    report("exit", "AB10", "2026-10-05 17:00")
+    expect minutes_by_plate(acme)
+      == ["AB10 permit_full 360", "AB10 unclear_reading 60", "CAR1 covered 420"]
+
+    correct(exit, "AB1O")
+    expect minutes_by_plate(acme) == ["AB10 covered 540", "CAR1 permit_full 420"]
+  })
+}
+
+test "a sure stay after an unclear exit can cost a second cap, until that exit is corrected" {
+  with_server(() => {
+    acme = acme_with_lookalikes()
+    set_prices("2026-10", cap: 1000)
+    park("AB10", "2026-10-05 00:00", "2026-10-05 17:00")
+    for at in ["2026-10-05 08:00", "2026-10-05 11:00"] { report("seen", "AB10", at) }
+    park("CAR1", "2026-10-05 01:00", "2026-10-05 06:00")
+    park("CAR1", "2026-10-05 10:00", "2026-10-05 17:00")
+    exit = report("exit", "AB1D", "2026-10-05 09:00").text_at("id")
+    expect minutes_by_plate(acme) == [
+      "AB10 covered 480",
+      "AB10 permit_full 360",
+      "AB10 unclear_reading 60",
+      "CAR1 covered 420",
+      "CAR1 permit_full 300",
+    ]
+    expect charged_days(acme) == ["10-05 AB10 360 1000", "10-05 CAR1 300 1000"]
+    expect total_cents(acme) == 12_000
+    expect statement(acme).json_at("stays.0.readings").contains(exit)
+
+    correct(exit, "AB1O")
+    expect charged_days(acme) == ["10-05 CAR1 720 1000"] and total_cents(acme) == 11_000
+  })
+}
+
+test "a mistyped listing that has ended takes its lookalike's misreads, until it's erased" {
+  with_server(() => {
+    acme = firm("Acme", ["AB10", "CAR1"])
+    set_prices("2026-10", cap: none)
+    mistake = list_plate(acme, "AB1O", until: "2026-10-02 00:00")
+    report("entry", "AB10", "2026-10-05 08:00")
+    report("exit", "AB1O", "2026-10-05 17:00")
+    park("CAR1", "2026-10-06 08:00", "2026-10-06 17:00")
+    report("entry", "AB1O", "2026-10-07 08:00")
+    report("exit", "AB10", "2026-10-07 17:00")
+    expect minutes_by_plate(acme) == ["AB10 covered 3420", "CAR1 permit_full 540"]
+    expect total_cents(acme) == 12_250
+
+    expect operator().delete(mistake).status() == 204
+    expect totals(acme) == [1620, 0, 0] and total_cents(acme) == 10_000
+  })
+}
+
+test "an unclear repeat of an exit ends a lookalike's stay, until it's dismissed" {
+  with_server(() => {
+    acme = firm("Acme", ["AB10", "AB1O"])
+    set_prices("2026-10", cap: none)
+    park("AB10", "2026-10-05 08:00", "2026-10-05 12:00")
+    repeat = report("exit", "AB1D", "2026-10-05 12:00:02").text_at("id")
+    park("AB1O", "2026-10-05 09:00", "2026-10-05 17:00")
+    expect minutes_by_plate(acme) == ["AB10 covered 240", "AB1O unclear_reading 180"]
+    expect unpaired(acme) == ["AB1O 2026-10-05 17:00:00"] and total_cents(acme) == 10_000
+
+    dismiss(repeat)
+    expect minutes_by_plate(acme)
+      == ["AB10 covered 240", "AB1O covered 300", "AB1O permit_full 180"]
+    expect unpaired(acme).is_empty() and total_cents(acme) == 10_750
+  })
+}
+
+test "a misread of an ended plate that has left is taken for its lookalike, until it's dismissed" {
+  with_server(() => {
+    (acme, bolt) = (firm("Acme", ["AB10", "CAR1"]), firm("Bolt", []))
+    set_prices("2026-10", cap: none)
+    list_plate(bolt, "AB1O", until: "2026-10-06 12:00")
+    report("entry", "AB10", "2026-10-05 08:00")
+    for plate in ["CAR1", "AB1O"] { park(plate, "2026-10-06 08:00", "2026-10-06 17:00") }
+    repeat = report("exit", "AB1D", "2026-10-06 17:00:02").text_at("id")
+    expect minutes_by_plate(acme) == ["AB10 covered 1980", "CAR1 permit_full 540"]
+    expect total_cents(acme) == 12_250 and total_cents(bolt) == 11_250
+
+    dismiss(repeat)
+    expect total_cents(acme) == 10_000 and total_cents(bolt) == 11_250
   })
 }

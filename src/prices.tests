@@ -2,8 +2,8 @@ import json
 import server/scenarios { start }
 import ./garages { acme_and_bolt, family }
 import ./scenes {
-  customer, gate, list_plate, operator, park, report, sell_permit, set_prices, statement,
-  total_cents, with_server,
+  charged_days, customer, gate, list_plate, operator, park, report, sell_permit, set_prices,
+  statement, total_cents, with_server,
 }
 
 with scenarios
@@ -50,16 +50,6 @@ test "only an operator reads or sets prices" {
   })
 }
 
-// A statement's days, as in "10-05 CAR2 91 379", which ends with the minutes and the cents.
-fn days(account: Str, month: Str = "2026-10") -> List<Text> {
-  shown = statement(account, month)
-  List.filled_by(shown.int_at("charges.days.size"), i => {
-    day = "charges.days.{i}"
-    (date, plate) = (shown.text_at("{day}.date"), shown.text_at("{day}.plate"))
-    "{date[5..]} {plate} {shown.int_at("{day}.minutes")} {shown.int_at("{day}.cents")}"
-  })
-}
-
 test "a statement charges for the permit and for each plate's day, if its month has prices" {
   with_server(() => {
     (acme, bolt) = acme_and_bolt()
@@ -72,7 +62,7 @@ test "a statement charges for the permit and for each plate's day, if its month 
 
     // Rounding each stay by itself would give 399.
     park("CAR2", "2026-10-05 13:00", "2026-10-05 13:05")
-    expect days(acme) == ["10-05 CAR2 96 400"]
+    expect charged_days(acme) == ["10-05 CAR2 96 400"]
 
     expect statement(acme, "2026-09").json_at("charges") == "null"
     expect statement(acme, "2026-09").json_at("summary.total_cents") == "null"
@@ -84,17 +74,18 @@ test "a stay is split at local midnight, and each day is capped" {
   with_server(() => {
     (_, bolt) = acme_and_bolt()
     park("VAN7", "2026-10-05 22:00", "2026-10-06 09:00")
-    expect days(bolt) == ["10-05 VAN7 120 500", "10-06 VAN7 540 1500"] and total_cents(bolt) == 2000
+    expect charged_days(bolt) == ["10-05 VAN7 120 500", "10-06 VAN7 540 1500"]
+      and total_cents(bolt) == 2000
 
     start(["TIME_ZONE=America/New_York"])
-    expect days(bolt) == ["10-05 VAN7 360 1500", "10-06 VAN7 300 1250"]
+    expect charged_days(bolt) == ["10-05 VAN7 360 1500", "10-06 VAN7 300 1250"]
       and total_cents(bolt) == 2750
 
     // The clocks go back on 1 November.
     set_prices("2026-11", cap: none)
     park("VAN7", "2026-11-01 03:00", "2026-11-02 06:00")
-    expect days(bolt).last() == "10-31 VAN7 60 250"
-    expect days(bolt, "2026-11") == ["11-01 VAN7 1500 6250", "11-02 VAN7 60 250"]
+    expect charged_days(bolt).last() == "10-31 VAN7 60 250"
+    expect charged_days(bolt, "2026-11") == ["11-01 VAN7 1500 6250", "11-02 VAN7 60 250"]
     expect statement(bolt, "2026-11").json_at("charges.day_cap_cents") == "null"
   })
 }
@@ -107,10 +98,10 @@ test "days are in order of date and plate, with one cap for all of a plate's sta
     park("VAN7", "2026-10-05 06:00", "2026-10-05 10:00")
     park("VAN7", "2026-10-06 01:00", "2026-10-06 01:01")
     park("RENT1", "2026-10-06 08:00", "2026-10-06 16:00")
-    expect days(bolt) == ["10-05 VAN7 480 1500", "10-06 RENT1 480 1500", "10-06 VAN7 1 4"]
+    expect charged_days(bolt) == ["10-05 VAN7 480 1500", "10-06 RENT1 480 1500", "10-06 VAN7 1 4"]
 
     set_prices("2026-10", cap: 0)
-    expect days(bolt) == ["10-05 VAN7 480 0", "10-06 RENT1 480 0", "10-06 VAN7 1 0"]
+    expect charged_days(bolt) == ["10-05 VAN7 480 0", "10-06 RENT1 480 0", "10-06 VAN7 1 0"]
   })
 }
 
@@ -131,7 +122,8 @@ test "a month that's running has its whole permit, and the minutes that are over
     set_prices("2027-03")
     report("entry", "MUM1", "2027-03-01 06:00")
     report("entry", "DAD2", "2027-03-01 08:00")
-    expect days(home, "2027-03") == ["03-01 DAD2 60 250"] and total_cents(home, "2027-03") == 10_250
+    expect charged_days(home, "2027-03") == ["03-01 DAD2 60 250"]
+      and total_cents(home, "2027-03") == 10_250
 
     set_prices("2027-04")
     sell_permit(home, "2027-04", 3)

@@ -40,6 +40,14 @@ test "a gate reports only entries and exits, and none from the future" {
   })
 }
 
+test "a gate's text has at most 100 bytes" {
+  with_server(() => {
+    expect report("entry", "Ü".repeat(50), "2026-10-05 08:00").text_at("outcome") == "unmatched"
+    too_long = reading_body("entry", "Ü".repeat(51), "2026-10-05 08:00")
+    expect gate().post("/readings", too_long).status() == 400
+  })
+}
+
 test "a reading that's sent three times at once is saved once" {
   with_server(() => {
     replies = simulate(

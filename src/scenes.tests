@@ -150,3 +150,13 @@ pub fn minutes_by_plate(account: Str) -> List<Text> {
 
   sums.map((name, sum) => "{name} {sum}").sorted()
 }
+
+// A statement's days, as in "10-05 CAR2 91 379", which ends with the minutes and the cents.
+pub fn charged_days(account: Str, month: Str = "2026-10") -> List<Text> {
+  shown = statement(account, month)
+  List.filled_by(shown.int_at("charges.days.size"), i => {
+    day = "charges.days.{i}"
+    (date, plate) = (shown.text_at("{day}.date"), shown.text_at("{day}.plate"))
+    "{date[5..]} {plate} {shown.int_at("{day}.minutes")} {shown.int_at("{day}.cents")}"
+  })
+}
