@@ -140,7 +140,7 @@ test "each stay has just the doubt that a plain model of misreads gives it" (see
     state = garage.state(garage.sent)
     for account in ["acme", "bolt"] {
       for found in history.find(state, account, period.from, period.until()).stays {
-        expect found.may_have_left == garage.model_doubt(state, found)
+        expect found.raised_doubt == garage.model_doubt(state, found)
       }
     }
   }

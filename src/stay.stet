@@ -20,15 +20,15 @@ pub fn End.time(self) -> Moment? {
   }
 }
 
-// A stay belongs to the account that listed the plate when it began. `may_have_left` is the
-// earliest doubt from a reading that fit both this car and another. `readings` are its evidence,
-// by id.
+// A stay belongs to the account that listed the plate when it began. `raised_doubt` is the
+// earliest doubt from a reading that fit both this car and another: the car may have left then, or
+// if it's at `since`, may never have come. `readings` are its evidence, by id.
 pub data Stay {
   account: Text,
   plate: Text,
   since: Moment,
   last_seen: Moment,
-  may_have_left: Doubt? = none,
+  raised_doubt: Doubt? = none,
   end: End = :open,
   readings: List<Text>,
 } where since <= last_seen <= (end.time() else last_seen)
@@ -44,12 +44,12 @@ fn Stay.is_stale(self, now: Moment) -> Bool { now - @last_seen > presumed_inside
 pub fn Stay.doubt(self, now: Moment) -> Doubt? {
   // No time is sure after a doubt was raised, or after the last sighting if no exit explains it.
   spec is_lost = @end is :missed(_) or (@end is :open and now - @last_seen > 72h)
-  claim if @may_have_left is some(raised) { result is some(doubt) and doubt.from <= raised.from }
+  claim if @raised_doubt is some(raised) { result is some(doubt) and doubt.from <= raised.from }
   claim if is_lost { result is some(doubt) and doubt.from <= @last_seen }
 
   // There's no other reason for a doubt.
   claim if result is some(doubt) {
-    @may_have_left == doubt or (is_lost and doubt.from == @last_seen)
+    @raised_doubt == doubt or (is_lost and doubt.from == @last_seen)
   }
 
   cause: DoubtCause? = match @end {
@@ -58,17 +58,15 @@ pub fn Stay.doubt(self, now: Moment) -> Doubt? {
     :open | :exited(_) => none
   }
 
-  if @may_have_left is some(raised) and (cause is none or raised.from < @last_seen) {
-    return raised
-  }
+  if @raised_doubt is some(raised) and (cause is none or raised.from < @last_seen) { return raised }
 
   Doubt { from: @last_seen, cause: try cause }
 }
 
 // Only the earliest doubt matters, since it lasts for the rest of the stay.
 fn Stay.raise(edit self, doubt: Doubt, id: Str) {
-  if @may_have_left is some(earlier) and earlier.from <= doubt.from { return }
-  @may_have_left = doubt
+  if @raised_doubt is some(earlier) and earlier.from <= doubt.from { return }
+  @raised_doubt = doubt
   @readings.push(id)
 }
 
@@ -254,7 +252,7 @@ pub fn Tracker.follow(edit self, id: Str, reading: Reading, listings: [Listing])
       plate,
       since: reading.at,
       last_seen: reading.at,
-      may_have_left: if is_guess { some(unclear_from(reading.at)) } else { none },
+      raised_doubt: if is_guess { some(unclear_from(reading.at)) } else { none },
       readings: [id],
     })
   }
@@ -276,7 +274,7 @@ fn Tracker.add_possible(edit self, id: Str, at: Moment, fits: [Listing]) {
       plate: listed.plate,
       since: at,
       last_seen: at,
-      may_have_left: unclear_from(at),
+      raised_doubt: unclear_from(at),
       readings: [id],
     })
   }
@@ -379,13 +377,13 @@ spec fn continues(stay: Stay, was: Stay) -> Bool {
     and stay.plate == was.plate
     and stay.since == was.since
     and (if was.readings.size > 0 { stay.readings.first() == was.readings.first() })
-    and (if was.may_have_left is some(raised) {
-      stay.may_have_left is some(doubt) and doubt.from <= raised.from
+    and (if was.raised_doubt is some(raised) {
+      stay.raised_doubt is some(doubt) and doubt.from <= raised.from
     })
 }
 
 spec fn continues_in_doubt(stay: Stay, was: Stay) -> Bool {
-  continues(stay, was) and stay.may_have_left is some(doubt) and doubt.from <= was.last_seen
+  continues(stay, was) and stay.raised_doubt is some(doubt) and doubt.from <= was.last_seen
 }
 
 // The reading fits several cars of one account.
@@ -411,7 +409,7 @@ spec fn is_unclear_from(stay: Stay, id: Str, at: Moment) -> Bool {
   stay.since == at
     and stay.readings.size > 0
     and stay.readings[0] == id
-    and stay.may_have_left is some(doubt)
+    and stay.raised_doubt is some(doubt)
     and doubt.from <= at
 }
 
