@@ -23,6 +23,9 @@ pub fn Match.account(self) -> Text? {
   }
 }
 
+// An unclear reading fits several cars of one account.
+pub fn Match.is_unclear(self) -> Bool { self is :approximate(cars) and cars.size > 1 }
+
 // The current listings that a reading fits best.
 pub fn Match.listings(self) -> List<Listing> {
   match self {

@@ -1,7 +1,7 @@
 // Works out when cars were inside, from their readings.
 import ./listing { Listing }
 import ./matching { Match }
-import ./reading { Reading }
+import ./reading { Kind, Reading }
 
 // With no word of a car for longer than this, we stop presuming that it's still inside. It allows
 // for a weekend.
@@ -67,7 +67,12 @@ pub fn Stay.doubt(self, now: Moment) -> Doubt? {
 fn Stay.raise(edit self, doubt: Doubt, id: Str) {
   if @raised_doubt is some(earlier) and earlier.from <= doubt.from { return }
   @raised_doubt = doubt
-  @readings.push(id)
+  @cite(id)
+}
+
+// A reading that's taken for this car may have just been cited for raising its doubt.
+fn Stay.cite(edit self, id: Str) {
+  if @readings.last() != id { @readings.push(id) }
 }
 
 // An exit that's charged to an account, but ends no stay and repeats no other exit. `plate` is the
@@ -104,6 +109,8 @@ pub fn Tracker.is_settled(self, until: Moment, now: Moment) -> Bool {
     and @possible.all(stay => stay.since >= until or stay.is_stale(now))
 }
 
+// A reading first raises its doubts, in all the cars that it fits. Then it's taken for one of them,
+// unless it's passed over or ambiguous.
 pub fn Tracker.follow(edit self, id: Str, reading: Reading, listings: [Listing]) {
   spec charged = reading.match_in(listings)
 
@@ -176,89 +183,140 @@ pub fn Tracker.follow(edit self, id: Str, reading: Reading, listings: [Listing])
       and listings.any(listed => listed.plate == exit.plate))
 
   found = reading.match_in(listings)
-  overstaying = @overstaying(reading, found, listings)
-  is_ambiguous = found is :ambiguous(_) or not overstaying.is_empty()
-  is_guess = found.listings().size > 1
-  if is_ambiguous or is_guess {
-    @raise_doubts(id, reading, found.listings() + overstaying, is_ambiguous)
+  rentals = @overstaying(reading, found, listings)
+  if doubt_raised_by(clarity_of(found, rentals), reading.kind) is some(cause) {
+    @raise_doubts(id, reading.at, cause, found.listings() + rentals)
   }
 
-  if reading.kind is :entry and found is :ambiguous(fits) { @add_possible(id, reading.at, fits) }
-
-  // A plate whose listing has ended starts no stay, so it's no rival for an entry's.
-  if is_ambiguous and reading.kind is not :entry {
-    if not overstaying.is_empty() {
-      @passed_over[id] = listings.filter(it => found.listings().has(it) or overstaying.has(it))
-    }
-
-    return
-  }
-
-  plate = @likeliest_plate(found, reading) else return
-  possible = @take_possible(plate, found.account(), reading.at)
-  is_repeat = reading.kind is :exit and @note_exit(plate, reading.at)
-  prove every i, stay in @inside { continues(stay, (old @inside)[i]) }
-  prove every i, was in old @inside {
-    if is_unclear(charged) and was.is_among(charged.listings()) {
-      continues_in_doubt(@inside[i], was)
-    }
-  }
-
-  if @inside.find_where(stay => stay.plate == plate) is some(position) {
-    edit evidence = @inside[position].readings
-    if evidence.last() != id { evidence.push(id) }  // It may have just raised a doubt.
-    prove every i, stay in @inside { continues(stay, (old @inside)[i]) }
-    prove every i, was in old @inside {
-      if is_unclear(charged) and was.is_among(charged.listings()) {
-        continues_in_doubt(@inside[i], was)
-      }
-    }
-
-    match reading.kind {
-      :seen => {
-        @inside[position].last_seen = reading.at
-        return
-      }
-      :exit => @close(position, :exited(reading.at))
-      :entry | :absent => @close(position, :missed(reading.at))
-    }
-
-    prove continues(@ended[@ended.size - 1], (old @inside)[position])
-  } else if reading.kind is :exit {
-    if found.account() is some(account) {
-      exit = UnpairedExit { account, plate, at: reading.at, reading: id }
-      @pair_or_list(exit, possible, is_repeat)
-    }
-
-    return
-  }
-
-  prove every was in old @inside {
-    (any stay in @inside { continues(stay, was) })
-      or (@ended.size > old @ended.size and continues(@ended[@ended.size - 1], was))
-  }
-
-  prove every was in old @inside {
-    if is_unclear(charged) and was.is_among(charged.listings()) {
-      (any stay in @inside { continues_in_doubt(stay, was) })
-        or (@ended.size > old @ended.size and continues_in_doubt(@ended[@ended.size - 1], was))
-    }
-  }
-
-  // A car that's seen without having entered has been inside at least since then.
-  if reading.kind is :entry | :seen and found.account() is some(account) {
-    @inside.push(Stay {
-      account,
-      plate,
-      since: reading.at,
-      last_seen: reading.at,
-      raised_doubt: if is_guess { some(unclear_from(reading.at)) } else { none },
-      readings: [id],
-    })
+  if reading.kind is not :entry and not rentals.is_empty() {
+    @passed_over[id] = listings.filter(it => found.listings().has(it) or rentals.has(it))
+  } else if found is :ambiguous(fits) {
+    if reading.kind is :entry { @add_possible(id, reading.at, fits) }
+  } else if @likeliest_plate(found, reading) is some(plate) {
+    @take_for(plate, id, reading, found)
   }
 }
 
-// Only the latest such entry counts for each of an account's cars.
+// What a reading leaves open about which car it was of. An unclear one fits several cars of one
+// account, an ambiguous one fits several accounts, and the last kind fits an overstaying rental.
+type Clarity = clear | unclear | ambiguous | fits_overstay
+
+fn clarity_of(found: Match, rentals: [Listing]) -> Clarity {
+  if not rentals.is_empty() { return :fits_overstay }
+  if found is :ambiguous(_) { return :ambiguous }
+  if found.is_unclear() { :unclear } else { :clear }
+}
+
+// A reading that fits several cars may be of any of them, so each may have left unread since it was
+// last seen. But an exit or a sighting that's taken for no car can't hide a missed exit, so such an
+// exit only leaves the time after it in doubt, and such a sighting changes nothing.
+table doubt_raised_by(clarity: Clarity, kind: Kind) -> DoubtCause? {
+  :clear                       | _                 => none
+  :unclear                     | _                 => some(:unclear_reading)
+  :ambiguous or :fits_overstay | :entry or :absent => some(:unclear_reading)
+  :ambiguous or :fits_overstay | :exit             => some(:ambiguous_exit)
+  :ambiguous or :fits_overstay | :seen             => none
+}
+
+// Puts each of these cars that's inside in doubt.
+fn Tracker.raise_doubts(edit self, id: Str, at: Moment, cause: DoubtCause, fits: [Listing]) {
+  claim @ended == old @ended and @inside.size == old @inside.size
+  claim every i, stay in @inside { continues(stay, (old @inside)[i]) }
+  claim if cause is :unclear_reading {
+    every i, was in old @inside {
+      if was.is_among(fits) { continues_in_doubt(@inside[i], was) }
+    }
+  }
+
+  for edit stay in @inside {
+    if not stay.is_among(fits) { continue }
+    from = if cause is :ambiguous_exit { at } else { stay.last_seen }
+    stay.raise(Doubt { from, cause }, id)
+  }
+}
+
+fn Stay.is_among(self, fits: [Listing]) -> Bool { fits.any(listed => listed.plate == @plate) }
+
+// An unclear entry is taken for a car that's outside, and any other kind for one that's inside.
+fn Tracker.likeliest_plate(self, found: Match, reading: Reading) -> Text? {
+  claim if result is some(plate) { found.plates().has(plate) } else { found.plates().is_empty() }
+
+  plates = found.plates()
+  should_be_inside = reading.kind is not :entry
+  plates.first_where(plate => @inside.any(stay => stay.plate == plate) == should_be_inside)
+    else plates.first()
+}
+
+// Follows a reading that's taken for the car with this plate.
+fn Tracker.take_for(edit self, plate: Str, id: Str, reading: Reading, found: Match) {
+  possible = @take_possible(plate, found.account(), reading.at)
+  match reading.kind {
+    :entry => @follow_entry(plate, id, reading.at, found)
+    :seen => @follow_sighting(plate, id, reading.at, found)
+    :exit => @follow_exit(plate, id, reading.at, found, possible)
+    :absent => @follow_absence(plate, id, reading.at)
+  }
+}
+
+// A car that enters while it's thought to be inside has left unread.
+fn Tracker.follow_entry(edit self, plate: Str, id: Str, at: Moment, found: Match) {
+  if @position_of(plate) is some(position) { @end_stay(position, :missed(at), id) }
+  @begin_stay(plate, id, at, found)
+}
+
+// A car that's seen without having entered has been inside at least since then.
+fn Tracker.follow_sighting(edit self, plate: Str, id: Str, at: Moment, found: Match) {
+  if @position_of(plate) is some(position) {
+    @inside[position].cite(id)
+    @inside[position].last_seen = at
+  } else {
+    @begin_stay(plate, id, at, found)
+  }
+}
+
+// An exit ends its car's stay. If there's none, a charged exit ends the car's possible stay, or is
+// a repeat, or else is unpaired.
+fn Tracker.follow_exit(edit self, plate: Str, id: Str, at: Moment, found: Match, possible: Stay?) {
+  is_repeat = @note_exit(plate, at)
+  if @position_of(plate) is some(position) {
+    @end_stay(position, :exited(at), id)
+  } else if possible is some(stay) {
+    @ended.push(Stay { ..stay, end: :exited(at), readings: stay.readings + [id] })
+  } else if not is_repeat and found.account() is some(account) {
+    @unpaired_exits.push(UnpairedExit { account, plate, at, reading: id })
+  }
+}
+
+// A car that's absent while it's thought to be inside has left unread.
+fn Tracker.follow_absence(edit self, plate: Str, id: Str, at: Moment) {
+  if @position_of(plate) is some(position) { @end_stay(position, :missed(at), id) }
+}
+
+fn Tracker.position_of(self, plate: Str) -> Int? { @inside.find_where(stay => stay.plate == plate) }
+
+// A reading that's charged to nobody begins no stay, and an unclear one begins a stay in doubt.
+fn Tracker.begin_stay(edit self, plate: Str, id: Str, at: Moment, found: Match) {
+  proved require every stay in @inside { stay.plate != plate }
+
+  account = found.account() else return
+  raised_doubt = if found.is_unclear() { some(unclear_from(at)) } else { none }
+  @inside.push(Stay { account, plate, since: at, last_seen: at, raised_doubt, readings: [id] })
+}
+
+fn Tracker.end_stay(edit self, position: Int, end: End, id: Str) {
+  claim @ended.last() is some(stay)
+    and @ended == old @ended + [stay]
+    and stay.end == end
+    and continues(stay, (old @inside)[position])
+  claim @inside == (old @inside)[..position] + (old @inside)[position + 1..]
+
+  var stay = @inside.remove(position)
+  stay.cite(id)
+  stay.end = end
+  @ended.push(stay)
+}
+
+// An ambiguous entry may have begun a stay of each car that it fits. Only a car's latest counts.
 fn Tracker.add_possible(edit self, id: Str, at: Moment, fits: [Listing]) {
   claim every stay in @possible {
     (old @possible).has(stay)
@@ -306,15 +364,6 @@ fn Tracker.note_exit(edit self, plate: Str, at: Moment) -> Bool {
   is_repeat
 }
 
-// Accounts for a charged exit of a car that wasn't known to be inside.
-fn Tracker.pair_or_list(edit self, exit: UnpairedExit, possible: Stay?, is_repeat: Bool) {
-  if possible is some(stay) {
-    @ended.push(Stay { ..stay, end: :exited(exit.at), readings: stay.readings + [exit.reading] })
-  } else if not is_repeat {
-    @unpaired_exits.push(exit)
-  }
-}
-
 // The ended listings that a misread also fits, of plates that nobody lists at the time. Matching
 // passes over those, since it doesn't know who is inside.
 pub fn ended_rivals(reading: Reading, found: Match, listings: [Listing]) -> List<Listing> {
@@ -332,44 +381,7 @@ fn Tracker.overstaying(self, reading: Reading, found: Match, listings: [Listing]
   })
 }
 
-// A reading that fits several cars may be of any of them, whichever one it's taken for. So each may
-// have left unread since it was last seen. An ambiguous exit or sighting is taken for no car, so it
-// can't hide that, and only the exit leaves the time after it in doubt.
-fn Tracker.raise_doubts(edit self, id: Str, reading: Reading, fits: [Listing], is_ambiguous: Bool) {
-  claim @ended == old @ended and @inside.size == old @inside.size
-  claim every i, stay in @inside { continues(stay, (old @inside)[i]) }
-  claim if reading.kind is :entry | :absent or not is_ambiguous {
-    every i, was in old @inside {
-      if was.is_among(fits) { continues_in_doubt(@inside[i], was) }
-    }
-  }
-
-  for edit stay in @inside {
-    if not stay.is_among(fits) { continue }
-    if reading.kind is :entry | :absent or not is_ambiguous {
-      stay.raise(unclear_from(stay.last_seen), id)
-    } else if reading.kind is :exit {
-      stay.raise(Doubt { from: reading.at, cause: :ambiguous_exit }, id)
-    }
-  }
-}
-
-fn Stay.is_among(self, fits: [Listing]) -> Bool { fits.any(listed => listed.plate == @plate) }
-
-// A reading may fit several cars of one account. An entry is then taken for one that's outside, and
-// anything else for one that's inside.
-fn Tracker.likeliest_plate(self, found: Match, reading: Reading) -> Text? {
-  plates = found.plates()
-  should_be_inside = reading.kind is not :entry
-  plates.first_where(plate => @inside.any(stay => stay.plate == plate) == should_be_inside)
-    else plates.first()
-}
-
-fn Tracker.close(edit self, position: Int, end: End) {
-  var stay = @inside.remove(position)
-  stay.end = end
-  @ended.push(stay)
-}
+// The terms that the claims use.
 
 // `stay` is `was`, perhaps after more readings. Those can only move its doubt earlier.
 spec fn continues(stay: Stay, was: Stay) -> Bool {
@@ -386,7 +398,8 @@ spec fn continues_in_doubt(stay: Stay, was: Stay) -> Bool {
   continues(stay, was) and stay.raised_doubt is some(doubt) and doubt.from <= was.last_seen
 }
 
-// The reading fits several cars of one account.
+// The reading fits several cars of one account. The claims say so themselves, so that a slip in
+// `Match.is_unclear` can't change them too.
 spec fn is_unclear(charged: Match) -> Bool { charged is :approximate(fits) and fits.size > 1 }
 
 // `stay` starts at this reading, and is of a car and an account that the reading is charged to.
