@@ -2,11 +2,11 @@
 // invoice from the State at one moment, and the quick one saves them all in one change.
 import error
 import time { YearMonth }
-import ./calendar { Calendar, Month }
+import ./account_month { MonthSoFar }
+import ./calendar { Calendar }
 import ./charges { Charges }
 import ./invoice { Amount, Closing, Invoice }
 import ./state { State }
-import ./statements
 
 // How long after its end a month has to stay open.
 const wait_to_close = 72h
@@ -29,13 +29,13 @@ pub fn draft(
   now: Moment,
 ) -> Draft {
   check_can_close(state, garage, month, skip_earlier, now)
-  dates = garage.month(month)
-  closed = state.closings.all().keys().map(earlier => (earlier, garage.month(earlier)))
+  closing = MonthSoFar(garage, month, now)
+  closed = state.closings.all().keys().map(earlier => MonthSoFar(garage, earlier, now))
   var invoices = List<(Text, Invoice)>()
   for (id, account) in state.accounts.all().to_list() {
-    charged = charges_of(state, id, month, dates, now)
-    totals = closed.map(((earlier, its_dates)) => {
-      Amount { month: earlier, cents: charges_of(state, id, earlier, its_dates, now).total_cents }
+    charged = charges_of(state, id, closing)
+    totals = closed.map(earlier => {
+      Amount { month: earlier.name, cents: charges_of(state, id, earlier).total_cents }
     })
 
     adjustments = invoice.adjustments(totals, billed(state, id))
@@ -89,9 +89,8 @@ fn spell(named: YearMonth) -> error.Sentence {
   "{year / 1000}{year / 100 % 10}{year / 10 % 10}{year % 10}-{month / 10}{month % 10}"
 }
 
-fn charges_of(state: State, account: Str, month: YearMonth, dates: Month, now: Moment) -> Charges {
-  statements.charges_of(state, account, month, dates, now)
-    else panic("a month needs prices to close")
+fn charges_of(state: State, account: Str, month: MonthSoFar) -> Charges {
+  account_month.work_out(state, account, month).charges else panic("a month needs prices to close")
 }
 
 // Every amount on the account's invoices, under the month that it was for.

@@ -4,14 +4,14 @@ import time { YearMonth }
 import server/http { Request, Response }
 import server/verbs { Verbs }
 import ./access { Operator, Viewer }
-import ./calendar { Month }
+import ./account_month { AccountMonth, MonthSoFar }
+import ./calendar
 import ./charges { Charges }
 import ./coverage { Minutes, Span, Verdict }
 import ./history
 import ./ledger { Line, Period }
 import ./paging
 import ./state { State, database }
-import ./stay { UnpairedExit }
 
 pub fn add_routes(edit router: http.Router<Text>) {
   // A month of a thousand cars takes about a second. Only work inside `database.read` may run that
@@ -66,45 +66,27 @@ data Statement {
 
 Statement is Json { writes_null = true }
 
-// The part of the month that has gone by.
-fn elapsed(dates: Month, now: Moment) -> Period {
-  // No minute is counted before it's over, and none that's over is held back.
-  claim result.from == dates.from
-  claim if now < dates.from { result.minutes == 0 }
-  claim if dates.from <= min(dates.until, now) {
-    result.minutes == (min(dates.until, now).micros() - dates.from.micros()) / 60_000_000
-  }
-
-  Period.between(dates.from, min(dates.until, now))
-}
-
 fn list(_: Operator, request: Request, month: YearMonth, wanted: paging.Wanted) -> Response {
-  (dates, now) = (calendar.garage().month(month), Clock.now())
+  so_far = MonthSoFar(calendar.garage(), month, Clock.now())
   database.read(request, state => {
     paging.reply(state.accounts.all().page(wanted.cursor, wanted.limit, (account, _) => {
-      past = history.find(state, account, dates.from, dates.until)
-      (listings, spaces) = (state.listings_of(account), state.spaces(account, month))
-      lines = ledger.lines(past.stays, listings, spaces, elapsed(dates, now), now)
-      charged = price(state, account, month, dates, lines, now)
-      summarize(state, account, month, lines, past.unpaired_exits, charged, now >= dates.until)
+      summarize(state, account, so_far, account_month.work_out(state, account, so_far))
     }))
   })
 }
 
 fn show(viewer: Viewer, request: Request, month: YearMonth) -> Response {
-  (dates, now) = (calendar.garage().month(month), Clock.now())
-  database.read(request, state => {
-    http.json_of(200, draw_up(state, viewer.account, month, dates, now))
-  })
+  so_far = MonthSoFar(calendar.garage(), month, Clock.now())
+  database.read(request, state => http.json_of(200, draw_up(state, viewer.account, so_far)))
 }
 
-fn draw_up(state: State, account: Str, month: YearMonth, dates: Month, now: Moment) -> Statement {
+fn draw_up(state: State, account: Str, month: MonthSoFar) -> Statement {
   // It's made from the account's own history in that month, and shows each unpaired exit.
   claim if succeeds {
     any history.find(_, asked, from, until) returned found {
       asked == account
-        and from == dates.from
-        and until == dates.until
+        and from == month.dates.from
+        and until == month.dates.until
         and result.summary.unpaired_exit_count == found.unpaired_exits.size
         and result.unpaired_exits.map(it => (it.plate, it.at, it.reading))
           == found.unpaired_exits.map(it => (it.plate, it.at, it.reading))
@@ -115,9 +97,9 @@ fn draw_up(state: State, account: Str, month: YearMonth, dates: Month, now: Mome
   // It shows each of their lines, decided by that month's permit.
   claim if succeeds {
     any ledger.lines(_, _, spaces, period, at) returned lines {
-      at == now
-        and spaces == state.spaces(account, month)
-        and period == elapsed(dates, now)
+      at == month.now
+        and spaces == state.spaces(account, month.name)
+        and period == month.elapsed()
         and result.stays.size == lines.size
         and (every i, shown in result.stays { shows(shown, lines[i], period) })
         and all_of(result.summary.minutes) == lines.sum(line => ledger.length_in(period, line.stay))
@@ -133,25 +115,24 @@ fn draw_up(state: State, account: Str, month: YearMonth, dates: Month, now: Mome
 
   // It has charges just if the month has prices, and they're for the lines that it shows.
   claim if succeeds {
-    (result.charges is none) == (state.prices.row(month) is none)
+    (result.charges is none) == (state.prices.row(month.name) is none)
       and result.summary.total_cents == result.charges?.total_cents
   }
 
   claim if succeeds and result.charges is some(shown) {
     any charges.work_out(priced, period, days, spaces, prices) returned worked_out {
       shown == worked_out
-        and period == elapsed(dates, now)
-        and days == dates.days
-        and spaces == state.spaces(account, month)
-        and prices == state.prices_for(account, month)
+        and period == month.elapsed()
+        and days == month.dates.days
+        and spaces == state.spaces(account, month.name)
+        and prices == state.prices_for(account, month.name)
         and every ledger.lines(_, _, _, _, _) returned lines { priced == lines }
     }
   }
 
-  period = elapsed(dates, now)
-  past = history.find(state, account, dates.from, dates.until)
-  (listings, spaces) = (state.listings_of(account), state.spaces(account, month))
-  lines = ledger.lines(past.stays, listings, spaces, period, now)
+  worked = account_month.work_out(state, account, month)
+  period = month.elapsed()
+  spec lines = worked.lines
   prove every line in lines {
     coverage.minutes_with(line.spans, :covered)
         + coverage.minutes_with(line.spans, :uncovered)
@@ -161,70 +142,27 @@ fn draw_up(state: State, account: Str, month: YearMonth, dates: Month, now: Mome
 
   prove minutes_in(lines, :covered) + minutes_in(lines, :uncovered) + minutes_in(lines, :unknown)
     == lines.sum(line => ledger.length_in(period, line.stay))
-  charged = price(state, account, month, dates, lines, now)
   Statement {
-    summary: summarize(
-      state,
-      account,
-      month,
-      lines,
-      past.unpaired_exits,
-      charged,
-      now >= dates.until,
-    ),
-    charges: charged,
-    stays: lines.map(line => view(line, period)),
-    unpaired_exits: past.unpaired_exits.map(exit => ExitView {
+    summary: summarize(state, account, month, worked),
+    stays: worked.lines.map(line => view(line, period)),
+    unpaired_exits: worked.unpaired_exits.map(exit => ExitView {
       plate: exit.plate,
       at: exit.at,
       reading: exit.reading,
     }),
+    charges: worked.charges,
   }
 }
 
-// The charges on the account's statement, without the rest of it.
-pub fn charges_of(
-  state: State,
-  account: Str,
-  month: YearMonth,
-  dates: Month,
-  now: Moment,
-) -> Charges? {
-  stays = history.find(state, account, dates.from, dates.until).stays
-  (listings, spaces) = (state.listings_of(account), state.spaces(account, month))
-  lines = ledger.lines(stays, listings, spaces, elapsed(dates, now), now)
-  price(state, account, month, dates, lines, now)
-}
-
-fn price(
-  state: State,
-  account: Str,
-  month: YearMonth,
-  dates: Month,
-  lines: [Line],
-  now: Moment,
-) -> Charges? {
-  prices = try state.prices_for(account, month)
-  charges.work_out(lines, elapsed(dates, now), dates.days, state.spaces(account, month), prices)
-}
-
-fn summarize(
-  state: State,
-  account: Str,
-  month: YearMonth,
-  lines: [Line],
-  unpaired_exits: [UnpairedExit],
-  charged: Charges?,
-  is_over: Bool,
-) -> Summary {
+fn summarize(state: State, account: Str, month: MonthSoFar, worked: AccountMonth) -> Summary {
   claim if succeeds {
-    result.minutes.covered == minutes_in(lines, :covered)
-      and result.minutes.uncovered == minutes_in(lines, :uncovered)
-      and result.minutes.unknown == minutes_in(lines, :unknown)
+    result.minutes.covered == minutes_in(worked.lines, :covered)
+      and result.minutes.uncovered == minutes_in(worked.lines, :uncovered)
+      and result.minutes.unknown == minutes_in(worked.lines, :unknown)
   }
 
-  claim if succeeds { result.unpaired_exit_count == unpaired_exits.size }
-  claim if succeeds { result.total_cents == charged?.total_cents }
+  claim if succeeds { result.unpaired_exit_count == worked.unpaired_exits.size }
+  claim if succeeds { result.total_cents == worked.charges?.total_cents }
 
   // The reasons add up to the totals.
   claim if succeeds {
@@ -233,18 +171,18 @@ fn summarize(
   }
 
   var minutes = Minutes {}
-  for line in lines { minutes.add(line.spans) }
+  for line in worked.lines { minutes.add(line.spans) }
   Summary {
     account,
     name: state.account(account).name,
-    month,
-    spaces: state.spaces(account, month),
-    is_provisional: not is_over or lines.any(line => line.stay.end is :open),
+    month: month.name,
+    spaces: worked.spaces,
+    is_provisional: not month.is_over() or worked.lines.any(line => line.stay.end is :open),
     minutes,
-    uncovered_reasons: by_reason(lines, :uncovered),
-    unknown_reasons: by_reason(lines, :unknown),
-    unpaired_exit_count: unpaired_exits.size,
-    total_cents: charged?.total_cents,
+    uncovered_reasons: by_reason(worked.lines, :uncovered),
+    unknown_reasons: by_reason(worked.lines, :unknown),
+    unpaired_exit_count: worked.unpaired_exits.size,
+    total_cents: worked.charges?.total_cents,
   }
 }
 
