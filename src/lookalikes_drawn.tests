@@ -6,7 +6,7 @@ import random
 import ./history
 import ./ledger { Period }
 import ./listing { Listing }
-import ./matcher
+import ./outcome
 import ./reading { Correction, Kind, Reading }
 import ./samples { pick }
 import ./state { State }
@@ -123,9 +123,9 @@ fn Garage.model_doubt(self, state: State, found: Stay) -> Doubt? {
     sent = @sent[i]
     if sent.text == found.plate and sent.kind is :seen { seen = sent.at }
     if sent.text != "XD" or found.plate == "Y" { continue }
-    match (matcher.match_one(state, "{i}", sent), sent.kind) {
-      (:ambiguous(_), :seen) => {}
-      (:ambiguous(_), :exit) => doubts.push(Doubt { from: sent.at, cause: :ambiguous_exit })
+    match (outcome.of_reading(state, "{i}", sent).outcome, sent.kind) {
+      (:ambiguous, :seen) => {}
+      (:ambiguous, :exit) => doubts.push(Doubt { from: sent.at, cause: :ambiguous_exit })
       else => doubts.push(Doubt { from: seen, cause: :unclear_reading })
     }
   }

@@ -1,10 +1,9 @@
-// Which listed plate a reading is of.
+// Which listed plate a reading is of, going by the listings alone.
 import ./listing { Listing }
 import ./plate
 
 // - `approximate` has the plates that fit, which are all on one account.
-// - `ambiguous` has those that fit, which are on several. matcher.stet also gives it for a reading
-//   that fits an overstaying rental.
+// - `ambiguous` has those that fit, which are on several.
 // - `expired` is a plate whose listing has ended. It starts no stay, but it can end one, since a
 //   rental may still be inside after its time is up.
 pub type Match =

@@ -8,8 +8,7 @@ import ./access { Operator, Reporter, Viewer }
 import ./calendar
 import ./history
 import ./ledger
-import ./matcher { Matcher }
-import ./matching { Match }
+import ./outcome { Counted, Outcome, Outcomes }
 import ./paging { PageSize }
 import ./plate
 import ./reading { CameraText, Correction, Kind, Reading }
@@ -34,7 +33,6 @@ pub fn add_routes(edit router: http.Router<Text>) {
 
 data NewReading is Json { plate: CameraText, kind: Kind, at: Moment }
 
-type Outcome = exact | approximate | ambiguous | expired | unmatched | dismissed
 data Candidate { account: Text, plate: Text }
 
 data ReadingView {
@@ -51,17 +49,7 @@ data ReadingView {
 
 ReadingView is Json { writes_null = true }
 
-fn outcome_of(found: Match) -> Outcome {
-  match found {
-    :exact(_) => :exact
-    :approximate(_) => :approximate
-    :ambiguous(_) => :ambiguous
-    :expired(_) => :expired
-    :unmatched => :unmatched
-  }
-}
-
-fn view(id: Str, reading: Reading, found: Match) -> ReadingView {
+fn view(id: Str, reading: Reading, take counted: Counted) -> ReadingView {
   ReadingView {
     id,
     plate: reading.text,
@@ -69,10 +57,9 @@ fn view(id: Str, reading: Reading, found: Match) -> ReadingView {
     at: reading.at,
     source: reading.source,
     correction: reading.correction,
-    outcome: if reading.plate() is none { :dismissed } else { outcome_of(found) },
-    account: found.account(),
-    fits: found.listings()
-      .map(listed => Candidate { account: listed.account, plate: listed.plate }),
+    outcome: counted.outcome,
+    account: counted.account,
+    fits: counted.fits.map(listed => Candidate { account: listed.account, plate: listed.plate }),
   }
 }
 
@@ -81,7 +68,7 @@ fn record(reporter: Reporter, request: Request, new: NewReading) -> Response {
   reading = Reading { text: new.plate, kind: new.kind, at: new.at, source: reporter.caller.id }
   saved = database.write(request, reporter.caller, (state, tx) => {
     if state.readings.find(it => it.identity, reading.identity()) is some((id, earlier)) {
-      return quick_reply(state, 200, id, earlier)
+      return reply_or_empty(state, 200, id, earlier)
     }
 
     if reading.at > tx.now + max_clock_lead {
@@ -90,28 +77,30 @@ fn record(reporter: Reporter, request: Request, new: NewReading) -> Response {
 
     id = tx.new_id()
     state.readings.insert(id, reading)
-    quick_reply(state, 201, id, reading)
+    reply_or_empty(state, 201, id, reading)
   })
 
-  if saved.bytes() is some(body) and not body.is_empty() { return saved }
+  // A replay inside the write would hold up every gate, and a long one would have the reading
+  // refused. So the write leaves the body empty if it needs one, and it's done here. That sign has
+  // to be in the reply, since a repeated idempotency key gets the first reply without a new write.
+  needs_replay = saved.bytes()?.is_empty() else true
+  if not needs_replay { return saved }
   database.read(request, state => {
     (id, kept) =
       state.readings.find(it => it.identity, reading.identity()) else panic("it was saved")
-    http.json_of(saved.status, view(id, kept, matcher.match_one(state, id, kept)))
+    http.json_of(saved.status, view(id, kept, outcome.of_reading(state, id, kept)))
   })
 }
 
-// The reply has no body if that would take a replay, which has to wait until the reading is saved.
-// Inside the write it would hold up every gate, and a long one would have the reading refused.
-fn quick_reply(state: State, status: u16, id: Str, reading: Reading) -> Response {
-  found = matcher.by_listings(state, reading) else return http.empty(status)
-  http.json_of(status, view(id, reading, found))
+fn reply_or_empty(state: State, status: u16, id: Str, reading: Reading) -> Response {
+  counted = outcome.without_replay(state, reading) else return http.empty(status)
+  http.json_of(status, view(id, reading, counted))
 }
 
 fn show(_: Operator, request: Request, id: Str) -> ReadingView {
   database.read(request, state => {
     reading = error.found(state.readings.get(id))
-    view(id, reading, matcher.match_one(state, id, reading))
+    view(id, reading, outcome.of_reading(state, id, reading))
   })
 }
 
@@ -135,8 +124,8 @@ fn open(state: State, account: Str, id: Str, now: Moment) -> ReadingView? {
   // What opens is the saved reading, and it's charged to the account or cited by one of its stays.
   claim if result is some(shown) {
     state.readings.row(id) is some(saved)
-      and (any matcher.match_one(_, asked, given) returned counted {
-        asked == id and given == saved and shown == view(id, saved, counted)
+      and (any outcome.of_reading(_, asked, given) returned answer {
+        asked == id and given == saved and shown == view(id, saved, answer)
       })
       and (shown.account == account or any history.stays_citing(_, _, _, _) returned stays {
         any stay in stays {
@@ -146,10 +135,10 @@ fn open(state: State, account: Str, id: Str, now: Moment) -> ReadingView? {
   }
 
   reading = try state.readings.get(id)
-  found = matcher.match_one(state, id, reading)
-  may_open = found.account() == account
+  counted = outcome.of_reading(state, id, reading)
+  may_open = counted.account == account
     or history.stays_citing(state, account, id, reading).any(stay => ledger.has_minute(stay, now))
-  if may_open { some(view(id, reading, found)) } else { none }
+  if may_open { some(view(id, reading, counted)) } else { none }
 }
 
 // A statement may cite a reading that fits another account's car, or is even charged to it.
@@ -180,9 +169,9 @@ fn list(_: Operator, request: Request, search: Search) -> Response {
   month = calendar.garage().month(search.month)
   database.read(request, state => {
     rows = state.readings.all_by(it => it.identity).from(month.from).before(month.until)
-    var in_month = Matcher(month.from, month.until)
+    var in_month = Outcomes(month.from, month.until)
     paging.reply(rows.page(search.cursor, search.limit, (id, reading) => {
-      shown = view(id, reading, in_month.match_of(state, id, reading))
+      shown = view(id, reading, in_month.of_reading(state, id, reading))
       if search.outcome is none or search.outcome == shown.outcome { some(shown) } else { none }
     }))
   })
@@ -203,6 +192,9 @@ fn save_correction(operator: Operator, request: Request, id: Str, typed: Text?) 
     correction = Correction { plate: typed, by: tx.user_id, at: tx.now }
     reading = Reading { ..error.found(state.readings.get(id)), correction }
     state.readings.put(id, reading)
-    http.json_of(200, view(id, reading, matcher.match_one(state, id, reading)))
+
+    // A correction only matches exactly, so it's never passed over, and the write stays quick.
+    counted = outcome.without_replay(state, reading) else panic("a correction needs no replay")
+    http.json_of(200, view(id, reading, counted))
   })
 }

@@ -1,6 +1,7 @@
 // Works out when cars were inside, from their readings.
 import ./listing { Listing }
 import ./matching { Match }
+import ./overstay { PassedOver }
 import ./reading { Kind, Reading }
 
 // With no word of a car for longer than this, we stop presuming that it's still inside. It allows
@@ -83,15 +84,12 @@ pub data UnpairedExit { account: Text, plate: Text, at: Moment, reading: Text }
 //
 // `possible` has the stays that an entry may have begun, if it fit several accounts. One of those
 // counts only once its car's exit ends it, so until then it changes nothing else.
-//
-// `passed_over` has the readings that counted for no car because they also fit an overstaying
-// rental, by id, with all the cars that each one fit.
 pub type Tracker {
   pub readonly inside: List<Stay> = [],
   pub readonly possible: List<Stay> = [],
   pub readonly ended: List<Stay> = [],
   pub readonly unpaired_exits: List<UnpairedExit> = [],
-  pub readonly passed_over: Map<Text, List<Listing>> = Map(),
+  pub readonly passed_over: PassedOver = Map(),
   last_exits: Map<Text, Moment> = Map(),  // by plate
 }
   // A car is inside only once.
@@ -183,13 +181,13 @@ pub fn Tracker.follow(edit self, id: Str, reading: Reading, listings: [Listing])
       and listings.any(listed => listed.plate == exit.plate))
 
   found = reading.match_in(listings)
-  rentals = @overstaying(reading, found, listings)
+  rentals = overstay.rentals(reading, found, listings, @inside)
   if doubt_raised_by(clarity_of(found, rentals), reading.kind) is some(cause) {
     @raise_doubts(id, reading.at, cause, found.listings() + rentals)
   }
 
-  if reading.kind is not :entry and not rentals.is_empty() {
-    @passed_over[id] = listings.filter(it => found.listings().has(it) or rentals.has(it))
+  if overstay.passes_over(reading, rentals) {
+    @passed_over[id] = overstay.cars_shown(found, rentals, listings)
   } else if found is :ambiguous(fits) {
     if reading.kind is :entry { @add_possible(id, reading.at, fits) }
   } else if @likeliest_plate(found, reading) is some(plate) {
@@ -362,23 +360,6 @@ fn Tracker.note_exit(edit self, plate: Str, at: Moment) -> Bool {
   is_repeat = @last_exits.get(plate) is some(last) and at - last <= repeat_within
   @last_exits[plate] = at
   is_repeat
-}
-
-// The ended listings that a misread also fits, of plates that nobody lists at the time. Matching
-// passes over those, since it doesn't know who is inside.
-pub fn ended_rivals(reading: Reading, found: Match, listings: [Listing]) -> List<Listing> {
-  if reading.correction is not none or found is :exact(_) | :expired(_) { return [] }
-  current = found.listings()
-  listings.filter(listed => {
-    listed.has_ended(reading.at) and not current.any(other => other.plate == listed.plate)
-  })
-}
-
-// Those of them that a car came in under, if it's still inside.
-fn Tracker.overstaying(self, reading: Reading, found: Match, listings: [Listing]) -> List<Listing> {
-  ended_rivals(reading, found, listings).filter(listed => {
-    @inside.any(stay => stay.plate == listed.plate and listed.is_current(stay.since))
-  })
 }
 
 // The terms that the claims use.

@@ -1,4 +1,5 @@
 import random
+import ./history
 import ./reading { Correction, Kind }
 import ./samples { hour, pick }
 
@@ -40,15 +41,15 @@ test "skipping a replay, or sharing one, passes over the same readings as a whol
     listings = state.lookalikes("X0")
     if listings.is_empty() { continue }
     passed_over = history.replay(state, "X0", hour(0), hour(99)).passed_over
-    var late = Matcher(hour(6), hour(12))
+    var late = Outcomes(hour(6), hour(12))
     for (id, reading) in state.readings.all().to_list() {
-      expected: Match = match passed_over.get(id) {
-        some(fits) => :ambiguous(fits)
-        none => reading.match_in(listings)
+      expected = match passed_over.get(id) {
+        some(fits) => Counted { outcome: :ambiguous, fits }
+        none => as_matched(reading.match_in(listings))
       }
 
-      expect match_one(state, id, reading) == expected
-      if reading.at >= hour(6) { expect late.match_of(state, id, reading) == expected }
+      expect of_reading(state, id, reading) == expected
+      if reading.at >= hour(6) { expect late.of_reading(state, id, reading) == expected }
     }
   }
 }
