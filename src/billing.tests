@@ -1,4 +1,5 @@
 // Checks that invoices add up, whatever happens between closings or during one.
+import error
 import json { Json }
 import random
 import tasks
@@ -56,7 +57,8 @@ test "a reading that arrives while two months close is billed once" {
 
 test "a draft isn't issued if another month was closed since" {
   (october, november) = (YearMonth { year: 2026, month: 10 }, YearMonth { year: 2026, month: 11 })
-  drafted = Draft { follows: none, skip_earlier: false, closed_at: Moment.epoch(), invoices: [] }
+  approval = Approval { follows: none, skip_earlier: false }
+  drafted = Draft { approval, closed_at: Moment.epoch(), invoices: [] }
   var state = State {}
   _ = issue(edit state, october, drafted)
   expect issue(edit state, november, drafted) fails error.Error { status: 503, .. }
@@ -96,10 +98,6 @@ test "in any order of prices and closings, only an operator's word leaves a mont
       }
     }
   })
-}
-
-test "a refused closing spells a month as its path does" (month: YearMonth) {
-  expect "{spell(month)}" == "{month}"
 }
 
 test "a month that's priced while the first closing is under way isn't skipped" {

@@ -5,6 +5,7 @@ import server/saved_state { Tx }
 import server/store
 import ./access
 import ./charges { Price, Prices }
+import ./closing_order
 import ./invoice { Closing, Invoice }
 import ./listing { Listing }
 import ./plate
@@ -109,14 +110,6 @@ pub fn State.prices_for(self, account: Str, month: YearMonth) -> Prices? {
   }
 }
 
-pub fn State.last_closed(self) -> YearMonth? { @closings.all().keys().last() }
-
-// The first closing may be of any month, though billing.stet asks before it skips a priced one.
-pub fn State.is_next_to_close(self, month: YearMonth) -> Bool {
-  last = @last_closed() else return true
-  last.months_until(month) == 1
-}
-
 pub fn State.listings_of(self, account: Str) -> List<Listing> {
   claim every listed in result { listed.account == account }
   claim every id: Text {
@@ -195,7 +188,7 @@ pub State is saved_state.Stored {
     proved require kept_prices_stay
 
     in_order = closings.all_changes(before.closings, (month, was, _) => {
-      was is none and before.is_next_to_close(month)
+      was is none and closing_order.leaves_no_gap(before, month)
     })
 
     kept_in_order = tx.keeps_rule("months are closed in order, and stay as they were", in_order)
