@@ -5,8 +5,8 @@ import server/two_worlds
 import ./garages { family }
 import ./main
 import ./scenes {
-  correct, customer, gate, list_plate, open_account, operator, park, report, sell_permit, statement,
-  with_server,
+  correct, customer, gate, list_plate, open_account, operator, park, post_closing, report,
+  sell_permit, statement, with_server,
 }
 
 with scenarios
@@ -91,7 +91,7 @@ fn set_up_customer(name: Str) -> Customer {
   }
 
   sell_permit(account, month, 1)
-  _ = operator().post("/invoices/{month}", "")
+  _ = post_closing(month)
   _ = operator().get("{account}/invoices/{month}")
   _ = operator().get("/invoices/{next}")
   Customer {

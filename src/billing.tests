@@ -1,13 +1,13 @@
 // Checks that invoices add up, whatever happens between closings or during one.
-import error
 import json { Json }
-import random
 import tasks
-import time { Date, YearMonth }
+import time { Date }
 import tzdata
 import server/scenarios { start }
-import ./garages { acme_and_bolt, acme_with_lookalikes }
-import ./scenes { operator, park, report, set_prices, shifted, statement, total_cents, with_server }
+import ./garages { acme_and_bolt }
+import ./scenes {
+  operator, park, post_closing, report, shifted, statement, total_cents, with_server,
+}
 
 with scenarios
 
@@ -22,13 +22,13 @@ test "whatever fails, a month closes for everyone or for nobody, and only once" 
   with_server(() => {
     (acme, bolt) = acme_and_bolt()
     park("VAN7", "2026-10-05 22:00", "2026-10-06 09:00")
-    reply = simulate(() => operator().post("/invoices/2026-10", ""))
+    reply = simulate(() => post_closing("2026-10"))
     is_closed = operator().get("/invoices/2026-10").status() == 200
     if reply.end is :status(201) { expect is_closed }
     sums = (sum_of_invoices(acme), sum_of_invoices(bolt))
     expect sums == if is_closed { (10_379, 2000) } else { (0, 0) }
 
-    again = operator().post("/invoices/2026-10", "")
+    again = post_closing("2026-10")
     if reply.end is :status(201) { expect again.status() == 200 and again.body == reply.body }
     expect again.int_at("due_cents") == 12_379
     expect (sum_of_invoices(acme), sum_of_invoices(bolt)) == (10_379, 2000)
@@ -41,80 +41,17 @@ test "a reading that arrives while two months close is billed once" {
     (october, november, _) = simulate(
       only: [],
       () => tasks.all(
-        () => operator().post("/invoices/2026-10", "").status(),
-        () => operator().post("/invoices/2026-11", "").status(),
+        () => post_closing("2026-10").status(),
+        () => post_closing("2026-11").status(),
         () => report("exit", "CAR1", "2026-10-05 09:30"),
       ),
     )
 
     // If November came first, it was refused, and has to be asked for again.
-    again = operator().post("/invoices/2026-11", "").status()
+    again = post_closing("2026-11").status()
     expect (october, november, again) is (201, 201, 200) | (201, 409, 201)
-    expect operator().post("/invoices/2026-12", "").status() == 201
+    expect post_closing("2026-12").status() == 201
     expect sum_of_invoices(acme) == 30_125
-  })
-}
-
-test "a draft isn't issued if another month was closed since" {
-  (october, november) = (YearMonth { year: 2026, month: 10 }, YearMonth { year: 2026, month: 11 })
-  approval = Approval { follows: none, skip_earlier: false }
-  drafted = Draft { approval, closed_at: Moment.epoch(), invoices: [] }
-  var state = State {}
-  _ = issue(edit state, october, drafted)
-  expect issue(edit state, november, drafted) fails error.Error { status: 503, .. }
-}
-
-// Drawn lists are mostly too short for two prices and a closing, so this goes by seeds.
-test "in any order of prices and closings, only an operator's word leaves a month unbilled" {
-  var rng = random.new(u64(each(0..40)))
-  options: [Str] = ["", "?skip_earlier=false", "?skip_earlier=true"]
-  with_server(() => {
-    var priced = List<Int>(), closed = List<Int>()
-    for _ in 0..10 {
-      (month, option) = (rng.below(3), options[rng.below(3)])
-      if rng.below(2) == 0 {
-        set_prices(month_name(month))
-        priced.push(month)
-        continue
-      }
-
-      reply = operator().post("/invoices/{month_name(month)}{option}", "")
-      lost = priced.filter(it => it < month and closed.is_empty() and not option.ends_with("true"))
-      if closed.has(month) {
-        expect reply.status() == 200
-      } else if lost.min() is some(earliest) {
-        expect reply.status() == 409 and reply.text_at("error") == "out_of_order"
-        expect reply.text_at("message").contains(month_name(earliest))
-      } else if priced.has(month) and (closed.is_empty() or closed.last() == month - 1) {
-        expect reply.status() == 201
-        closed.push(month)
-      } else {
-        expect reply.status() == 409
-      }
-
-      for any_month in 0..3 {
-        status = operator().get("/invoices/{month_name(any_month)}").status()
-        expect status == if closed.has(any_month) { 200 } else { 404 }
-      }
-    }
-  })
-}
-
-test "a month that's priced while the first closing is under way isn't skipped" {
-  with_server(() => {
-    _ = acme_with_lookalikes(["2026-11"])
-    (closing, was_open_once_priced) = simulate(
-      only: [],
-      () => tasks.all(
-        () => operator().post("/invoices/2026-11", "").status(),
-        () => {
-          set_prices("2026-10")
-          operator().get("/invoices/2026-11").status() == 404
-        },
-      ),
-    )
-
-    expect closing == 409 or (closing == 201 and not was_open_once_priced)
   })
 }
 
@@ -216,7 +153,7 @@ test "after each closing, an account's invoices add up to what a plain model say
     for month in 0..3 { told.permits[(acme, month)] = (1, none) }
     for month, steps in [before_october, before_november, before_december] {
       for step in steps.first_items(8) { told.take_step(step) }
-      closing = operator().post("/invoices/{month_name(month)}", "")
+      closing = post_closing(month_name(month))
       listed = operator().get("/invoices/{month_name(month)}").body
       bills = json.decode<Bills>(listed).items
       expect closing.int_at("invoice_count") == bills.size

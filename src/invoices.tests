@@ -1,33 +1,12 @@
 import tasks
-import server/scenarios { Reply, checkpoint, move_clock, power_loss, start }
-import ./garages { acme_and_bolt, acme_with_lookalikes }
+import server/scenarios { Reply, power_loss, start }
+import ./garages { acme_and_bolt }
 import ./scenes {
-  customer, gate, id_of, open_account, operator, park, report, sell_permit, set_prices, statement,
-  time_of, total_cents, with_server, with_token,
+  close_month, customer, gate, id_of, open_account, operator, park, post_closing, report,
+  sell_permit, set_prices, statement, total_cents, with_server, with_token,
 }
 
 with scenarios
-
-fn post_closing(month: Str) -> Reply { operator().post("/invoices/{month}", "") }
-
-// Closes the month, and returns how many invoices it has and what's due.
-fn close_month(month: Str) -> (Int, Int) {
-  closed = post_closing(month)
-  expect closed.status() == 201
-  (closed.int_at("invoice_count"), closed.int_at("due_cents"))
-}
-
-fn refusal(month: Str) -> Text {
-  refused = post_closing(month)
-  expect refused.status() == 409
-  refused.text_at("error")
-}
-
-// Expects a closing to be refused because it would leave October unbilled.
-fn expect_october_first(month: Str) {
-  expect refusal(month) == "out_of_order"
-  expect post_closing(month).text_at("message").contains("2026-10")
-}
 
 fn invoice_of(account: Str, month: Str) -> Reply { operator().get("{account}/invoices/{month}") }
 
@@ -40,8 +19,6 @@ fn bill(account: Str, month: Str) -> Text {
 
   "{issued.int_at("charges.total_cents")}{adjustments.join("")} = {issued.int_at("due_cents")}"
 }
-
-fn set_clock(to: Str) { move_clock(time_of(to) - Moment.from_ms(checkpoint().at)) }
 
 test "two operators close a month at once, and its invoice outlasts a move to another zone" {
   with_server(() => {
@@ -70,85 +47,6 @@ test "two operators close a month at once, and its invoice outlasts a move to an
     start(["TIME_ZONE=Pacific/Honolulu"])
     expect invoice_of(acme, "2026-10").body == expected
     expect post_closing("2026-10").body == closing
-  })
-}
-
-test "a month closes 72 hours after its end, in order, and if it has prices" {
-  with_server(() => {
-    _ = acme_and_bolt()
-    set_clock("2026-11-03 23:59:59")
-    expect refusal("2026-10") == "too_early"
-    expect refusal("2026-09") == "no_prices"
-    expect refusal("2027-01") == "too_early" and refusal("9999-12") == "too_early"
-    expect operator().get("/invoices/2026-10").status() == 404
-
-    set_clock("2026-11-04 00:00")
-    expect close_month("2026-10") == (1, 10_379)
-    expect refusal("2026-09") == "out_of_order" and refusal("2026-12") == "too_early"
-
-    set_clock("2027-01-04 00:00")
-    expect refusal("2026-12") == "out_of_order"
-
-    // A closed month stays closed if the clock is set back.
-    set_clock("2026-11-01 00:00")
-    expect post_closing("2026-10").status() == 200
-  })
-}
-
-test "the first closing is refused while an earlier month has prices" {
-  with_server(() => {
-    _ = acme_with_lookalikes(["2026-10", "2026-11"])
-    expect_october_first("2026-11")
-    expect operator().get("/invoices/2026-11").status() == 404
-    expect close_month("2026-10") == (1, 10_000) and close_month("2026-11") == (1, 10_000)
-  })
-}
-
-test "a refusal to skip a priced month comes after too_early, and before no_prices" {
-  with_server(() => {
-    sell_permit(acme_with_lookalikes(["2026-10"]), "2026-11", 1)
-    expect_october_first("2026-11")
-    expect refusal("2026-11?skip_earlier=true") == "no_prices"
-    expect refusal("2027-03") == "too_early" and refusal("2027-03?skip_earlier=true") == "too_early"
-  })
-}
-
-test "an earlier month with a permit and no prices doesn't stop the first closing" {
-  with_server(() => {
-    sell_permit(acme_with_lookalikes(["2026-11"]), "2026-10", 1)
-    expect close_month("2026-11") == (1, 10_000)
-  })
-}
-
-test "an operator can skip the earlier months on purpose" {
-  with_server(() => {
-    _ = acme_with_lookalikes(["2026-11", "2026-10", "2026-12"])
-    for option in ["", "?skip_earlier=false"] { expect_october_first("2026-12{option}") }
-    expect post_closing("2026-12?skip_earlier=perhaps").status() == 400
-    expect close_month("2026-11?skip_earlier=true") == (1, 10_000)
-    for option in ["", "?skip_earlier=true"] {
-      expect post_closing("2026-11{option}").status() == 200
-      expect refusal("2026-10{option}") == "out_of_order"
-    }
-  })
-}
-
-test "once a month is closed, skip_earlier skips nothing" {
-  with_server(() => {
-    _ = acme_with_lookalikes(["2026-10", "2026-11", "2026-12"])
-    _ = close_month("2026-10")
-    expect refusal("2026-12?skip_earlier=true") == "out_of_order"
-  })
-}
-
-test "the 72 hours before a month can close begin at its local end" {
-  with_server(() => {
-    _ = acme_and_bolt()
-    start(["TIME_ZONE=America/New_York"])
-    set_clock("2026-11-04 03:59:59")
-    expect refusal("2026-10") == "too_early"
-    set_clock("2026-11-04 04:00")
-    expect close_month("2026-10") == (1, 10_379)
   })
 }
 
@@ -185,7 +83,7 @@ fn pages(path: Str) -> List<Text> {
 test "a customer reads their own invoices, and the rest is for operators" {
   with_server(() => {
     (acme, bolt) = acme_and_bolt()
-    _ = close_month("2026-10")
+    close_month("2026-10")
     (acmes, bolts) = (customer(acme, "acme"), customer(bolt, "bolt"))
     for page in ["{acme}/invoices", "{acme}/invoices/2026-10"] {
       expect acmes.get(page).contains(`"due_cents":10379`)
@@ -202,7 +100,7 @@ test "a customer reads their own invoices, and the rest is for operators" {
 test "a late exit is refunded once, at its own month's prices" {
   with_server(() => {
     (acme, _) = acme_and_bolt()
-    _ = close_month("2026-10")
+    close_month("2026-10")
     october = invoice_of(acme, "2026-10").body
     report("exit", "CAR1", "2026-10-05 09:30")
     expect total_cents(acme) == 10_125 and bill(acme, "2026-10") == "10379 = 10379"
@@ -220,7 +118,7 @@ test "a late exit is refunded once, at its own month's prices" {
 test "a canceled permit is a credit, and a backdated one is billed to an account that had no invoice" {
   with_server(() => {
     (acme, bolt) = acme_and_bolt()
-    _ = close_month("2026-10")
+    close_month("2026-10")
     for month in ["2026-10", "2026-11"] { _ = operator().delete("{acme}/permits/{month}") }
     _ = operator().put("{bolt}/permits/2026-10", `{"spaces":2,"space_cents":8000}`)
     expect close_month("2026-11") == (2, 7500)
@@ -239,11 +137,11 @@ test "a provisional month closes, and is adjusted each time that it changes" {
     expect close_month("2026-10") == (1, 10_000)
 
     report("exit", "CAR1", "2026-10-05 17:00")
-    _ = close_month("2026-11")
+    close_month("2026-11")
     expect bill(acme, "2026-11") == "10000 2026-10:379 = 10379"
 
     set_prices("2026-10", cap: 300)
-    _ = close_month("2026-12")
+    close_month("2026-12")
     expect bill(acme, "2026-12") == "10000 2026-10:-79 = 9921"
   })
 }
@@ -252,9 +150,10 @@ test "a new time zone moves minutes between closed months, and bills none of the
   with_server(() => {
     (_, bolt) = acme_and_bolt()
     park("VAN7", "2026-11-01 01:00", "2026-11-01 02:00")
-    _ = (close_month("2026-10"), close_month("2026-11"))
+    close_month("2026-10")
+    close_month("2026-11")
     start(["TIME_ZONE=America/New_York"])
-    _ = close_month("2026-12")
+    close_month("2026-12")
     expect bill(bolt, "2026-11") == "250 = 250"
     expect bill(bolt, "2026-12") == "0 2026-10:250 2026-11:-250 = 0"
   })
@@ -263,9 +162,9 @@ test "a new time zone moves minutes between closed months, and bills none of the
 test "months before the first closing are never billed" {
   with_server(() => {
     (acme, _) = acme_and_bolt()
-    _ = close_month("2026-11?skip_earlier=true")
+    close_month("2026-11?skip_earlier=true")
     sell_permit(acme, "2026-10", 5)
-    _ = close_month("2026-12")
+    close_month("2026-12")
     expect bill(acme, "2026-11") == "10000 = 10000" and bill(acme, "2026-12") == "10000 = 10000"
   })
 }

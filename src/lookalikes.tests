@@ -4,7 +4,7 @@ import server/scenarios
 import ./garages { acme_with_lookalikes, family, firm }
 import ./scenes {
   charged_days, correct, customer, dismiss, list_plate, minutes_by_plate, open_account, operator,
-  park, report, set_prices, statement, total_cents, totals, unpaired, with_server,
+  park, post_closing, report, set_prices, statement, total_cents, totals, unpaired, with_server,
 }
 
 with scenarios
@@ -122,11 +122,11 @@ test "a stay that an unclear reading begins is unknown, and is billed later if t
     report("exit", "AB10", "2026-10-05 17:00")
     park("CARL", "2026-10-05 09:00", "2026-10-05 12:00")
     expect minutes_by_plate(acme) == ["AB10 unclear_reading 540", "CAR1 colleague_in_doubt 180"]
-    expect operator().post("/invoices/2026-10", "").int_at("due_cents") == 10_000
+    expect post_closing("2026-10").int_at("due_cents") == 10_000
 
     correct(first, "AB10")
     expect minutes_by_plate(acme) == ["AB10 covered 540", "CAR1 permit_full 180"]
-    expect operator().post("/invoices/2026-11", "").int_at("due_cents") == 10_750
+    expect post_closing("2026-11").int_at("due_cents") == 10_750
     expect operator().get("{acme}/invoices/2026-11").json_at("adjustments")
       == `[{"month":"2026-10","cents":750}]`
     expect operator().get("{acme}/invoices/2026-10").int_at("due_cents") == 10_000

@@ -2,8 +2,8 @@
 import json
 import server/scenarios { Reply, TestClient, anonymous, wait }
 import ./scenes {
-  correct, customer, dismiss, gate, id_of, list_plate, open_account, operator, report, sell_permit,
-  set_prices, statement, with_server,
+  correct, customer, dismiss, gate, id_of, list_plate, open_account, operator, post_closing, report,
+  sell_permit, set_prices, statement, with_server,
 }
 
 with scenarios
@@ -153,7 +153,7 @@ test "an exit that only the month before cites opens, even once that's closed" {
     _ = garage.open_whole(id)
 
     set_prices("2026-10")
-    expect operator().post("/invoices/2026-10", "").status() == 201
+    expect post_closing("2026-10").status() == 201
     _ = garage.open_whole(id)
   })
 }

@@ -160,3 +160,12 @@ pub fn charged_days(account: Str, month: Str = "2026-10") -> List<Text> {
     "{date[5..]} {plate} {shown.int_at("{day}.minutes")} {shown.int_at("{day}.cents")}"
   })
 }
+
+pub fn post_closing(month: Str) -> Reply { operator().post("/invoices/{month}", "") }
+
+// Closes the month, and returns how many invoices it has and what's due.
+pub fn close_month(month: Str) -> ignorable (Int, Int) {
+  closed = post_closing(month)
+  expect closed.status() == 201
+  (closed.int_at("invoice_count"), closed.int_at("due_cents"))
+}
