@@ -216,6 +216,15 @@ table doubt_raised_by(clarity: Clarity, kind: Kind) -> DoubtCause? {
   :ambiguous or :fits_overstay | :seen             => none
 }
 
+// An unclear reading, and any entry or absence that isn't clear, doubts from the last sighting.
+claim every clarity: Clarity {
+  every kind: Kind {
+    if clarity is :unclear or (clarity is not :clear and kind is :entry | :absent) {
+      doubt_raised_by(clarity, kind) == some(:unclear_reading)
+    }
+  }
+}
+
 // Puts each of these cars that's inside in doubt.
 fn Tracker.raise_doubts(edit self, id: Str, at: Moment, cause: DoubtCause, fits: [Listing]) {
   claim @ended == old @ended and @inside.size == old @inside.size
