@@ -24,7 +24,7 @@ There are none.
 ## Other rules
 
 ### Accounts, permits and plates
-- An account's name has 1 to 200 characters.
+- An account's name has 1 to 200 characters. An account is never removed.
 - An account has one permit, which all its plates share. Changing a month's spaces changes the whole month.
 - Cars get spaces in the order that they came in, and a tie goes by plate. A car whose plate is listed again during its stay has its old place back.
 - A plate has 1 to 16 letters of any script and digits from 0 to 9.
@@ -63,6 +63,7 @@ There are none.
 - An account with no permit has charges with 0 `spaces` and the garage's `space_cents`.
 - A day's minutes are added up over all of that plate's stays before they're rounded and capped. A day of 23 or 25 hours has the same cap, and a rental that two accounts use on one day has a cap on each.
 - A day that costs 0 is still listed, and a permit or an uncovered minute that costs 0 still gets an invoice. So do adjustments that cancel out.
+- Charged days are in order of date and then plate. Adjustments are oldest first, and none is 0.
 - A late reading, a correction, or a change to a past listing, permit or price changes old statements, even those that aren't provisional. So does changing `TIME_ZONE`.
 - `closed_at` is when the closing began to work out its invoices. A change that's saved after that counts in the next one, except that prices for an earlier month still stop a first closing. Once a month is closed, pricing one before the first closed month doesn't get it billed. Closings take turns, so one that's asked for meanwhile waits.
 - A permit of over 100,000 spaces that was saved before that limit is kept, and is charged in full. If that makes an amount too large for 64 bits, the statement or the closing gets 409 `too_large` until the permit is changed.
