@@ -142,7 +142,7 @@ test "an exit may repeat one of the month before, whatever was read in between" 
   })
 }
 
-test "an unpaired exit is listed at once, though its minute isn't over or its gate's clock is ahead" {
+test "an unpaired exit is listed at once, though its minute isn't over or its gate is ahead" {
   with_server(() => {
     home = family()
     report("exit", "MUM1", each("2027-03-01 09:00", "2027-03-01 09:04"))
